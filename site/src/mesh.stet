@@ -1,0 +1,99 @@
+// Divides the tank into cells, like a foam. Each cell is the water that's nearer to its own point
+// than to any other, and two cells are neighbors if they share a wall. So the cells leave no room
+// between them, and there's no way from one to another but through neighbors.
+import ./point { Point }
+import ./scatter { Scatter }
+
+// The points of two neighbors are always nearer than this.
+pub const longest_link = 2.8
+
+// A cell is known by its number.
+pub type Mesh {
+  pub readonly width: F64,
+  pub readonly height: F64,
+  pub readonly neighbors: List<List<Int>>,
+  scatter: Scatter,
+}
+
+pub fn Mesh.new(width: F64, height: F64) -> Mesh {
+  scatter = Scatter(width, height)
+  var neighbors = List.filled(scatter.points.size, List<Int>())
+  for cell, point in scatter.points {
+    nearby = scatter.within(point, longest_link)
+    rivals = nearby.map(other => scatter.points[other])
+    for other in nearby {
+      if other > cell and share_wall(point, scatter.points[other], rivals, width, height) {
+        neighbors[cell].push(other)
+        neighbors[other].push(cell)
+      }
+    }
+  }
+
+  Mesh { width, height, neighbors, scatter }
+}
+
+pub fn Mesh.size(self) -> Int { @neighbors.size }
+
+pub fn Mesh.point(self, cell: Int) -> Point { @scatter.points[cell] }
+
+pub fn Mesh.center(self) -> Point { Point { x: @width / 2.0, y: @height / 2.0 } }
+
+pub fn Mesh.contains(self, point: Point) -> Bool {
+  0.0 <= point.x <= @width and 0.0 <= point.y <= @height
+}
+
+// The cells whose points are nearer to `center` than `radius`.
+pub fn Mesh.within(self, center: Point, radius: F64) -> List<Int> {
+  @scatter.within(center, radius)
+}
+
+// The cell that a point is in, or none if the point is outside the tank.
+pub fn Mesh.cell_at(self, point: Point) -> Int? {
+  if not @contains(point) { return none }
+  @nearest(@within(point, longest_link), point)
+}
+
+pub fn Mesh.nearest(self, cells: [Int], point: Point) -> Int? {
+  var best: Int? = none
+  for cell in cells {
+    if best is some(rival) and not @is_nearer(cell, rival, point) { continue }
+    best = cell
+  }
+
+  best
+}
+
+pub fn Mesh.is_nearer(self, cell: Int, rival: Int, point: Point) -> Bool {
+  @point(cell).squared_distance(point) < @point(rival).squared_distance(point)
+}
+
+// A wall lies on the line that's halfway between two points. Each rival cuts off the end of that
+// line that's nearer to itself, and so does each side of the tank. The wall is what's left.
+fn share_wall(a: Point, b: Point, rivals: [Point], width: F64, height: F64) -> Bool {
+  var wall = Wall { middle: a.toward(b, 0.5), along: Point { x: a.y - b.y, y: b.x - a.x } }
+  for rival in rivals {
+    if rival == a or rival == b { continue }
+    wall.cut(through: a.toward(rival, 0.5), outward: rival - a)
+    if wall.is_gone() { return false }
+  }
+
+  wall.cut(through: Point {}, outward: Point { x: -1.0 })
+  wall.cut(through: Point {}, outward: Point { y: -1.0 })
+  wall.cut(through: Point { x: width }, outward: Point { x: 1.0 })
+  wall.cut(through: Point { y: height }, outward: Point { y: 1.0 })
+  not wall.is_gone()
+}
+
+// The points `middle + along * t`, for each t between `from` and `to`.
+type Wall { middle: Point, along: Point, from: F64 = -1000.0, to: F64 = 1000.0 }
+
+fn Wall.is_gone(self) -> Bool { @from >= @to }
+
+// Cuts off whatever is beyond the line that passes `through` a point and faces `outward`.
+fn Wall.cut(edit self, through: Point, outward: Point) {
+  limit = (through - @middle).dot(outward) / @along.dot(outward)
+  if @along.dot(outward) > 0.0 { @to = min(@to, limit) } else { @from = max(@from, limit) }
+}
+
+// The page's own tank, which has room for about 16,000 microbes.
+pub fn Mesh.full_size() -> Mesh { Mesh(196.0, 112.0) }
