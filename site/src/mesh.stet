@@ -14,14 +14,25 @@ pub type Mesh {
   pub readonly neighbors: List<List<Int>>,
   scatter: Scatter,
 }
+  claim are_all_cells(@neighbors)
+
+spec fn are_all_cells(neighbors: [List<Int>]) -> Bool {
+  every list in neighbors {
+    every cell in list { 0 <= cell < neighbors.size }
+  }
+}
 
 pub fn Mesh.new(width: F64, height: F64) -> Mesh {
   scatter = Scatter(width, height)
   var neighbors = List.filled(scatter.points.size, List<Int>())
   for cell, point in scatter.points {
+    invariant are_all_cells(neighbors)
+
     nearby = scatter.within(point, longest_link)
     rivals = nearby.map(other => scatter.points[other])
     for other in nearby {
+      invariant are_all_cells(neighbors)
+
       if other > cell and share_wall(point, scatter.points[other], rivals, width, height) {
         neighbors[cell].push(other)
         neighbors[other].push(cell)

@@ -1,0 +1,151 @@
+// The microbes, and the rules by which they flash.
+import ./mesh { Mesh }
+import ./species { Drawing, Species }
+
+pub const shortest_rest = 4
+pub const longest_rest = 40
+
+// How many steps a microbe rests for after the step in which it flashes.
+pub type Rest = Int where shortest_rest <= it <= longest_rest
+
+// The times are counted in steps. They belong to the place and outlast its microbe, so erasing one
+// and painting it again doesn't cut its rest short.
+pub data Cell {
+  species: Species? = none,
+  flashed_at: Int = -1000,
+  ready_at: Int = 0,  // The first step at which its rest is over.
+}
+
+pub type Tank {
+  pub readonly mesh: Frozen<Mesh>,
+  pub readonly cells: List<Cell>,
+  pub readonly rest: Rest,
+  pub readonly now: Int = 0,
+}
+  claim @cells.size == @mesh.neighbors.size
+  // Every flash is followed by a whole count of resting steps.
+  claim every cell in @cells {
+    cell.flashed_at <= @now and cell.ready_at > cell.flashed_at + @rest
+  }
+  claim every pub method { lets_cells_rest(old self, self) }
+
+// No rest is ever shortened, and no cell flashes until its rest is over.
+spec fn lets_cells_rest(before: Tank, after: Tank) -> Bool {
+  after.cells.size == before.cells.size and every i in 0..before.cells.size {
+    (was, is_now) = (before.cells[i], after.cells[i])
+    is_now.ready_at >= was.ready_at
+      and if is_now.flashed_at != was.flashed_at {
+        is_now.flashed_at >= was.ready_at and is_now.flashed_at - was.flashed_at > after.rest
+      }
+  }
+}
+
+// Whether the only cells to have flashed since `before` are among `sources`.
+spec fn flashed_only(before: Tank, after: Tank, sources: [Int]) -> Bool {
+  after.now == before.now and every i in 0..before.cells.size {
+    after.cells[i].flashed_at == before.cells[i].flashed_at
+      or (sources.has(i) and before.is_painted(i))
+  }
+}
+
+pub fn Tank.new(mesh: Frozen<Mesh>, rest: Rest) -> Tank {
+  Tank { mesh, cells: List.filled(mesh.size(), Cell {}), rest }
+}
+
+pub fn Tank.is_painted(self, cell: Int) -> Bool { @cells[cell].species is not none }
+
+pub fn Tank.is_lit(self, cell: Int) -> Bool {
+  @is_painted(cell) and @cells[cell].flashed_at == @now
+}
+
+pub fn Tank.is_ready(self, cell: Int) -> Bool {
+  @is_painted(cell) and @cells[cell].ready_at <= @now
+}
+
+// How many steps are left until a cell is ready.
+pub fn Tank.steps_left(self, cell: Int) -> Int { max(@cells[cell].ready_at - @now, 0) }
+
+// A microbe takes its flash and then its rest to recover.
+pub fn Tank.recovery(self) -> Int { @rest + 1 }
+
+pub fn Tank.drawing(self) -> Drawing { @cells.map(cell => cell.species) }
+
+pub fn Tank.is_about_to_flash(self, cell: Int) -> Bool {
+  @is_ready(cell) and @mesh.neighbors[cell].any(other => @is_lit(other))
+}
+
+pub fn Tank.step(edit self) {
+  spec before = old self
+
+  // Light goes to each rested microbe that touches a lit one, and nowhere else.
+  claim every i in 0..@cells.size {
+    @is_lit(i)
+      == (before.cells[i].species is not none
+        and before.cells[i].ready_at <= before.now
+        and any other in before.mesh.neighbors[i] {
+          before.cells[other].species is not none and before.cells[other].flashed_at == before.now
+        })
+  }
+
+  will_flash = List.filled_by(@cells.size, cell => @is_about_to_flash(cell))
+  @now += 1
+  for number, edit cell in @cells {
+    if will_flash[number] { cell.flash(@now, @rest) }
+  }
+}
+
+fn Cell.flash(edit self, now: Int, rest: Rest) {
+  @flashed_at = now
+  @ready_at = now + rest + 1
+}
+
+// Makes a microbe flash, unless it's resting.
+pub fn Tank.spark(edit self, cell: Int) {
+  claim flashed_only(old self, self, [cell])
+  claim if (old self).is_ready(cell) { @is_lit(cell) }
+
+  if @is_ready(cell) { @cells[cell].flash(@now, @rest) }
+}
+
+// Puts a microbe in a cell, or with none takes it out.
+pub fn Tank.paint(edit self, cell: Int, species: Species?) {
+  claim flashed_only(old self, self, [])
+  claim @cells[cell].species == species
+
+  // A newcomer falls in with the rest of those round it. Otherwise, painting over the wake of a
+  // wave would open a lane for the wave to turn back through.
+  if species is not none and not @is_painted(cell) {
+    @cells[cell].ready_at = max(@cells[cell].ready_at, @latest_ready_beside(cell) - 1)
+  }
+
+  @cells[cell].species = species
+}
+
+fn Tank.latest_ready_beside(self, cell: Int) -> Int {
+  var latest = 0
+  for other in @mesh.neighbors[cell] {
+    if @is_painted(other) and not @is_lit(other) { latest = max(latest, @cells[other].ready_at) }
+  }
+
+  latest
+}
+
+// Puts out the light among these cells, by having them all rest at once.
+pub fn Tank.hush(edit self, cells: [Int]) {
+  claim flashed_only(old self, self, [])
+
+  for cell in cells {
+    @cells[cell].ready_at = max(@cells[cell].ready_at, @now + @rest + 1)
+  }
+}
+
+// A microbe that's resting goes on for the old count or the new one, whichever is longer.
+pub fn Tank.set_rest(edit self, rest: Rest) {
+  claim flashed_only(old self, self, []) and @rest == rest
+
+  for edit cell in @cells {
+    cell.ready_at = max(cell.ready_at, cell.flashed_at + rest + 1)
+  }
+
+  @rest = rest
+}
