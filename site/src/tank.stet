@@ -70,28 +70,44 @@ pub fn Tank.recovery(self) -> Int { @rest + 1 }
 
 pub fn Tank.drawing(self) -> Drawing { @cells.map(cell => cell.species) }
 
-pub fn Tank.is_about_to_flash(self, cell: Int) -> Bool {
-  @is_ready(cell) and @mesh.neighbors[cell].any(other => @is_lit(other))
+// Light goes to each rested microbe that touches a lit one, and nowhere else.
+pub spec fn Tank.catches_light(self, cell: Int) -> Bool {
+  require 0 <= cell < @cells.size
+
+  @cells[cell].species is not none
+    and @cells[cell].ready_at <= @now
+    and any other in @mesh.neighbors[cell] {
+      @cells[other].species is not none and @cells[other].flashed_at == @now
+    }
 }
 
 pub fn Tank.step(edit self) {
-  spec before = old self
+  claim every cell in 0..@cells.size { @is_lit(cell) == (old self).catches_light(cell) }
+  claim @is_one_step_after(old self)
 
-  // Light goes to each rested microbe that touches a lit one, and nowhere else.
-  claim every i in 0..@cells.size {
-    @is_lit(i)
-      == (before.cells[i].species is not none
-        and before.cells[i].ready_at <= before.now
-        and any other in before.mesh.neighbors[i] {
-          before.cells[other].species is not none and before.cells[other].flashed_at == before.now
-        })
-  }
-
-  will_flash = List.filled_by(@cells.size, cell => @is_about_to_flash(cell))
+  will_flash = List.filled_by(@cells.size, cell => @is_ready(cell) and @touches_light(cell))
   @now += 1
   for number, edit cell in @cells {
     if will_flash[number] { cell.flash(@now, @rest) }
   }
+}
+
+pub spec fn Tank.is_one_step_after(self, before: Tank) -> Bool {
+  @now == before.now + 1
+    and @rest == before.rest
+    and @mesh.neighbors == before.mesh.neighbors
+    and every i in 0..@cells.size {
+      @cells[i]
+        == if before.catches_light(i) {
+          Cell { ..before.cells[i], flashed_at: @now, ready_at: @now + @rest + 1 }
+        } else {
+          before.cells[i]
+        }
+    }
+}
+
+fn Tank.touches_light(self, cell: Int) -> Bool {
+  @mesh.neighbors[cell].any(other => @is_lit(other))
 }
 
 fn Cell.flash(edit self, now: Int, rest: Rest) {

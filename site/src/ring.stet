@@ -1,0 +1,96 @@
+// A ring is a list of cells that leads round a loop, so that the last touches the first. This file
+// counts the pulses that are trapped on a ring, and proves that they can never get out.
+import ./tank { Tank }
+
+fn next_on(ring: [Int], index: Int) -> Int {
+  ring[if index + 1 < ring.size { index + 1 } else { 0 }]
+}
+
+// Whether it's an unbroken chain of microbes that comes back to its start.
+pub fn is_unbroken(tank: Tank, ring: [Int]) -> Bool {
+  claim result == are_linked(tank, ring)
+
+  for index, cell in ring {
+    if not 0 <= cell < tank.cells.size or not tank.is_painted(cell) { return false }
+    next = next_on(ring, index)
+    if not 0 <= next < tank.cells.size or not tank.mesh.neighbors[next].has(cell) { return false }
+  }
+
+  true
+}
+
+pub spec fn are_linked(tank: Tank, ring: [Int]) -> Bool {
+  (every cell in ring { 0 <= cell < tank.cells.size and tank.is_painted(cell) })
+    and every index in 0..ring.size { tank.mesh.neighbors[next_on(ring, index)].has(ring[index]) }
+}
+
+// Counts the wave fronts that are going the ring's own way, less the things that will stop one:
+// fronts that are coming the other way, and cells that are much less rested than the one before.
+pub fn pulses_on(tank: Tank, ring: [Int]) -> Int {
+  claim if are_linked(tank, ring) { result == pulses_on_first(tank, ring, ring.size) }
+
+  var pulses = 0
+  for index, cell in ring {
+    invariant if are_linked(tank, ring) { pulses == pulses_on_first(tank, ring, index) }
+
+    pulses += pulses_between(tank, cell, next_on(ring, index))
+  }
+
+  pulses
+}
+
+fn pulses_between(tank: Tank, behind: Int, ahead: Int) -> Int {
+  if tank.is_lit(behind) and tank.is_ready(ahead) { return 1 }
+  if tank.steps_left(ahead) - tank.steps_left(behind) >= 2 { -1 } else { 0 }
+}
+
+pub spec fn pulses_on_first(tank: Tank, ring: [Int], links: Int) -> Int {
+  require are_linked(tank, ring) and 0 <= links <= ring.size
+
+  if links == 0 { return 0 }
+  pulses_on_first(tank, ring, links - 1)
+    + pulses_between(tank, ring[links - 1], next_on(ring, links - 1))
+}
+
+// The last condition holds at all times but for a moment after the count of rest has been lowered.
+pub spec fn traps_a_pulse(tank: Tank, ring: [Int]) -> Bool {
+  are_linked(tank, ring)
+    and pulses_on_first(tank, ring, ring.size) > 0
+    and every cell in ring { tank.steps_left(cell) <= tank.recovery() }
+}
+
+// A trapped pulse is still trapped after a step, whatever other waves run into it. So there's light
+// on its ring at every step, for ever.
+pub proof fn circles_forever(before: Tank, after: Tank, ring: [Int]) {
+  require traps_a_pulse(before, ring) and after.is_one_step_after(before)
+  claim traps_a_pulse(after, ring)
+  claim any cell in ring { after.is_lit(cell) }
+
+  fronts_only_move(before, after, ring, ring.size)
+  pulse_has_light(after, ring, ring.size)
+}
+
+// In a step, a front leaves one link only by entering the next. So a stretch of the ring can lose
+// a pulse only at its ends, and the whole ring, whose ends are the same cell, can't lose one at
+// all.
+proof fn fronts_only_move(before: Tank, after: Tank, ring: [Int], links: Int) {
+  require traps_a_pulse(before, ring) and after.is_one_step_after(before)
+  require 1 <= links <= ring.size
+  claim pulses_on_first(after, ring, links) + flashes(after, next_on(ring, links - 1))
+    >= pulses_on_first(before, ring, links) + flashes(after, ring[0])
+
+  if links > 1 { fronts_only_move(before, after, ring, links - 1) }
+}
+
+spec fn flashes(tank: Tank, cell: Int) -> Int {
+  if tank.is_lit(cell) { 1 } else { 0 }
+}
+
+proof fn pulse_has_light(tank: Tank, ring: [Int], links: Int) {
+  require are_linked(tank, ring) and 0 <= links <= ring.size
+  claim if pulses_on_first(tank, ring, links) > 0 {
+    any cell in ring { tank.is_lit(cell) }
+  }
+
+  if links > 0 { pulse_has_light(tank, ring, links - 1) }
+}
