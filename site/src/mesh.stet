@@ -108,3 +108,27 @@ fn Wall.cut(edit self, through: Point, outward: Point) {
 
 // The page's own tank, which has room for about 16,000 microbes.
 pub fn Mesh.full_size() -> Mesh { Mesh(196.0, 112.0) }
+
+// Sorts the cells that are `included` into groups that hang together, from the top of the tank
+// down.
+pub fn Mesh.groups(self, included: [Bool]) -> List<List<Int>> {
+  var groups = List<List<Int>>(), is_waiting = included.map(it => it)
+  for first in 0..@size() {
+    if not is_waiting[first] { continue }
+    is_waiting[first] = false
+    var group: List<Int> = [first], next = 0
+    while next < group.size {
+      for other in @neighbors[group[next]] {
+        if not is_waiting[other] { continue }
+        is_waiting[other] = false
+        group.push(other)
+      }
+
+      next += 1
+    }
+
+    groups.push(group)
+  }
+
+  groups
+}
