@@ -7,7 +7,7 @@ fn next_on(ring: [Int], index: Int) -> Int {
 }
 
 // Whether it's an unbroken chain of microbes that comes back to its start.
-pub fn is_unbroken(tank: Tank, ring: [Int]) -> Bool {
+fn is_unbroken(tank: Tank, ring: [Int]) -> Bool {
   claim result == are_linked(tank, ring)
 
   for index, cell in ring {
@@ -57,6 +57,14 @@ pub spec fn traps_a_pulse(tank: Tank, ring: [Int]) -> Bool {
   are_linked(tank, ring)
     and pulses_on_first(tank, ring, ring.size) > 0
     and every cell in ring { tank.steps_left(cell) <= tank.recovery() }
+}
+
+pub fn has_trapped_pulse(tank: Tank, ring: [Int]) -> Bool {
+  claim result == traps_a_pulse(tank, ring)
+
+  is_unbroken(tank, ring)
+    and pulses_on(tank, ring) > 0
+    and ring.all(cell => tank.steps_left(cell) <= tank.recovery())
 }
 
 // A trapped pulse is still trapped after a step, whatever other waves run into it. So there's light

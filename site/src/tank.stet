@@ -1,5 +1,6 @@
 // The microbes, and the rules by which they flash.
 import ./mesh { Mesh }
+import ./ring
 import ./species { Drawing, Species }
 
 pub const shortest_rest = 4
@@ -115,6 +116,8 @@ fn Cell.flash(edit self, now: Int, rest: Rest) {
   @ready_at = now + rest + 1
 }
 
+fn Cell.hold_until(edit self, step: Int) { @ready_at = max(@ready_at, step) }
+
 // Makes a microbe flash, unless it's resting.
 pub fn Tank.spark(edit self, cell: Int) {
   claim flashed_only(old self, self, [cell])
@@ -131,7 +134,7 @@ pub fn Tank.paint(edit self, cell: Int, species: Species?) {
   // A newcomer falls in with the rest of those round it. Otherwise, painting over the wake of a
   // wave would open a lane for the wave to turn back through.
   if species is not none and not @is_painted(cell) {
-    @cells[cell].ready_at = max(@cells[cell].ready_at, @latest_ready_beside(cell) - 1)
+    @cells[cell].hold_until(@latest_ready_beside(cell) - 1)
   }
 
   @cells[cell].species = species
@@ -150,18 +153,42 @@ fn Tank.latest_ready_beside(self, cell: Int) -> Int {
 pub fn Tank.hush(edit self, cells: [Int]) {
   claim flashed_only(old self, self, [])
 
-  for cell in cells {
-    @cells[cell].ready_at = max(@cells[cell].ready_at, @now + @rest + 1)
-  }
+  for cell in cells { @cells[cell].hold_until(@now + @rest + 1) }
 }
 
 // A microbe that's resting goes on for the old count or the new one, whichever is longer.
 pub fn Tank.set_rest(edit self, rest: Rest) {
   claim flashed_only(old self, self, []) and @rest == rest
 
-  for edit cell in @cells {
-    cell.ready_at = max(cell.ready_at, cell.flashed_at + rest + 1)
-  }
+  for edit cell in @cells { cell.hold_until(cell.flashed_at + rest + 1) }
 
   @rest = rest
+}
+
+// A ready-made pulse for a ring. Its `front` flashes, and its `wake` rests as if the front had just
+// gone by, so that the light has only one way to go. The wake is in layers, the nearest first.
+pub data Seed { ring: List<Int>, front: List<Int>, wake: List<List<Int>> }
+
+// Returns false, and does nothing, unless the ring is long enough and the pulse would be trapped.
+pub fn Tank.plant(edit self, seed: Seed) -> Bool {
+  claim if result {
+    seed.ring.size > @rest + 1 and ring.traps_a_pulse(self, seed.ring)
+  }
+
+  claim if not result { identical(self, old self) }
+  claim flashed_only(old self, self, seed.front)
+
+  if seed.ring.size <= @recovery() { return false }
+  var trial = copy self
+  trial.lay_wake(seed.wake)
+  for cell in seed.front { trial.spark(cell) }
+  if not ring.has_trapped_pulse(trial, seed.ring) { return false }
+  self = trial
+  true
+}
+
+fn Tank.lay_wake(edit self, wake: [List<Int>]) {
+  for depth, layer in wake {
+    for cell in layer { @cells[cell].hold_until(@now + @rest - depth) }
+  }
 }

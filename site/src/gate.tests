@@ -1,0 +1,50 @@
+import ./brush { Brush }
+import ./sketch { at, circle, empty_tank, is_dark, line, period_of, run }
+
+fn gate_in(tank: Tank) -> Gate {
+  Gate(tank, at(30.0, 20.0), List.filled(tank.cells.size, false))
+}
+
+test "a seed goes one way, and comes round in as many steps as its ring has cells" {
+  brush = each(Brush.thread, Brush.ribbon)
+  radius = each(5.0, 9.0, 16.0)
+  var tank = empty_tank()
+  circle(edit tank, brush, at(30.0, 20.0), radius)
+  gate = gate_in(tank)
+  ring = gate.shortest_ring(tank) else panic("a circle is a loop")
+  expect tank.plant(gate.seed(tank, ring))
+  for step in 0..3 * ring.size {
+    expect ring.filter(cell => tank.is_lit(cell)) == [ring[step % ring.size]]
+    tank.step()
+  }
+
+  expect period_of(edit tank, ring[3]) == ring.size
+}
+
+test "there's no ring round a circle with a gap in it" {
+  var tank = empty_tank()
+  circle(edit tank, :ribbon, at(30.0, 20.0), 12.0)
+  line(edit tank, :eraser, at(30.0, 20.0), at(30.0, 40.0))
+  expect gate_in(tank).shortest_ring(tank) is none
+}
+
+test "a ring has to be longer than a cell's recovery, if only by a step" {
+  spare = each(0, 1)
+  var tank = empty_tank()
+  circle(edit tank, :thread, at(30.0, 20.0), 4.0)
+  gate = gate_in(tank)
+  ring = gate.shortest_ring(tank) else panic("a circle is a loop")
+  tank.set_rest(ring.size - 1 - spare)
+  expect tank.plant(gate.seed(tank, ring)) == (spare == 1)
+  run(edit tank, 200)
+  expect is_dark(tank) == (spare == 0)
+}
+
+test "a seed isn't planted on a ring that has since been cut" {
+  var tank = empty_tank()
+  circle(edit tank, :thread, at(30.0, 20.0), 12.0)
+  gate = gate_in(tank)
+  seed = gate.seed(tank, gate.shortest_ring(tank) else [])
+  line(edit tank, :eraser, at(30.0, 20.0), at(30.0, 40.0))
+  expect not tank.plant(seed) and is_dark(tank)
+}
