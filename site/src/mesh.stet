@@ -74,6 +74,18 @@ pub fn Mesh.nearest(self, cells: [Int], point: Point) -> Int? {
   best
 }
 
+// The one of these cells that's nearest to their center of mass.
+pub fn Mesh.middle_of(self, cells: [Int]) -> Int {
+  var total = Point {}
+  for cell in cells { total += @point(cell) }
+  @nearest(cells, total / F64(cells.size)) else panic("there's at least one cell")
+}
+
+pub fn Mesh.is_by_side(self, cell: Int) -> Bool {
+  point = @point(cell)
+  not (1.5 < point.x < @width - 1.5 and 1.5 < point.y < @height - 1.5)
+}
+
 pub fn Mesh.is_nearer(self, cell: Int, rival: Int, point: Point) -> Bool {
   @point(cell).squared_distance(point) < @point(rival).squared_distance(point)
 }

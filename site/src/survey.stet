@@ -1,0 +1,67 @@
+// Finds the places in a drawing where a pulse could circle: its loops, and its broad patches.
+import ./gate { Gate }
+import ./patches
+import ./point { Point }
+import ./ring
+import ./tank { Seed, Tank }
+
+// A hole of no more cells than this is only a speck that the brush missed.
+const largest_speck = 3
+
+// A loop or a patch, with a pulse that's ready to be planted in it.
+pub data Site { center: Point, seed: Seed }
+
+// A loop that light would get round before the first cell had recovered.
+pub data ShortLoop { center: Point, steps: Int }
+
+// Each list goes from the top of the tank down.
+pub data Survey {
+  loops: List<Site> = [],
+  short_loops: List<ShortLoop> = [],
+  patches: List<Site> = [],
+}
+
+// Each pool of unpainted water is either enclosed by a loop, or reaches a side of the tank. They're
+// taken from the top down, because a pool's gate ends in one that's higher up.
+pub fn Survey.of(tank: Tank) -> Survey {
+  var survey = Survey {}, is_open_water = List.filled(tank.cells.size, false)
+  var is_solid = tank.cells.map(cell => cell.species is not none)
+  for pool in tank.mesh.groups(is_solid.map(it => not it)) {
+    if pool.size <= largest_speck {
+      for cell in pool { is_solid[cell] = true }
+    } else if survey.add_pool(tank, pool, is_open_water) {
+      for cell in pool { is_open_water[cell] = true }
+    }
+  }
+
+  for patch in patches.find(tank.mesh.value, is_solid) {
+    seed = patches.spiral_seed(tank, patch, is_open_water) else continue
+    survey.patches.push(Site { center: tank.mesh.point(patch.heart), seed })
+  }
+
+  survey
+}
+
+// Returns whether a gate may end in this pool. It may not end in a short loop, since the pulse
+// would get round that and into its own wake.
+fn Survey.add_pool(edit self, tank: Tank, pool: [Int], is_open_water: [Bool]) -> Bool {
+  top = pool.min_by(cell => tank.mesh.point(cell).y) else panic("a pool has cells")
+  gate = Gate(tank, tank.mesh.point(top), is_open_water)
+  cells = gate.shortest_ring(tank) else return true
+  center = tank.mesh.point(tank.mesh.middle_of(pool))
+  if cells.size <= tank.recovery() {
+    @short_loops.push(ShortLoop { center, steps: cells.size })
+    return false
+  }
+
+  @loops.push(Site { center, seed: gate.seed(tank, cells) })
+  true
+}
+
+// How many steps a pulse takes to go round.
+pub fn Site.steps(self) -> Int { @seed.ring.size }
+
+// Whether a pulse is circling here, in either direction.
+pub fn Site.has_pulse(self, tank: Tank) -> Bool {
+  ring.pulses_on(tank, @seed.ring) > 0 or ring.pulses_on(tank, @seed.ring.reversed()) > 0
+}

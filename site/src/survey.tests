@@ -1,0 +1,82 @@
+import ./brush { Brush }
+import ./sketch { at, circle, empty_tank, line, period_of, run }
+
+// The numbers of long loops, short loops and patches.
+fn census(tank: Tank) -> (Int, Int, Int) {
+  survey = Survey.of(tank)
+  (survey.loops.size, survey.short_loops.size, survey.patches.size)
+}
+
+expect census(empty_tank()) == (0, 0, 0)
+
+test "a line from side to side encloses nothing" {
+  var tank = empty_tank()
+  line(edit tank, :ribbon, at(0.0, 20.0), at(60.0, 20.0))
+  line(edit tank, :ribbon, at(30.0, 0.0), at(30.0, 40.0))
+  expect census(tank) == (0, 0, 0)
+}
+
+test "loops are found when they're nested, crossed or divided" {
+  var tank = empty_tank()
+  circle(edit tank, :thread, at(22.0, 20.0), 16.0)
+  circle(edit tank, :ribbon, at(18.0, 20.0), 6.0)
+  expect census(tank) == (2, 0, 0)
+  circle(edit tank, :thread, at(44.0, 20.0), 13.0)
+  expect census(tank) == (4, 0, 0)
+  line(edit tank, :thread, at(47.0, 2.0), at(47.0, 38.0))
+  expect census(tank) == (5, 0, 0)
+}
+
+test "a loop is short if its steps are no more than the flash and the rest" {
+  var tank = empty_tank()
+  circle(edit tank, :thread, at(30.0, 20.0), 4.0)
+  steps = Survey.of(tank).loops[0].steps()
+  tank.set_rest(steps - 2)
+  expect census(tank) == (1, 0, 0)
+  tank.set_rest(steps - 1)
+  expect census(tank) == (0, 1, 0)
+  expect Survey.of(tank).short_loops[0].steps == steps
+}
+
+test "a thick loop is measured along its inner edge" {
+  var tank = empty_tank(rest: 40)
+  for radius in 5..12 { circle(edit tank, :ribbon, at(30.0, 20.0), F64(radius)) }
+  expect census(tank) == (0, 1, 0)
+}
+
+test "a broad patch grows a spiral, which lights all of it again and again" {
+  var tank = empty_tank(rest: each(4, 8, 20))
+  line(edit tank, :patch, at(20.0, 20.0), at(40.0, 20.0))
+  expect census(tank) == (0, 0, 1)
+  patch = Survey.of(tank).patches[0]
+  expect tank.plant(patch.seed)
+  run(edit tank, 100)
+  expect patch.has_pulse(tank)
+  for cell in tank.mesh.within(at(30.0, 20.0), 9.0) {
+    expect tank.now - tank.cells[cell].flashed_at < patch.steps()
+  }
+}
+
+test "patches that only a thread joins are separate" {
+  var tank = empty_tank()
+  line(edit tank, :patch, at(13.0, 20.0), at(13.0, 20.0))
+  line(edit tank, :patch, at(47.0, 20.0), at(47.0, 20.0))
+  line(edit tank, :thread, at(13.0, 20.0), at(47.0, 20.0))
+  expect census(tank) == (0, 0, 2)
+}
+
+// The light itself is the judge here. If there were a shorter way round, it would take that.
+test "a loop's pulse takes just the steps that were measured" (
+  x: u8,
+  y: u8,
+  size: u8,
+  thick: Bool,
+) {
+  var tank = empty_tank(rest: 4)
+  center = at(20.0 + F64(x) / 12.0, 18.0 + F64(y) / 64.0)
+  circle(edit tank, if thick { Brush.ribbon } else { :thread }, center, 5.0 + F64(size) / 25.0)
+  [site] = Survey.of(tank).loops else panic("a circle is one loop")
+  expect tank.plant(site.seed)
+  run(edit tank, 200)
+  expect period_of(edit tank, site.seed.ring[0]) == site.steps()
+}
