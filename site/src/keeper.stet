@@ -1,0 +1,63 @@
+// The keeper tends the tank, by planting a pulse in each loop and patch that hasn't got one.
+import ./survey { Site, Survey }
+import ./tank { Seed, Tank }
+
+// A pulse is planted between the waves that come from elsewhere. If they leave no room for this
+// many steps, the keeper hushes the whole colony, so that all its sites can start together.
+const patience = 90
+
+pub type Keeper {
+  pub readonly survey: Survey = Survey {},
+  waited: Int = 0,
+  // The rings of the sites that have had their hush. In a tight mesh there may never be room for
+  // them all, and the rest of the show shouldn't keep being stopped for them.
+  hushed_for: Set<List<Int>> = Set(),
+}
+
+pub fn Keeper.new() -> Keeper { Keeper {} }
+
+// Call this whenever the drawing or the count of rest has changed.
+pub fn Keeper.look_again(edit self, tank: Tank) {
+  @survey = Survey.of(tank)
+  unseeded = (@survey.patches + @survey.loops).filter(site => not site.has_pulse(tank))
+  @hushed_for = Set.of(unseeded.map(site => site.seed.ring).filter(ring => @hushed_for.has(ring)))
+  @waited = 0
+}
+
+// Call this after each step.
+pub fn Keeper.tend(edit self, edit tank: Tank) {
+  // A gate between two loops gives a pulse to both, so the lower one, whose gate it is, goes first.
+  for site in reverse @survey.patches { sow(site, edit tank) }
+  for site in reverse @survey.loops { sow(site, edit tank) }
+  @waited += 1
+  if @waited == patience { @make_room(edit tank) }
+}
+
+fn sow(site: Site, edit tank: Tank) {
+  if not site.has_pulse(tank) and has_room(tank, site.seed) { _ = tank.plant(site.seed) }
+}
+
+// A seed that landed on another wave would tear it, so everything near it has to be rested.
+fn has_room(tank: Tank, seed: Seed) -> Bool {
+  is_calm(tank, seed.front) and seed.wake.all(layer => is_calm(tank, layer))
+}
+
+fn is_calm(tank: Tank, cells: [Int]) -> Bool {
+  cells.all(cell => {
+    tank.is_ready(cell)
+      and tank.mesh.neighbors[cell].all(other => tank.is_ready(other) or not tank.is_painted(other))
+  })
+}
+
+fn Keeper.make_room(edit self, edit tank: Tank) {
+  var crowded = Set<Int>()
+  for site in @survey.patches + @survey.loops {
+    if site.has_pulse(tank) or @hushed_for.has(site.seed.ring) { continue }
+    @hushed_for.add(site.seed.ring)
+    crowded.add(site.seed.ring[0])
+  }
+
+  for colony in tank.mesh.groups(tank.cells.map(cell => cell.species is not none)) {
+    if colony.any(cell => crowded.has(cell)) { tank.hush(colony) }
+  }
+}

@@ -1,0 +1,70 @@
+import ./brush { Brush }
+import ./ring
+import ./sketch { at, circle, empty_tank, is_dark, line, period_of }
+
+fn keep(edit keeper: Keeper, edit tank: Tank, steps: Int) {
+  keeper.look_again(tank)
+  for _ in 0..steps {
+    tank.step()
+    keeper.tend(edit tank)
+  }
+}
+
+fn all_have_pulses(survey: Survey, tank: Tank) -> Bool {
+  (survey.loops + survey.patches).all(site => site.has_pulse(tank))
+}
+
+test "a loop gets one pulse, and no more when it's looked at again" {
+  var tank = empty_tank(), keeper = Keeper()
+  circle(edit tank, :ribbon, at(30.0, 20.0), 15.0)
+  for _ in 0..5 { keep(edit keeper, edit tank, 130) }
+  site = keeper.survey.loops[0]
+  expect ring.pulses_on(tank, site.seed.ring) == 1
+  expect period_of(edit tank, site.seed.ring[0]) == site.steps()
+}
+
+test "a short loop and a plain line are left dark" {
+  var tank = empty_tank(rest: 30), keeper = Keeper()
+  circle(edit tank, :thread, at(30.0, 20.0), 3.5)
+  line(edit tank, :ribbon, at(5.0, 5.0), at(55.0, 5.0))
+  keep(edit keeper, edit tank, 200)
+  expect keeper.survey.short_loops.size == 1 and tank.cells.all(cell => cell.flashed_at < 0)
+}
+
+test "a loop that's closed while a spiral's waves crowd it still gets a pulse of its own" {
+  var tank = empty_tank(), keeper = Keeper()
+  line(edit tank, :patch, at(14.0, 20.0), at(14.0, 20.0))
+  circle(edit tank, :thread, at(46.0, 20.0), 10.0)
+  line(edit tank, :thread, at(14.0, 20.0), at(36.0, 20.0))
+  line(edit tank, :eraser, at(56.0, 20.0), at(56.0, 20.0))
+  keep(edit keeper, edit tank, 100)
+  circle(edit tank, :thread, at(46.0, 20.0), 10.0)
+  keep(edit keeper, edit tank, 50)
+  expect not keeper.survey.loops[0].has_pulse(tank)
+  keep(edit keeper, edit tank, 120)
+  expect all_have_pulses(keeper.survey, tank)
+}
+
+test "loops that share their sides all get pulses" {
+  var tank = empty_tank(), keeper = Keeper()
+  brush = each(Brush.thread, Brush.ribbon)
+  for x in [5.0, 22.0, 38.0, 55.0] { line(edit tank, brush, at(x, 3.0), at(x, 37.0)) }
+  for y in [3.0, 20.0, 37.0] { line(edit tank, brush, at(5.0, y), at(55.0, y)) }
+  keep(edit keeper, edit tank, 400)
+  expect keeper.survey.loops.size == 6 and all_have_pulses(keeper.survey, tank)
+}
+
+type Corner { x: u8, y: u8, is_thick: Bool }
+
+test "a scribble comes alive if it has a long loop or a patch, and only then" (
+  corners: [Corner; 7],
+) {
+  var tank = empty_tank(), keeper = Keeper()
+  points = corners.map(corner => at(F64(corner.x) * 0.23, F64(corner.y) * 0.15))
+  for i in 1..points.size {
+    line(edit tank, if corners[i].is_thick { :ribbon } else { :thread }, points[i - 1], points[i])
+  }
+
+  keep(edit keeper, edit tank, 400)
+  expect is_dark(tank) == (keeper.survey.loops.is_empty() and keeper.survey.patches.is_empty())
+}
