@@ -32,4 +32,64 @@ main {
   .tank { width: min(100cqw, 100cqh / 1.75); aspect-ratio: 4 / 7 }
 }
 
-canvas { position: absolute; inset: 0; width: 100%; height: 100%; touch-action: none }
+canvas { position: absolute; inset: 0; width: 100%; height: 100%; touch-action: none; cursor: crosshair }
+
+/* The marks are in the tank's own units, so they turn with it. */
+.marks {
+  position: absolute;
+  top: 50%;
+  left: 50%;
+  width: 100%;
+  max-width: none;
+  translate: -50% -50%;
+  fill: none;
+  pointer-events: none;
+}
+
+@container (orientation: portrait) {
+  .marks { width: 175%; rotate: 90deg }
+}
+
+.outline { stroke: #d7f6ff70; stroke-width: 0.18 }
+
+.ripple {
+  stroke: #b8f1ff;
+  stroke-width: 0.25;
+  opacity: 0;
+  transform-box: fill-box;
+  transform-origin: center;
+  animation: ripple 0.7s ease-out;
+}
+
+@keyframes ripple { from { opacity: 0.9; scale: 0.1 } }
+
+.toolbar { display: flex; flex-wrap: wrap; justify-content: center; gap: 6px 10px }
+
+.tools {
+  display: flex;
+  align-items: center;
+  gap: 2px;
+  padding: 4px;
+  border: 1px solid #12293a;
+  border-radius: 14px;
+  background: #061019;
+}
+
+.tools .ghost[aria-pressed="true"] { background: #12384a; color: #d9fffb }
+
+.nib { border-radius: 50%; background: currentColor; aspect-ratio: 1 }
+.nib-thread { width: 4px; margin: 6px }
+.nib-ribbon { width: 9px; margin: 3.5px }
+.nib-patch { width: 16px }
+
+.swatch { display: grid; place-items: center; width: 32px; height: 32px; border-radius: 50% }
+.swatch[aria-pressed="true"] { box-shadow: inset 0 0 0 1.5px currentColor; background: none }
+
+.swatch::before {
+  content: "";
+  width: 16px;
+  height: 16px;
+  border-radius: 50%;
+  background: currentColor;
+  box-shadow: 0 0 10px -1px currentColor;
+}

@@ -1,8 +1,13 @@
+import widgets/floating
+import widgets/tooltips
 import ./tank_view { TankView }
+import ./toolbar { Toolbar }
 
 view Page() {
   <main class="dark">
     <header><h1>"Living Lines of Light"</h1></header>
     <TankView/>
+    <Toolbar/>
+    <tooltips.Tooltips placement={floating.Placement { side: :top, align: :center }}/>
   </main>
 }

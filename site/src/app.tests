@@ -4,6 +4,7 @@ import ./visitor { Sight, open_page, sight_at, watch }
 with test_tabs
 
 test "the page opens on a scene that lights up by itself" {
+  set_time_limit(2m)
   tab = open_page()
   expect sight_at(tab, 70.0, 105.0) == :water
 

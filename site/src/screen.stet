@@ -14,8 +14,3 @@ pub fn Screen.to_tank(self, mesh: Mesh, pixel: Point) -> Point {
   turned = if @is_upright() { Point { x: pixel.y, y: @width - pixel.x } } else { pixel }
   turned / @scale(mesh)
 }
-
-pub fn Screen.to_pixel(self, mesh: Mesh, point: Point) -> Point {
-  pixel = point * @scale(mesh)
-  if @is_upright() { Point { x: @width - pixel.y, y: pixel.x } } else { pixel }
-}

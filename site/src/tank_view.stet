@@ -1,7 +1,9 @@
 // The canvas, and the loop that draws its frames.
 import browser
+import ./hand
 import ./picture { Picture }
 import ./show
+import ./studio
 
 fn animate(canvas: HTMLCanvasElement) {
   var picture = Picture(canvas), drawn_edition = -1, last_frame = await Window.next_frame()
@@ -23,7 +25,24 @@ fn animate(canvas: HTMLCanvasElement) {
 pub view TankView() {
   <div class="stage">
     <div class="tank">
-      <canvas role="img" aria-label="The tank" on.mount={await animate(element)}></canvas>
+      <canvas
+        role="img"
+        aria-label="The tank"
+        on.mount={await animate(element)}
+        on.pointerdown={hand.press(event)}
+        on.pointermove={hand.move(event)}
+        on.pointerup={hand.lift(event)}
+        on.pointercancel={hand.cancel(event)}
+        on.pointerleave={hand.leave()}
+      ></canvas>
+      <svg class="marks" viewBox="0 0 196 112" aria-hidden="true">
+        if hand.ripple is some(ripple) {
+          <circle class="ripple" key={ripple.number} cx={ripple.point.x} cy={ripple.point.y} r="6"/>
+        }
+        if hand.hover is some(point) {
+          <circle class="outline" cx={point.x} cy={point.y} r={max(studio.brush.radius, 0.8)}/>
+        }
+      </svg>
     </div>
   </div>
 }

@@ -22,8 +22,8 @@ fn brightness(color: TestColor) -> Int { color.r + color.g + color.b }
 pub fn color_near(tab: BrowserTab, x: F64, y: F64) -> TestColor {
   scale = scale_of(tab)
   var colors = List<TestColor>()
-  for dx in [-0.5, 0.0, 0.5] {
-    for dy in [-0.8, -0.4, 0.0, 0.4, 0.8] {
+  for dx in [-0.3, 0.3] {
+    for dy in [-0.6, -0.2, 0.2, 0.6] {
       colors.push(tab.color_at(canvas(), (x + dx) * scale, (y + dy) * scale))
     }
   }
@@ -51,4 +51,32 @@ pub fn watch(tab: BrowserTab, x: F64, y: F64, seconds: Int) -> Set<Sight> {
   }
 
   seen
+}
+
+pub fn open_empty_page() -> BrowserTab {
+  tab = open_page()
+  tab.click("Clear")
+  wait(600ms)
+  tab
+}
+
+pub fn point_at(tab: BrowserTab, x: F64, y: F64) {
+  tab.point_at(canvas(), x * scale_of(tab), y * scale_of(tab))
+}
+
+// Drags through these places, and lets the page draw a frame.
+pub fn stroke(tab: BrowserTab, places: [(F64, F64)]) {
+  for i, (x, y) in places {
+    point_at(tab, x, y)
+    if i == 0 { tab.pointer_down() }
+  }
+
+  tab.pointer_up()
+  wait(200ms)
+}
+
+pub fn tap(tab: BrowserTab, x: F64, y: F64) { stroke(tab, [(x, y)]) }
+
+pub fn draw_square(tab: BrowserTab, x: F64, y: F64, side: F64) {
+  stroke(tab, [(x, y), (x + side, y), (x + side, y + side), (x, y + side), (x, y)])
 }

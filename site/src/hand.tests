@@ -1,0 +1,103 @@
+import ./visitor {
+  canvas, color_near, draw_square, open_empty_page, point_at, sight_at, stroke, tap, watch,
+}
+import test_tabs { wait }
+
+with test_tabs
+
+test "a line stays dark until it's tapped, and then the light runs along it once" {
+  set_time_limit(2m)
+  tab = open_empty_page()
+  stroke(tab, [(20.0, 80.0), (70.0, 80.0)])
+  expect watch(tab, 60.0, 80.0, 2).size == 1 and sight_at(tab, 60.0, 80.0) == :microbe
+  expect sight_at(tab, 60.0, 84.0) == :water
+  tap(tab, 22.0, 81.0)
+  expect watch(tab, 60.0, 80.0, 3).has(:light)
+  expect not watch(tab, 60.0, 80.0, 4).has(:light)
+}
+
+test "light doesn't cross a gap that the eraser has cut" {
+  set_time_limit(2m)
+  tab = open_empty_page()
+  stroke(tab, [(20.0, 80.0), (90.0, 80.0)])
+  tab.click("Eraser")
+  tap(tab, 60.0, 80.0)
+  expect sight_at(tab, 60.0, 80.0) == :water
+  tab.click("Thread")
+  tap(tab, 22.0, 80.0)
+  expect watch(tab, 45.0, 80.0, 1).has(:light)
+  expect not watch(tab, 75.0, 80.0, 3).has(:light)
+}
+
+test "a closed loop lights up by itself, and is still circling much later" {
+  set_time_limit(2m)
+  tab = open_empty_page()
+  draw_square(tab, 30.0, 70.0, 15.0)
+  expect watch(tab, 38.0, 85.0, 3).has(:light)
+  wait(20s)
+  expect watch(tab, 38.0, 85.0, 3).has(:light)
+}
+
+test "a stroke has the color of the chosen species, which also puts the eraser away" {
+  set_time_limit(2m)
+  tab = open_empty_page()
+  tab.click("Eraser")
+  tab.click("Coral")
+  stroke(tab, [(20.0, 80.0), (70.0, 80.0)])
+  color = color_near(tab, 40.0, 80.0)
+  expect color.r > 2 * color.g
+}
+
+test "Undo and Redo take a stroke or a Clear at a time, and a tap isn't a change" {
+  set_time_limit(2m)
+  tab = open_empty_page()
+  stroke(tab, [(20.0, 80.0), (40.0, 80.0), (70.0, 80.0)])
+  tap(tab, 150.0, 100.0)
+  tab.click("Clear")
+  tab.click("Clear")
+  for (button, sight) in [("Undo", visitor.Sight.microbe), ("Undo", :water), ("Redo", :microbe)] {
+    tab.click(button)
+    wait(200ms)
+    expect sight_at(tab, 30.0, 80.0) == sight and sight_at(tab, 60.0, 80.0) == sight
+  }
+
+  stroke(tab, [(20.0, 90.0), (70.0, 90.0)])
+  expect tab.is_disabled("Redo")
+}
+
+test "a second finger is ignored, and an interrupted stroke is kept" {
+  set_time_limit(2m)
+  tab = open_empty_page()
+  scale = tab.bounding_box(canvas()).width / 196.0
+  tab.finger_down(canvas(), 20.0 * scale, 80.0 * scale)
+  tab.finger_down(canvas(), 20.0 * scale, 100.0 * scale, finger: 2)
+  tab.finger_move(canvas(), 70.0 * scale, 100.0 * scale, finger: 2)
+  tab.finger_move(canvas(), 70.0 * scale, 80.0 * scale)
+  tab.cancel_touch()
+  stroke(tab, [(120.0, 80.0), (170.0, 80.0)])
+  expect sight_at(tab, 45.0, 100.0) == :water and sight_at(tab, 150.0, 80.0) == :microbe
+  tab.click("Undo")
+  wait(200ms)
+  expect sight_at(tab, 45.0, 80.0) == :microbe and sight_at(tab, 150.0, 80.0) == :water
+}
+
+test "a loop that spills out of the tank is closed along its side" {
+  set_time_limit(2m)
+  tab = open_empty_page()
+  draw_square(tab, 30.0, 100.0, 20.0)
+  expect watch(tab, 40.0, 100.0, 4).has(:light)
+}
+
+test "on an upright screen, a stroke appears under the pointer" {
+  set_time_limit(2m)
+  tab = open_empty_page()
+  tab.resize(500, 900)
+  tab.click("Patch")
+  tab.point_at(canvas(), 80.0, 120.0)
+  tab.pointer_down()
+  tab.pointer_up()
+  wait(400ms)
+  width = tab.bounding_box(canvas()).width
+  expect tab.color_at(canvas(), 80.0, 120.0).g > 45
+  expect tab.color_at(canvas(), width - 80.0, 120.0).g < 45
+}

@@ -1,0 +1,73 @@
+// The tools, and all that a person can do to the drawing.
+import extra/undo
+import ./brush { Brush }
+import ./point { Point }
+import ./scenes { Scene }
+import ./show
+import ./species { Drawing, Species }
+
+pub var brush = Brush.thread
+pub var species = Species.lagoon
+
+pub var history = undo.History<Drawing>.new(max_steps: 100)
+
+// While a stroke is being drawn, this is the drawing as it was before.
+var before_stroke: Drawing? = none
+
+task open { show.repaint(Scene.jellyfish.drawing(show.tank.mesh.value)) }
+
+pub fn choose_brush(brush: Brush) { @brush = brush }
+
+// Nobody picks a color in order to go on erasing.
+pub fn choose_species(species: Species) {
+  @species = species
+  if @brush == :eraser { @brush = :thread }
+}
+
+// Adds a piece to the stroke that's being drawn, or begins one.
+pub fn draw(from: Point, to: Point) {
+  if @before_stroke is none { @before_stroke = show.tank.drawing() }
+  paint = if @brush == :eraser { none } else { some(@species) }
+  show.paint(@brush.cells_under(show.tank.mesh.value, from, to), paint)
+}
+
+pub fn end_stroke() {
+  before = @before_stroke.take() else return
+  show.survey()
+  record_change(before)
+}
+
+// A tap sparks a microbe within reach. With a broad tool, there's also a use for a single dab.
+pub fn tap(point: Point, reach: F64) {
+  if @brush != :eraser and show.spark_near(point, reach) { return }
+  if @brush is :eraser | :patch {
+    draw(point, point)
+    end_stroke()
+  }
+}
+
+pub fn clear() { replace_drawing(List.filled(show.tank.cells.size, none)) }
+
+fn replace_drawing(drawing: Drawing) {
+  end_stroke()
+  before = show.tank.drawing()
+  show.hush()
+  show.repaint(drawing)
+  record_change(before)
+}
+
+fn record_change(before: Drawing) {
+  if before != show.tank.drawing() { @history.record(before) }
+}
+
+pub fn undo_change() {
+  end_stroke()
+  var drawing = show.tank.drawing()
+  if @history.undo(edit drawing) { show.repaint(drawing) }
+}
+
+pub fn redo_change() {
+  end_stroke()
+  var drawing = show.tank.drawing()
+  if @history.redo(edit drawing) { show.repaint(drawing) }
+}

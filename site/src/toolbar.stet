@@ -1,0 +1,70 @@
+// The controls under the tank.
+import icons { Icon }
+import ./brush { Brush }
+import ./species { Species }
+import ./studio
+
+pub view Toolbar() {
+  <footer class="toolbar">
+    <div class="tools" role="group" aria-label="Brush">
+      for brush in Brush.all {
+        <button
+          class="ghost"
+          aria-label={brush.label}
+          aria-pressed={brush == studio.brush}
+          data-tip={purpose_of(brush)}
+          on.click={studio.choose_brush(brush)}
+        >
+          if brush == :eraser {
+            <Icon name={icons.eraser}/>
+          } else {
+            <span class="nib nib-{brush.name}"></span>
+          }
+          <span class="word">{brush.label}</span>
+        </button>
+      }
+    </div>
+    <div class="tools" role="group" aria-label="Species">
+      for species in Species.all {
+        <button
+          class="plain swatch"
+          style.color={species.swatch}
+          aria-label={species.label}
+          aria-pressed={species == studio.species}
+          data-tip={species.label}
+          on.click={studio.choose_species(species)}
+        ></button>
+      }
+    </div>
+    <div class="tools" role="group" aria-label="Changes">
+      <button
+        class="ghost icon"
+        aria-label="Undo"
+        data-tip="Undo"
+        disabled={not studio.history.can_undo()}
+        on.click={studio.undo_change()}
+      >
+        <Icon name={icons.undo_2}/>
+      </button>
+      <button
+        class="ghost icon"
+        aria-label="Redo"
+        data-tip="Redo"
+        disabled={not studio.history.can_redo()}
+        on.click={studio.redo_change()}
+      >
+        <Icon name={icons.redo_2}/>
+      </button>
+      <button class="ghost" aria-label="Clear" data-tip="Empty the tank" on.click={studio.clear()}>
+        <Icon name={icons.trash_2}/><span class="word">"Clear"</span>
+      </button>
+    </div>
+  </footer>
+}
+
+table purpose_of(brush: Brush) -> Str {
+  :thread => "A single chain of microbes"
+  :ribbon => "A thicker, brighter line"
+  :patch  => "Broad enough to grow a spiral"
+  :eraser => "Cut a gap that light can't cross"
+}
