@@ -93,3 +93,6 @@ canvas { position: absolute; inset: 0; width: 100%; height: 100%; touch-action: 
   background: currentColor;
   box-shadow: 0 0 10px -1px currentColor;
 }
+
+.tuning span { display: flex; justify-content: space-between }
+.tuning output { color: var(--primary-text); font-weight: normal; font-variant-numeric: tabular-nums }

@@ -3,9 +3,9 @@ import ./keeper { Keeper }
 import ./mesh { Mesh }
 import ./point { Point }
 import ./species { Drawing, Species }
-import ./tank { Tank }
+import ./tank { Rest, Tank }
 
-const steps_a_second = 24
+pub type Speed = Int where 2 <= it <= 60
 
 pub var tank = Tank(Frozen.of(Mesh.full_size()), 8)
 pub var keeper = Keeper()
@@ -17,8 +17,34 @@ var surveyed_edition = 0
 // How far the clock has gone toward the next step, from 0 to 1.
 pub var moment = 0.0
 
+// The show flashes, so it waits for Play on a device that asks for less motion.
+pub var is_playing = not Window.matches_media("(prefers-reduced-motion: reduce)")
+pub var steps_a_second: Speed = 24
+pub var is_seeding = true
+
+// This goes up at each spark, which changes the picture even while the clock is stopped.
+pub var sparks = 0
+
+pub fn toggle_playing() { @is_playing = not @is_playing }
+
+pub fn set_speed(speed: Speed) { @steps_a_second = speed }
+
+pub fn set_seeding(is_on: Bool) { @is_seeding = is_on }
+
+pub fn set_rest(rest: Rest) {
+  @tank.set_rest(rest)
+  survey()
+}
+
+pub fn step_once() {
+  @is_playing = false
+  @moment = 0.0
+  step()
+}
+
 pub fn advance(seconds: F64) {
-  @moment += seconds * F64(steps_a_second)
+  if not @is_playing { return }
+  @moment += seconds * F64(@steps_a_second)
   while @moment >= 1.0 {
     @moment -= 1.0
     step()
@@ -29,7 +55,7 @@ fn step() {
   @tank.step()
 
   // The keeper stands back while a stroke is being drawn.
-  if @surveyed_edition == @edition { @keeper.tend(edit @tank) }
+  if @is_seeding and @surveyed_edition == @edition { @keeper.tend(edit @tank) }
 }
 
 // Call `survey` when the whole stroke has been painted.
@@ -58,5 +84,6 @@ pub fn spark_near(point: Point, reach: F64) -> Bool {
   microbes = @tank.mesh.within(point, reach).filter(cell => @tank.is_painted(cell))
   cell = @tank.mesh.nearest(microbes, point) else return false
   @tank.spark(cell)
+  @sparks += 1
   true
 }

@@ -5,15 +5,18 @@ import ./picture { Picture }
 import ./show
 import ./studio
 
-fn animate(canvas: HTMLCanvasElement) {
-  var picture = Picture(canvas), drawn_edition = -1, last_frame = await Window.next_frame()
-  loop {
-    if picture.fit() or drawn_edition != show.edition {
-      picture.redraw_backdrop(show.tank)
-      drawn_edition = show.edition
-    }
+// All that the light depends on. While this stays the same, there's no need to draw a frame.
+live light = (show.tank.now, show.moment, show.sparks, show.tank.recovery())
 
-    picture.draw(show.tank, show.moment)
+fn animate(canvas: HTMLCanvasElement) {
+  var picture = Picture(canvas), drawn_edition = -1, drawn_light = @light
+  var last_frame = await Window.next_frame()
+  loop {
+    is_stale = picture.fit() or drawn_edition != show.edition
+    if is_stale { picture.redraw_backdrop(show.tank) }
+    if is_stale or drawn_light != @light { picture.draw(show.tank, show.moment) }
+    drawn_edition = show.edition
+    drawn_light = @light
     now = await Window.next_frame()
 
     // A hidden tab gets no frames, so a long gap counts as a short one.

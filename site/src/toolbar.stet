@@ -1,6 +1,7 @@
 // The controls under the tank.
 import icons { Icon }
 import ./brush { Brush }
+import ./playback { Playback }
 import ./species { Species }
 import ./studio
 
@@ -36,6 +37,7 @@ pub view Toolbar() {
         ></button>
       }
     </div>
+    <Playback/>
     <div class="tools" role="group" aria-label="Changes">
       <button
         class="ghost icon"

@@ -1,0 +1,85 @@
+// The controls for the clock, and for how the microbes behave.
+import icons { Icon }
+import widgets/floating
+import widgets/menus
+import ./show { Speed }
+import ./tank { Rest, longest_rest, shortest_rest }
+
+pub view Playback() {
+  live play_label = if show.is_playing { "Pause" } else { "Play" }
+
+  <div class="tools" role="group" aria-label="Playback">
+    <button
+      class="ghost icon"
+      aria-label={@play_label}
+      data-tip={@play_label}
+      on.click={show.toggle_playing()}
+    >
+      <Icon name={if show.is_playing { icons.pause } else { icons.play }}/>
+    </button>
+    <button
+      class="ghost icon"
+      aria-label="One step"
+      data-tip="One step"
+      on.click={show.step_once()}
+    >
+      <Icon name={icons.step_forward}/>
+    </button>
+    <button
+      class="ghost icon"
+      aria-label="Hush"
+      data-tip="Put out all the light"
+      on.click={show.hush()}
+    >
+      <Icon name={icons.moon}/>
+    </button>
+    <menus.Popover
+      class="ghost"
+      aria-label="Tune"
+      popup_label="Tuning"
+      placement={floating.Placement { side: :top, align: :center }}
+    >
+      view label() {
+        <Icon name={icons.sliders_horizontal}/><span class="word">"Tune"</span>
+      }
+      <Tuning/>
+    </menus.Popover>
+  </div>
+}
+
+view Tuning() {
+  <div class="stack tuning">
+    <label>
+      <span>"Rest" <output>"{show.tank.rest} steps"</output></span>
+      <input
+        type="range"
+        aria-label="Rest"
+        min={shortest_rest}
+        max={longest_rest}
+        value={show.tank.rest}
+        on.input={show.set_rest(value)}
+      />
+      <small>"A loop needs at least {show.tank.recovery() + 1} steps to keep a pulse."</small>
+    </label>
+    <label>
+      <span>"Speed" <output>"{show.steps_a_second} steps a second"</output></span>
+      <input
+        type="range"
+        aria-label="Speed"
+        min="2"
+        max="60"
+        value={show.steps_a_second}
+        on.input={show.set_speed(value)}
+      />
+    </label>
+    <label>
+      <input
+        type="checkbox"
+        role="switch"
+        checked={show.is_seeding}
+        on.change={show.set_seeding(checked)}
+      />
+      "Start pulses and spirals for me"
+    </label>
+  </div>
+}
