@@ -8,7 +8,7 @@ body { margin: 0; background: #01040a }
 
 main {
   display: grid;
-  grid-template-rows: auto minmax(0, 1fr) auto;
+  grid-template-rows: auto minmax(0, 1fr) auto auto;
   grid-template-columns: minmax(0, 1fr);
   gap: 10px;
   height: 100dvh;
@@ -96,3 +96,35 @@ canvas { position: absolute; inset: 0; width: 100%; height: 100%; touch-action: 
 
 .tuning span { display: flex; justify-content: space-between }
 .tuning output { color: var(--primary-text); font-weight: normal; font-variant-numeric: tabular-nums }
+
+.length {
+  fill: #bfe9f2;
+  font-size: 2.6px;
+  text-anchor: middle;
+  dominant-baseline: central;
+  transform-box: fill-box;
+  transform-origin: center;
+}
+
+.length.short { fill: #ffb36b }
+
+@container (orientation: portrait) {
+  .length { font-size: 3.8px; rotate: -90deg }
+}
+
+/* Its height is fixed, so that the tank doesn't change size when the words do. */
+.caption {
+  display: flex;
+  align-items: center;
+  justify-content: center;
+  gap: 0 24px;
+  height: 1.5em;
+  font-size: 14px;
+  line-height: 1.25;
+}
+
+.remark { margin: 0; color: #b4cfdc }
+
+.census { display: flex; flex: none; gap: 14px; margin: 0; padding: 0; list-style: none; color: #5fe3d8 }
+.census li { margin: 0; font-variant-numeric: tabular-nums }
+.census:empty { display: none }

@@ -1,5 +1,6 @@
 import widgets/floating
 import widgets/tooltips
+import ./caption { Caption }
 import ./tank_view { TankView }
 import ./toolbar { Toolbar }
 
@@ -7,6 +8,7 @@ view Page() {
   <main class="dark">
     <header><h1>"Living Lines of Light"</h1></header>
     <TankView/>
+    <Caption/>
     <Toolbar/>
     <tooltips.Tooltips placement={floating.Placement { side: :top, align: :center }}/>
   </main>

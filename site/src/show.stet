@@ -21,6 +21,7 @@ pub var moment = 0.0
 pub var is_playing = not Window.matches_media("(prefers-reduced-motion: reduce)")
 pub var steps_a_second: Speed = 24
 pub var is_seeding = true
+pub var shows_lengths = false
 
 // This goes up at each spark, which changes the picture even while the clock is stopped.
 pub var sparks = 0
@@ -30,6 +31,8 @@ pub fn toggle_playing() { @is_playing = not @is_playing }
 pub fn set_speed(speed: Speed) { @steps_a_second = speed }
 
 pub fn set_seeding(is_on: Bool) { @is_seeding = is_on }
+
+pub fn show_lengths(is_on: Bool) { @shows_lengths = is_on }
 
 pub fn set_rest(rest: Rest) {
   @tank.set_rest(rest)

@@ -2,12 +2,15 @@
 import extra/undo
 import ./brush { Brush }
 import ./point { Point }
+import ./remarks
 import ./scenes { Scene }
 import ./show
 import ./species { Drawing, Species }
 
 pub var brush = Brush.thread
 pub var species = Species.lagoon
+
+pub var remark: Text = remarks.welcome
 
 pub var history = undo.History<Drawing>.new(max_steps: 100)
 
@@ -33,20 +36,28 @@ pub fn draw(from: Point, to: Point) {
 
 pub fn end_stroke() {
   before = @before_stroke.take() else return
+  earlier_survey = copy show.keeper.survey
   show.survey()
+  @remark = remarks.on_stroke(earlier_survey, show.keeper.survey, show.tank.recovery(), @brush == :eraser)
   record_change(before)
 }
 
 // A tap sparks a microbe within reach. With a broad tool, there's also a use for a single dab.
 pub fn tap(point: Point, reach: F64) {
-  if @brush != :eraser and show.spark_near(point, reach) { return }
-  if @brush is :eraser | :patch {
+  if @brush != :eraser and show.spark_near(point, reach) {
+    @remark = remarks.tapped
+  } else if @brush is :eraser | :patch {
     draw(point, point)
     end_stroke()
+  } else {
+    @remark = remarks.missed
   }
 }
 
-pub fn clear() { replace_drawing(List.filled(show.tank.cells.size, none)) }
+pub fn clear() {
+  replace_drawing(List.filled(show.tank.cells.size, none))
+  @remark = remarks.empty_tank
+}
 
 fn replace_drawing(drawing: Drawing) {
   end_stroke()
@@ -63,11 +74,16 @@ fn record_change(before: Drawing) {
 pub fn undo_change() {
   end_stroke()
   var drawing = show.tank.drawing()
-  if @history.undo(edit drawing) { show.repaint(drawing) }
+  if @history.undo(edit drawing) { restore(drawing) }
 }
 
 pub fn redo_change() {
   end_stroke()
   var drawing = show.tank.drawing()
-  if @history.redo(edit drawing) { show.repaint(drawing) }
+  if @history.redo(edit drawing) { restore(drawing) }
+}
+
+fn restore(drawing: Drawing) {
+  show.repaint(drawing)
+  @remark = remarks.welcome
 }

@@ -39,6 +39,7 @@ pub view TankView() {
         on.pointerleave={hand.leave()}
       ></canvas>
       <svg class="marks" viewBox="0 0 196 112" aria-hidden="true">
+        if show.shows_lengths { <Lengths/> }
         if hand.ripple is some(ripple) {
           <circle class="ripple" key={ripple.number} cx={ripple.point.x} cy={ripple.point.y} r="6"/>
         }
@@ -48,4 +49,14 @@ pub view TankView() {
       </svg>
     </div>
   </div>
+}
+
+// Writes in each loop how many steps it takes.
+view Lengths() {
+  for i, site in show.keeper.survey.loops key i {
+    <text class="length" x={site.center.x} y={site.center.y}>{site.steps()}</text>
+  }
+  for i, short in show.keeper.survey.short_loops key i {
+    <text class="length short" x={short.center.x} y={short.center.y}>{short.steps}</text>
+  }
 }
