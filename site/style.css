@@ -16,6 +16,18 @@ main {
   background: #01040a;
 }
 
+.masthead { display: flex; align-items: center; gap: 2px }
+
+h1 {
+  margin: 0 auto 0 4px;
+  font: italic 400 clamp(18px, 4.8vw, 26px) / 1.3 "Iowan Old Style", Palatino, Georgia, serif;
+  letter-spacing: 0.01em;
+  white-space: nowrap;
+  color: transparent;
+  background: linear-gradient(90deg, #7ffff0, #7db8ff 55%, #dc9bff) text;
+  filter: drop-shadow(0 0 10px #35c6e866);
+}
+
 /* The tank is as large as the stage allows, and stands on end if that's taller than it's wide. */
 .stage { container-type: size; display: grid; place-items: center }
 
@@ -75,7 +87,7 @@ canvas { position: absolute; inset: 0; width: 100%; height: 100%; touch-action: 
   background: #061019;
 }
 
-.tools .ghost[aria-pressed="true"] { background: #12384a; color: #d9fffb }
+.ghost[aria-pressed="true"], .ghost.on { background: #12384a; color: #d9fffb }
 
 .nib { border-radius: 50%; background: currentColor; aspect-ratio: 1 }
 .nib-thread { width: 4px; margin: 6px }

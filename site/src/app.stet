@@ -1,12 +1,13 @@
 import widgets/floating
 import widgets/tooltips
 import ./caption { Caption }
+import ./header { Header }
 import ./tank_view { TankView }
 import ./toolbar { Toolbar }
 
 view Page() {
   <main class="dark">
-    <header><h1>"Living Lines of Light"</h1></header>
+    <Header/>
     <TankView/>
     <Caption/>
     <Toolbar/>

@@ -1,9 +1,7 @@
 import test_tabs { BrowserTab, css, wait }
-import ./visitor { draw_square, open_empty_page, open_page, sight_at, stroke, tap }
+import ./visitor { draw_square, figures, open_empty_page, open_page, sight_at, stroke, tap }
 
 with test_tabs
-
-fn figures(tab: BrowserTab) -> List<Text> { tab.texts(css(".census li")) }
 
 fn remark(tab: BrowserTab) -> Text { tab.texts(css(".remark")).join("") }
 

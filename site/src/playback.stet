@@ -2,8 +2,9 @@
 import icons { Icon }
 import widgets/floating
 import widgets/menus
-import ./show { Speed }
-import ./tank { Rest, longest_rest, shortest_rest }
+import ./show
+import ./studio
+import ./tank { longest_rest, shortest_rest }
 
 pub view Playback() {
   live play_label = if show.is_playing { "Pause" } else { "Play" }
@@ -57,7 +58,7 @@ view Tuning() {
         min={shortest_rest}
         max={longest_rest}
         value={show.tank.rest}
-        on.input={show.set_rest(value)}
+        on.input={studio.set_rest(value)}
       />
       <small>"A loop needs at least {show.tank.recovery() + 1} steps to keep a pulse."</small>
     </label>

@@ -7,6 +7,10 @@ pub const empty_tank = "The tank is empty. Try a circle, and then some branches 
 pub const tapped = "A rested microbe flashes at a tap. Its light splits at forks, and cancels where it meets more."
 pub const missed = "Nothing lives there yet. Drag to paint some microbes."
 
+pub fn on_rest(recovery: Int) -> Text {
+  "With its flash, a microbe now takes {recovery} steps to recover. A loop has to take longer."
+}
+
 // What a stroke has brought about, going by the surveys from before and after it.
 pub fn on_stroke(before: Survey, after: Survey, recovery: Int, is_erasing: Bool) -> Text {
   if after.patches.size > before.patches.size { return "That patch is broad enough for a spiral." }

@@ -1,5 +1,7 @@
 // The tools, and all that a person can do to the drawing.
 import extra/undo
+import ./symmetry { Symmetry }
+import ./tank { Rest }
 import ./brush { Brush }
 import ./point { Point }
 import ./remarks
@@ -9,6 +11,7 @@ import ./species { Drawing, Species }
 
 pub var brush = Brush.thread
 pub var species = Species.lagoon
+pub var symmetry = Symmetry.single
 
 pub var remark: Text = remarks.welcome
 
@@ -27,18 +30,31 @@ pub fn choose_species(species: Species) {
   if @brush == :eraser { @brush = :thread }
 }
 
+pub fn choose_symmetry(symmetry: Symmetry) { @symmetry = symmetry }
+
+pub fn set_rest(rest: Rest) {
+  end_stroke()
+  show.set_rest(rest)
+  @remark = remarks.on_rest(show.tank.recovery())
+}
+
 // Adds a piece to the stroke that's being drawn, or begins one.
 pub fn draw(from: Point, to: Point) {
   if @before_stroke is none { @before_stroke = show.tank.drawing() }
   paint = if @brush == :eraser { none } else { some(@species) }
-  show.paint(@brush.cells_under(show.tank.mesh.value, from, to), paint)
+  center = show.tank.mesh.center()
+  ends = @symmetry.copies(to, center)
+  for i, start in @symmetry.copies(from, center) {
+    show.paint(@brush.cells_under(show.tank.mesh.value, start, ends[i]), paint)
+  }
 }
 
 pub fn end_stroke() {
   before = @before_stroke.take() else return
   earlier_survey = copy show.keeper.survey
   show.survey()
-  @remark = remarks.on_stroke(earlier_survey, show.keeper.survey, show.tank.recovery(), @brush == :eraser)
+  @remark =
+    remarks.on_stroke(earlier_survey, show.keeper.survey, show.tank.recovery(), @brush == :eraser)
   record_change(before)
 }
 
@@ -57,6 +73,11 @@ pub fn tap(point: Point, reach: F64) {
 pub fn clear() {
   replace_drawing(List.filled(show.tank.cells.size, none))
   @remark = remarks.empty_tank
+}
+
+pub fn open_scene(scene: Scene) {
+  replace_drawing(scene.drawing(show.tank.mesh.value))
+  @remark = scene.remark
 }
 
 fn replace_drawing(drawing: Drawing) {

@@ -44,7 +44,9 @@ pub view TankView() {
           <circle class="ripple" key={ripple.number} cx={ripple.point.x} cy={ripple.point.y} r="6"/>
         }
         if hand.hover is some(point) {
-          <circle class="outline" cx={point.x} cy={point.y} r={max(studio.brush.radius, 0.8)}/>
+          for i, place in studio.symmetry.copies(point, show.tank.mesh.center()) key i {
+            <circle class="outline" cx={place.x} cy={place.y} r={max(studio.brush.radius, 0.8)}/>
+          }
         }
       </svg>
     </div>

@@ -1,5 +1,7 @@
 // The controls under the tank.
+import ./symmetry { Symmetry }
 import icons { Icon }
+import widgets/menus
 import ./brush { Brush }
 import ./playback { Playback }
 import ./species { Species }
@@ -24,6 +26,7 @@ pub view Toolbar() {
           <span class="word">{brush.label}</span>
         </button>
       }
+      <SymmetryMenu/>
     </div>
     <div class="tools" role="group" aria-label="Species">
       for species in Species.all {
@@ -62,6 +65,15 @@ pub view Toolbar() {
       </button>
     </div>
   </footer>
+}
+
+view SymmetryMenu() {
+  <menus.Menu class="ghost icon" class.on={studio.symmetry != :single} aria-label="Symmetry" data-tip="Symmetry">
+    view label() { <Icon name={icons.snowflake}/> }
+    for symmetry in Symmetry.all {
+      <menus.RadioItem checked={symmetry == studio.symmetry} on.click={studio.choose_symmetry(symmetry)}>{symmetry.label}</menus.RadioItem>
+    }
+  </menus.Menu>
 }
 
 table purpose_of(brush: Brush) -> Str {

@@ -80,3 +80,6 @@ pub fn tap(tab: BrowserTab, x: F64, y: F64) { stroke(tab, [(x, y)]) }
 pub fn draw_square(tab: BrowserTab, x: F64, y: F64, side: F64) {
   stroke(tab, [(x, y), (x + side, y), (x + side, y + side), (x, y + side), (x, y)])
 }
+
+// The figures under the tank.
+pub fn figures(tab: BrowserTab) -> List<Text> { tab.texts(css(".census li")) }

@@ -1,0 +1,17 @@
+// The title, and the controls that are about the whole picture.
+import ./scenes { Scene }
+import ./studio
+import icons { Icon }
+import widgets/menus
+
+pub view Header() {
+  <header class="masthead">
+    <h1>"Living Lines of Light"</h1>
+    <menus.Menu class="ghost" aria-label="Scenes">
+      view label() { <Icon name={icons.sparkles}/><span class="word">"Scenes"</span> }
+      for scene in Scene.all {
+        <menus.MenuItem on.click={studio.open_scene(scene)}>{scene.label}</menus.MenuItem>
+      }
+    </menus.Menu>
+  </header>
+}
