@@ -1,4 +1,5 @@
 import widgets/floating
+import widgets/toasts
 import widgets/tooltips
 import ./caption { Caption }
 import ./header { Header }
@@ -11,6 +12,7 @@ view Page() {
     <TankView/>
     <Caption/>
     <Toolbar/>
+    <toasts.ToastList/>
     <tooltips.Tooltips placement={floating.Placement { side: :top, align: :center }}/>
   </main>
 }

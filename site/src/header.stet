@@ -1,4 +1,5 @@
 // The title, and the controls that are about the whole picture.
+import ./keepsake
 import ./scenes { Scene }
 import ./studio
 import icons { Icon }
@@ -12,6 +13,11 @@ pub view Header() {
       for scene in Scene.all {
         <menus.MenuItem on.click={studio.open_scene(scene)}>{scene.label}</menus.MenuItem>
       }
+    </menus.Menu>
+    <menus.Menu class="ghost" aria-label="Share">
+      view label() { <Icon name={icons.share_2}/><span class="word">"Share"</span> }
+      <menus.MenuItem on.click={keepsake.copy_link()}>"Copy a link"</menus.MenuItem>
+      <menus.MenuItem on.click={keepsake.download_picture()}>"Save a picture"</menus.MenuItem>
     </menus.Menu>
   </header>
 }

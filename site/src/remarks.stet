@@ -5,6 +5,7 @@ import ./tank { Tank }
 pub const welcome = "Drag to paint microbes, and tap to spark them. Close a loop and it keeps its light."
 pub const empty_tank = "The tank is empty. Try a circle, and then some branches growing out of it."
 pub const tapped = "A rested microbe flashes at a tap. Its light splits at forks, and cancels where it meets more."
+pub const shared = "This drawing came in a link. If you change it, it takes the place of your own."
 pub const missed = "Nothing lives there yet. Drag to paint some microbes."
 
 pub fn on_rest(recovery: Int) -> Text {

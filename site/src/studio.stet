@@ -3,10 +3,12 @@ import extra/undo
 import ./symmetry { Symmetry }
 import ./tank { Rest }
 import ./brush { Brush }
+import ./keepsake
 import ./point { Point }
 import ./remarks
 import ./scenes { Scene }
 import ./show
+import ./snapshot { Snapshot }
 import ./species { Drawing, Species }
 
 pub var brush = Brush.thread
@@ -20,7 +22,23 @@ pub var history = undo.History<Drawing>.new(max_steps: 100)
 // While a stroke is being drawn, this is the drawing as it was before.
 var before_stroke: Drawing? = none
 
-task open { show.repaint(Scene.jellyfish.drawing(show.tank.mesh.value)) }
+// Begins again from a saved drawing, with nothing to undo.
+pub fn start_from(snapshot: Snapshot) {
+  @before_stroke = none
+  @history.clear()
+  show.repaint(snapshot.drawing)
+  if snapshot.rest != show.tank.rest { show.set_rest(snapshot.rest) }
+}
+
+// Shows a drawing from a link. Undo brings back the visitor's own.
+pub fn open_shared(snapshot: Snapshot) {
+  end_stroke()
+  @history.record(show.tank.drawing())
+  show.hush()
+  show.repaint(snapshot.drawing)
+  show.set_rest(snapshot.rest)
+  @remark = remarks.shared
+}
 
 pub fn choose_brush(brush: Brush) { @brush = brush }
 
@@ -36,6 +54,7 @@ pub fn set_rest(rest: Rest) {
   end_stroke()
   show.set_rest(rest)
   @remark = remarks.on_rest(show.tank.recovery())
+  keepsake.save()
 }
 
 // Adds a piece to the stroke that's being drawn, or begins one.
@@ -89,7 +108,9 @@ fn replace_drawing(drawing: Drawing) {
 }
 
 fn record_change(before: Drawing) {
-  if before != show.tank.drawing() { @history.record(before) }
+  if before == show.tank.drawing() { return }
+  @history.record(before)
+  keepsake.save()
 }
 
 pub fn undo_change() {
@@ -107,4 +128,5 @@ pub fn redo_change() {
 fn restore(drawing: Drawing) {
   show.repaint(drawing)
   @remark = remarks.welcome
+  keepsake.save()
 }

@@ -29,6 +29,7 @@ pub view TankView() {
   <div class="stage">
     <div class="tank">
       <canvas
+        id="tank"
         role="img"
         aria-label="The tank"
         on.mount={await animate(element)}

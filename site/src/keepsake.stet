@@ -1,0 +1,74 @@
+// Keeps the drawing in the browser, and lets it leave as a link or a picture.
+import browser
+import router
+import storage
+import widgets/toasts
+import ./scenes { Scene }
+import ./show
+import ./snapshot { Snapshot }
+import ./studio
+
+const link_prefix = "tank="
+
+live saved = storage.slot("drawing", "", on.outside_change: follow_other_tab())
+
+fn decode(text: Str) -> Snapshot? { Snapshot.decode(text, show.tank.cells.size) }
+
+fn encode() -> Text {
+  Snapshot { rest: show.tank.rest, drawing: show.tank.drawing() }.encode()
+}
+
+task open_saved { studio.start_from(decode(@saved.value) else first_scene()) }
+
+fn first_scene() -> Snapshot {
+  Snapshot { rest: show.tank.rest, drawing: Scene.jellyfish.drawing(show.tank.mesh.value) }
+}
+
+// A link's drawing isn't saved over the visitor's own until they change it.
+task open_link {
+  restart on router.url
+
+  fragment = router.fragment()
+  text = fragment.strip_prefix(link_prefix) else return
+  if decode(text) is some(snapshot) {
+    studio.open_shared(snapshot)
+  } else {
+    toasts.show("That link's drawing couldn't be read. It may have been cut short.", kind: :warning)
+  }
+}
+
+fn is_showing_link() -> Bool { router.fragment().starts_with(link_prefix) }
+
+fn follow_other_tab() {
+  if not is_showing_link() and decode(@saved.value) is some(snapshot) {
+    studio.start_from(snapshot)
+  }
+}
+
+pub fn save() {
+  @saved.set(encode())
+
+  // Otherwise a reload would bring back the link's drawing in place of this one.
+  if is_showing_link() { router.replace("/") }
+}
+
+pub action copy_link() {
+  skip if running
+
+  page = "{window.location.origin}{window.location.pathname}"
+  if await Clipboard.write("{page}#{link_prefix}{encode()}") {
+    toasts.show("Copied a link that holds the whole drawing.", kind: :success)
+  } else {
+    toasts.show("This browser wouldn't copy the link.", kind: :error)
+  }
+}
+
+pub action download_picture() {
+  skip if running
+
+  canvas = document.element("canvas#tank")
+  still = OffscreenCanvas(canvas.width, canvas.height)
+  pen = still.get_context("2d") else panic("a new canvas has a 2D context")
+  pen.draw_image(canvas, 0, 0)
+  Files.download(File([await still.convert_to_blob()], "living-lines.png", type: "image/png"))
+}
