@@ -11,3 +11,12 @@ test "the page opens on a scene that lights up by itself" {
   // This is the top of the large bubble.
   expect watch(tab, 30.0, 11.0, 5) == Set.of([Sight.microbe, :light])
 }
+
+test "the sound is off until it's asked for, and the show goes on while it plays" {
+  set_time_limit(2m)
+  tab = open_page()
+  expect tab.attribute("Sound", "aria-pressed") == "false"
+  tab.click("Sound")
+  expect tab.attribute("Sound", "aria-pressed") == "true"
+  expect watch(tab, 30.0, 11.0, 5).has(:light)
+}

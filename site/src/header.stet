@@ -1,6 +1,7 @@
 // The title, and the controls that are about the whole picture.
 import ./keepsake
 import ./scenes { Scene }
+import ./speaker
 import ./studio
 import icons { Icon }
 import widgets/menus
@@ -14,6 +15,9 @@ pub view Header() {
         <menus.MenuItem on.click={studio.open_scene(scene)}>{scene.label}</menus.MenuItem>
       }
     </menus.Menu>
+    <button class="ghost" aria-label="Sound" aria-pressed={speaker.is_on} on.click={speaker.toggle()}>
+      <Icon name={if speaker.is_on { icons.volume_2 } else { icons.volume_x }}/><span class="word">"Sound"</span>
+    </button>
     <menus.Menu class="ghost" aria-label="Share">
       view label() { <Icon name={icons.share_2}/><span class="word">"Share"</span> }
       <menus.MenuItem on.click={keepsake.copy_link()}>"Copy a link"</menus.MenuItem>

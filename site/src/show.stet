@@ -1,7 +1,9 @@
 // The living tank, and the clock that drives it.
 import ./keeper { Keeper }
 import ./mesh { Mesh }
+import ./music
 import ./point { Point }
+import ./speaker
 import ./species { Drawing, Species }
 import ./tank { Rest, Tank }
 
@@ -59,6 +61,9 @@ fn step() {
 
   // The keeper stands back while a stroke is being drawn.
   if @is_seeding and @surveyed_edition == @edition { @keeper.tend(edit @tank) }
+  if speaker.is_on {
+    for note in music.notes_now(@keeper.survey, @tank) { speaker.play(note) }
+  }
 }
 
 // Call `survey` when the whole stroke has been painted.
