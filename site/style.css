@@ -40,6 +40,8 @@ h1 {
   box-shadow: 0 0 0 1px #14303f, 0 0 70px -10px #0a2a3d;
 }
 
+.tank:has(:focus-visible) { outline: 1px solid #2fe0d480 }
+
 @container (orientation: portrait) {
   .tank { width: min(100cqw, 100cqh / 1.75); aspect-ratio: 4 / 7 }
 }
@@ -140,3 +142,12 @@ canvas { position: absolute; inset: 0; width: 100%; height: 100%; touch-action: 
 .census { display: flex; flex: none; gap: 14px; margin: 0; padding: 0; list-style: none; color: #5fe3d8 }
 .census li { margin: 0; font-variant-numeric: tabular-nums }
 .census:empty { display: none }
+
+.help { width: min(760px, 100vw - 24px); max-width: none }
+.help header { display: flex; align-items: center; justify-content: space-between }
+.help .columns { --column-width: 200px; --gap: 36px }
+.help h3 { margin: 14px 0 4px; font-size: 15px; color: var(--primary-text) }
+.help p { margin: 0 }
+.help .muted { margin-top: 10px; font-size: 13px }
+
+@media (hover: none) { .help .keys { display: none } }

@@ -1,16 +1,20 @@
-// Turns a mouse, a pen or a finger into strokes and taps.
+// Turns a mouse, a pen, a finger or the keys into strokes and taps.
+import browser
 import extra/gestures
 import ./point { Point }
 import ./screen { Screen }
 import ./show
 import ./studio
 
-// A tap finds a microbe that's within this many pixels.
-const tap_reach = 18.0
+// A tap finds a microbe that's within this many pixels, and so a stroke's end finds its start.
+const reach_pixels = 18.0
+
+// How far an arrow key moves the brush, in the tank's units.
+const key_stride = 3.0
 
 // The one pointer that's followed, and where its stroke has got to. Any other is ignored until this
 // one lifts, so a resting palm doesn't scribble.
-data Grip { id: Int, point: Point }
+data Grip { id: Int, start: Point, point: Point, farthest: F64 = 0.0 }
 
 var grip: Grip? = none
 var pointers = gestures.Pointers.new()
@@ -25,16 +29,19 @@ pub var ripple: Ripple? = none
 
 fn screen_of(event: PointerEvent) -> Screen { Screen { width: event.width, height: event.height } }
 
-// A stroke that leaves the tank runs along its side, so a loop that spills over is still closed.
 fn point_of(event: PointerEvent) -> Point {
+  kept_inside(screen_of(event).to_tank(show.tank.mesh.value, Point { x: event.x, y: event.y }))
+}
+
+// A stroke that leaves the tank runs along its side, so a loop that spills over is still closed.
+fn kept_inside(point: Point) -> Point {
   mesh = show.tank.mesh
-  point = screen_of(event).to_tank(mesh.value, Point { x: event.x, y: event.y })
   Point { x: point.x.clamp(0.5, mesh.width - 0.5), y: point.y.clamp(0.5, mesh.height - 0.5) }
 }
 
 pub fn press(event: PointerEvent) {
   if event.button != 0 or (@grip is some(held) and held.id != event.id) { return }
-  @grip = Grip { id: event.id, point: point_of(event) }
+  @grip = Grip { id: event.id, start: point_of(event), point: point_of(event) }
   @pointers.press(event)
 }
 
@@ -42,16 +49,25 @@ pub fn move(event: PointerEvent) {
   @hover = if event.touch { none } else { point_of(event) }
   held = @grip else return
   if held.id != event.id or @pointers.move(event) is none { return }
-  studio.draw(held.point, point_of(event))
-  @grip = Grip { id: event.id, point: point_of(event) }
+  point = point_of(event)
+  studio.draw(held.point, point)
+  @grip = Grip { ..held, point, farthest: max(held.farthest, held.start.distance(point)) }
 }
 
 pub fn lift(event: PointerEvent) {
-  if @grip?.id != event.id { return }
+  held = @grip else return
+  if held.id != event.id { return }
   @grip = none
-  if not @pointers.lift(event) { return studio.end_stroke() }
-  @ripple = Ripple { number: (@ripple?.number else 0) + 1, point: point_of(event) }
-  studio.tap(point_of(event), tap_reach / screen_of(event).scale(show.tank.mesh.value))
+  reach = reach_pixels / screen_of(event).scale(show.tank.mesh.value)
+  if @pointers.lift(event) { return tap_with_ripple(point_of(event), reach) }
+  has_come_back = held.point.distance(held.start) < reach and held.farthest > 2.0 * reach
+  if has_come_back { studio.close_gap(held.point, held.start) }
+  studio.end_stroke()
+}
+
+fn tap_with_ripple(point: Point, reach: F64) {
+  @ripple = Ripple { number: (@ripple?.number else 0) + 1, point }
+  studio.tap(point, reach)
 }
 
 // An interrupted stroke is kept as far as it got.
@@ -63,3 +79,41 @@ pub fn cancel(event: PointerEvent) {
 }
 
 pub fn leave() { @hover = none }
+
+// The arrow keys move the brush, and draw with it while Shift is held. Enter taps.
+pub fn press_key(event: KeyEvent) {
+  if event.ctrl or event.meta or event.alt { return }
+  from = @hover else show.tank.mesh.center()
+  if event.key == "Enter" {
+    studio.end_stroke()
+    return tap_with_ripple(from, key_stride)
+  }
+
+  arrow = arrow_of(event.key) else return
+  event.prevent_default()
+  to = kept_inside(from + screen_of_canvas().to_tank_direction(arrow) * key_stride)
+  if event.shift { studio.draw(from, to) } else { studio.end_stroke() }
+  @hover = to
+}
+
+pub fn release_key(event: KeyEvent) {
+  if event.key == "Shift" { let_go() }
+}
+
+// Ends a stroke that the keys were drawing.
+pub fn let_go() {
+  if @grip is none { studio.end_stroke() }
+}
+
+fn screen_of_canvas() -> Screen {
+  box = document.element("canvas#tank").get_bounding_client_rect()
+  Screen { width: box.width, height: box.height }
+}
+
+table arrow_of(key: Str) -> Point? {
+  "ArrowLeft"  => Point { x: -1.0 }
+  "ArrowRight" => Point { x: 1.0 }
+  "ArrowUp"    => Point { y: -1.0 }
+  "ArrowDown"  => Point { y: 1.0 }
+  else         => none
+}

@@ -1,5 +1,5 @@
 import ./visitor {
-  canvas, color_near, draw_square, open_empty_page, point_at, sight_at, stroke, tap, watch,
+  canvas, color_near, draw_square, figures, open_empty_page, point_at, sight_at, stroke, tap, watch,
 }
 import test_tabs { wait }
 
@@ -100,4 +100,13 @@ test "on an upright screen, a stroke appears under the pointer" {
   width = tab.bounding_box(canvas()).width
   expect tab.color_at(canvas(), 80.0, 120.0).g > 45
   expect tab.color_at(canvas(), width - 80.0, 120.0).g < 45
+}
+
+test "a stroke that ends just short of its start is closed, but a wide gap is left" {
+  set_time_limit(2m)
+  tab = open_empty_page()
+  stroke(tab, [(20.0, 20.0), (50.0, 20.0), (50.0, 50.0), (20.0, 50.0), (20.0, 27.0)])
+  expect figures(tab).is_empty()
+  stroke(tab, [(70.0, 20.0), (100.0, 20.0), (100.0, 50.0), (70.0, 50.0), (70.0, 23.3)])
+  expect figures(tab) == ["1 loop circling"]
 }

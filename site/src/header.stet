@@ -1,27 +1,41 @@
 // The title, and the controls that are about the whole picture.
+import icons { Icon }
+import widgets/menus
+import ./commands
 import ./keepsake
 import ./scenes { Scene }
 import ./speaker
 import ./studio
-import icons { Icon }
-import widgets/menus
 
 pub view Header() {
   <header class="masthead">
     <h1>"Living Lines of Light"</h1>
     <menus.Menu class="ghost" aria-label="Scenes">
-      view label() { <Icon name={icons.sparkles}/><span class="word">"Scenes"</span> }
+      view label() {
+        <Icon name={icons.sparkles}/><span class="word">"Scenes"</span>
+      }
       for scene in Scene.all {
         <menus.MenuItem on.click={studio.open_scene(scene)}>{scene.label}</menus.MenuItem>
       }
     </menus.Menu>
-    <button class="ghost" aria-label="Sound" aria-pressed={speaker.is_on} on.click={speaker.toggle()}>
-      <Icon name={if speaker.is_on { icons.volume_2 } else { icons.volume_x }}/><span class="word">"Sound"</span>
+    <button
+      class="ghost"
+      aria-label="Sound"
+      aria-pressed={speaker.is_on}
+      on.click={speaker.toggle()}
+    >
+      <Icon name={if speaker.is_on { icons.volume_2 } else { icons.volume_x }}/>
+      <span class="word">"Sound"</span>
     </button>
     <menus.Menu class="ghost" aria-label="Share">
-      view label() { <Icon name={icons.share_2}/><span class="word">"Share"</span> }
+      view label() {
+        <Icon name={icons.share_2}/><span class="word">"Share"</span>
+      }
       <menus.MenuItem on.click={keepsake.copy_link()}>"Copy a link"</menus.MenuItem>
       <menus.MenuItem on.click={keepsake.download_picture()}>"Save a picture"</menus.MenuItem>
     </menus.Menu>
+    <button class="ghost" aria-label="How it works" on.click={commands.show_help(true)}>
+      <Icon name={icons.info}/><span class="word">"How it works"</span>
+    </button>
   </header>
 }

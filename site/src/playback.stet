@@ -83,7 +83,12 @@ view Tuning() {
       "Start pulses and spirals for me"
     </label>
     <label>
-      <input type="checkbox" role="switch" checked={show.shows_lengths} on.change={show.show_lengths(checked)}/>
+      <input
+        type="checkbox"
+        role="switch"
+        checked={show.shows_lengths}
+        on.change={show.show_lengths(checked)}
+      />
       "Show each loop's steps"
     </label>
   </div>

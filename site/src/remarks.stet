@@ -2,9 +2,14 @@
 import ./survey { Survey }
 import ./tank { Tank }
 
-pub const welcome = "Drag to paint microbes, and tap to spark them. Close a loop and it keeps its light."
+pub const welcome =
+  "Drag to paint microbes, and tap to spark them. Close a loop and it keeps its light."
+
 pub const empty_tank = "The tank is empty. Try a circle, and then some branches growing out of it."
-pub const tapped = "A rested microbe flashes at a tap. Its light splits at forks, and cancels where it meets more."
+
+pub const tapped =
+  "A rested microbe flashes at a tap. Its light splits at forks, and cancels where it meets more."
+
 pub const shared = "This drawing came in a link. If you change it, it takes the place of your own."
 pub const missed = "Nothing lives there yet. Drag to paint some microbes."
 
@@ -20,7 +25,8 @@ pub fn on_stroke(before: Survey, after: Survey, recovery: Int, is_erasing: Bool)
   }
 
   if after.loops.size > before.loops.size {
-    if after.loops.first_where(site => not before.loops.any(it => it.center == site.center)) is some(site) {
+    if after.loops.first_where(site => not before.loops.any(it => it.center == site.center))
+        is some(site) {
       return "That loop takes {site.steps()} steps and a microbe recovers in {recovery}, so it can keep a pulse."
     }
   }
@@ -31,7 +37,10 @@ pub fn on_stroke(before: Survey, after: Survey, recovery: Int, is_erasing: Bool)
     }
   }
 
-  if is_erasing { return "Light never jumps a gap. Paint over it to join the ends again." }
+  if is_erasing {
+    return "Light never jumps a gap. Paint over it to join the ends again."
+  }
+
   "Tap a line to send light along it, or close it into a loop."
 }
 

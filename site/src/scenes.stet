@@ -5,11 +5,11 @@ import ./mesh { Mesh }
 import ./point { Point }
 import ./species { Drawing, Species }
 
-pub table Scene | label: Str | remark: Str {
-  jellyfish | "Jellyfish" | "The spiral in each bell sends light down its arms."
-  rose_window | "Rose window" | "Every petal is a loop. Try joining two of them."
-  orchard | "Orchard" | "The loop at each root feeds its tree."
-  whirlpools | "Whirlpools" | "Cut a wave with the eraser, and paint it over."
+pub table Scene | label: Str    | remark: Str {
+  jellyfish     | "Jellyfish"   | "The spiral in each bell sends light down its arms."
+  rose_window   | "Rose window" | "Every petal is a loop. Try joining two of them."
+  orchard       | "Orchard"     | "The loop at each root feeds its tree."
+  whirlpools    | "Whirlpools"  | "Cut a wave with the eraser, and paint it over."
 }
 
 pub fn Scene.drawing(self, mesh: Mesh) -> Drawing {

@@ -14,3 +14,7 @@ pub fn Screen.to_tank(self, mesh: Mesh, pixel: Point) -> Point {
   turned = if @is_upright() { Point { x: pixel.y, y: @width - pixel.x } } else { pixel }
   turned / @scale(mesh)
 }
+
+pub fn Screen.to_tank_direction(self, direction: Point) -> Point {
+  if @is_upright() { Point { x: direction.y, y: -direction.x } } else { direction }
+}

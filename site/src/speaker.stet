@@ -1,6 +1,6 @@
 // Sounds notes as soft bells with an echo.
-import ./music { Note }
 import browser
+import ./music { Note }
 
 const ring_seconds = 1.8
 

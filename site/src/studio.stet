@@ -1,5 +1,6 @@
 // The tools, and all that a person can do to the drawing.
 import extra/undo
+import ./survey { Survey }
 import ./symmetry { Symmetry }
 import ./tank { Rest }
 import ./brush { Brush }
@@ -66,6 +67,12 @@ pub fn draw(from: Point, to: Point) {
   for i, start in @symmetry.copies(from, center) {
     show.paint(@brush.cells_under(show.tank.mesh.value, start, ends[i]), paint)
   }
+}
+
+// Joins a stroke's end to its start, unless it has already made a loop.
+pub fn close_gap(end: Point, start: Point) {
+  if @brush == :eraser { return }
+  if Survey.of(show.tank).loops.size <= show.keeper.survey.loops.size { draw(end, start) }
 }
 
 pub fn end_stroke() {

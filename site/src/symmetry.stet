@@ -1,13 +1,13 @@
 // Repeats a stroke about the middle of the tank, as a kaleidoscope would.
-import ./point { Point }
 import math { tau }
+import ./point { Point }
 
-pub table Symmetry | label: Str | turns: Int | is_mirrored: Bool {
-  single | "No symmetry" | 1 | false
-  butterfly | "Butterfly" | 1 | true
-  quarters | "Quarters" | 2 | true
-  pinwheel | "Pinwheel" | 5 | false
-  snowflake | "Snowflake" | 6 | true
+pub table Symmetry | label: Str    | turns: Int | is_mirrored: Bool {
+  single           | "No symmetry" | 1          | false
+  butterfly        | "Butterfly"   | 1          | true
+  quarters         | "Quarters"    | 2          | true
+  pinwheel         | "Pinwheel"    | 5          | false
+  snowflake        | "Snowflake"   | 6          | true
 }
 
 // A point and all its copies, which are always in the same order.

@@ -30,14 +30,18 @@ pub view TankView() {
     <div class="tank">
       <canvas
         id="tank"
-        role="img"
-        aria-label="The tank"
+        role="application"
+        tabindex="0"
+        aria-label="The tank. The arrows move the brush, Shift paints and Enter taps."
         on.mount={await animate(element)}
         on.pointerdown={hand.press(event)}
         on.pointermove={hand.move(event)}
         on.pointerup={hand.lift(event)}
         on.pointercancel={hand.cancel(event)}
         on.pointerleave={hand.leave()}
+        on.keydown={hand.press_key(event)}
+        on.keyup={hand.release_key(event)}
+        on.blur={hand.let_go()}
       ></canvas>
       <svg class="marks" viewBox="0 0 196 112" aria-hidden="true">
         if show.shows_lengths { <Lengths/> }

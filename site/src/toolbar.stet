@@ -1,7 +1,7 @@
 // The controls under the tank.
-import ./symmetry { Symmetry }
 import icons { Icon }
 import widgets/menus
+import ./symmetry { Symmetry }
 import ./brush { Brush }
 import ./playback { Playback }
 import ./species { Species }
@@ -68,10 +68,20 @@ pub view Toolbar() {
 }
 
 view SymmetryMenu() {
-  <menus.Menu class="ghost icon" class.on={studio.symmetry != :single} aria-label="Symmetry" data-tip="Symmetry">
+  <menus.Menu
+    class="ghost icon"
+    class.on={studio.symmetry != :single}
+    aria-label="Symmetry"
+    data-tip="Symmetry"
+  >
     view label() { <Icon name={icons.snowflake}/> }
     for symmetry in Symmetry.all {
-      <menus.RadioItem checked={symmetry == studio.symmetry} on.click={studio.choose_symmetry(symmetry)}>{symmetry.label}</menus.RadioItem>
+      <menus.RadioItem
+        checked={symmetry == studio.symmetry}
+        on.click={studio.choose_symmetry(symmetry)}
+      >
+        {symmetry.label}
+      </menus.RadioItem>
     }
   </menus.Menu>
 }
