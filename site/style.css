@@ -2,7 +2,9 @@
 
 @palette { color: #2fe0d4; gray: cool }
 
-:root { --radius: 10px }
+:root { --radius: 10px; --toasts-inset: 60px 1rem auto auto }
+
+.floating-panel, dialog, .toast { background: #08182a; border-color: #173548; color: #e2f2f7 }
 
 body { margin: 0; background: #01040a }
 
@@ -15,6 +17,9 @@ main {
   padding: 12px 20px;
   background: #01040a;
 }
+
+/* These lie over the tank's shadow. */
+.masthead, .caption, .toolbar { position: relative }
 
 .masthead { display: flex; align-items: center; gap: 2px }
 
@@ -89,6 +94,7 @@ canvas { position: absolute; inset: 0; width: 100%; height: 100%; touch-action: 
   background: #061019;
 }
 
+.ghost { color: #d3e6ee }
 .ghost[aria-pressed="true"], .ghost.on { background: #12384a; color: #d9fffb }
 
 .nib { border-radius: 50%; background: currentColor; aspect-ratio: 1 }
@@ -109,7 +115,7 @@ canvas { position: absolute; inset: 0; width: 100%; height: 100%; touch-action: 
 }
 
 .tuning span { display: flex; justify-content: space-between }
-.tuning output { color: var(--primary-text); font-weight: normal; font-variant-numeric: tabular-nums }
+.tuning output { color: var(--primary-text); padding: 0; font-weight: normal; font-variant-numeric: tabular-nums }
 
 .length {
   fill: #bfe9f2;
@@ -137,7 +143,7 @@ canvas { position: absolute; inset: 0; width: 100%; height: 100%; touch-action: 
   line-height: 1.25;
 }
 
-.remark { margin: 0; color: #b4cfdc }
+.remark { margin: 0; color: #b4cfdc; text-wrap: balance }
 
 .census { display: flex; flex: none; gap: 14px; margin: 0; padding: 0; list-style: none; color: #5fe3d8 }
 .census li { margin: 0; font-variant-numeric: tabular-nums }
@@ -151,3 +157,29 @@ canvas { position: absolute; inset: 0; width: 100%; height: 100%; touch-action: 
 .help .muted { margin-top: 10px; font-size: 13px }
 
 @media (hover: none) { .help .keys { display: none } }
+
+@media (max-width: 1040px) {
+  .toolbar .word { display: none }
+  .caption { flex-direction: column; height: 2.6em; text-align: center }
+}
+
+@media (max-width: 720px), (max-height: 480px) {
+  main { gap: 6px; padding: 6px 6px 8px }
+  .word { display: none }
+  .masthead .ghost, .tools .ghost { width: min(36px, 9.1vw); min-width: 0; height: 38px; min-height: 0; padding: 0 }
+  .toolbar { gap: 6px }
+  .tools { gap: 0; padding: 2px }
+  .swatch { width: min(29px, 7.4vw); height: min(29px, 7.4vw); min-height: 0 }
+  .caption { height: 3.8em; font-size: 12.5px }
+}
+
+/* A phone on its side has no height to spare, so the controls go beside the tank. */
+@media (max-height: 480px) and (orientation: landscape) {
+  main { grid-template: auto minmax(0, 1fr) auto / minmax(0, 1fr) 200px }
+  .stage { grid-area: 1 / 1 / 4 }
+  .masthead { justify-content: center }
+  .toolbar { align-content: center; gap: 4px }
+  .caption { grid-area: 3 / 2; flex-direction: column; height: 6.4em; font-size: 12px }
+  .census { flex-wrap: wrap; justify-content: center; gap: 0 14px }
+  h1 { display: none }
+}

@@ -1,4 +1,4 @@
-import test_tabs
+import test_tabs { css }
 import ./visitor { Sight, open_page, sight_at, watch }
 
 with test_tabs
@@ -19,4 +19,23 @@ test "the sound is off until it's asked for, and the show goes on while it plays
   tab.click("Sound")
   expect tab.attribute("Sound", "aria-pressed") == "true"
   expect watch(tab, 30.0, 11.0, 5).has(:light)
+}
+
+test "the tank and its controls fit a small phone, whichever way up it's held" {
+  set_time_limit(2m)
+  tab = open_page()
+  for (width, height) in [(360, 640), (640, 360)] {
+    tab.resize(width, height)
+    tank = tab.bounding_box(css("canvas"))
+    expect max(tank.width, tank.height) > 400.0
+    for box in tab.bounding_boxes(css("button")) {
+      expect box.x >= 0.0 and box.x + box.width <= F64(width) and box.y + box.height <= F64(height)
+      expect not box.overlaps(tank)
+    }
+  }
+}
+
+test "the page stands up to being used at random" {
+  set_time_limit(4m)
+  open_page().run_random_steps(30)
 }

@@ -32,7 +32,7 @@ pub view Playback() {
       data-tip="Put out all the light"
       on.click={show.hush()}
     >
-      <Icon name={icons.moon}/>
+      <Icon name={icons.zap_off}/>
     </button>
     <menus.Popover
       class="ghost"
