@@ -13,7 +13,7 @@ fn animate(canvas: HTMLCanvasElement) {
   var last_frame = await Window.next_frame()
   loop {
     is_stale = picture.fit() or drawn_edition != show.edition
-    if is_stale { picture.redraw_backdrop(show.tank) }
+    if is_stale { picture.update_bodies(show.tank) }
     if is_stale or drawn_light != @light { picture.draw(show.tank, show.moment) }
     drawn_edition = show.edition
     drawn_light = @light
