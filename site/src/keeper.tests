@@ -1,6 +1,7 @@
 import ./brush { Brush }
 import ./ring
 import ./sketch { at, circle, empty_tank, is_dark, line, period_of }
+import ./tank { Rest }
 
 fn keep(edit keeper: Keeper, edit tank: Tank, steps: Int) {
   keeper.look_again(tank)
@@ -56,15 +57,37 @@ test "loops that share their sides all get pulses" {
 
 type Corner { x: u8, y: u8, is_thick: Bool }
 
-test "a scribble comes alive if it has a long loop or a patch, and only then" (
-  corners: [Corner; 7],
-) {
-  var tank = empty_tank(), keeper = Keeper()
+fn scribble(corners: [Corner], rest: Rest) -> Tank {
+  var tank = empty_tank(rest: rest)
   points = corners.map(corner => at(F64(corner.x) * 0.23, F64(corner.y) * 0.15))
   for i in 1..points.size {
     line(edit tank, if corners[i].is_thick { :ribbon } else { :thread }, points[i - 1], points[i])
   }
 
+  tank
+}
+
+test "a scribble comes alive if it has a long loop or a patch, and only then" (
+  corners: [Corner; 7],
+  rest: Rest,
+) {
+  var tank = scribble(corners, rest), keeper = Keeper()
   keep(edit keeper, edit tank, 400)
   expect is_dark(tank) == (keeper.survey.loops.is_empty() and keeper.survey.patches.is_empty())
+
+  // A loop that has no room for a pulse of its own is lit by those of its neighbors.
+  for site in keeper.survey.loops {
+    expect site.seed.ring.all(cell => tank.cells[cell].flashed_at > 150)
+  }
+}
+
+// This finds the enclosed pools another way, as those that keep clear of the tank's sides.
+test "no loop in a scribble is overlooked" (corners: [Corner; 9], rest: Rest) {
+  tank = scribble(corners, rest)
+  survey = Survey.of(tank)
+  centers = survey.loops.map(site => site.center) + survey.short_loops.map(short => short.center)
+  for pool in tank.mesh.groups(tank.cells.map(cell => cell.species is none)) {
+    if pool.size <= 3 or pool.any(cell => tank.mesh.is_by_side(cell)) { continue }
+    expect pool.count(cell => centers.has(tank.mesh.point(cell))) == 1
+  }
 }
