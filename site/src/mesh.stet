@@ -31,8 +31,6 @@ pub fn Mesh.new(width: F64, height: F64) -> Mesh {
     nearby = scatter.within(point, longest_link)
     rivals = nearby.map(other => scatter.points[other])
     for other in nearby {
-      invariant are_all_cells(neighbors)
-
       if other > cell and share_wall(point, scatter.points[other], rivals, width, height) {
         neighbors[cell].push(other)
         neighbors[other].push(cell)

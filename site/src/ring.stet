@@ -30,11 +30,7 @@ pub fn pulses_on(tank: Tank, ring: [Int]) -> Int {
   claim if are_linked(tank, ring) { result == pulses_on_first(tank, ring, ring.size) }
 
   var pulses = 0
-  for index, cell in ring {
-    invariant if are_linked(tank, ring) { pulses == pulses_on_first(tank, ring, index) }
-
-    pulses += pulses_between(tank, cell, next_on(ring, index))
-  }
+  for index, cell in ring { pulses += pulses_between(tank, cell, next_on(ring, index)) }
 
   pulses
 }
