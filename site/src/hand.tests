@@ -110,3 +110,18 @@ test "a stroke that ends just short of its start is closed, but a wide gap is le
   stroke(tab, [(70.0, 20.0), (100.0, 20.0), (100.0, 50.0), (70.0, 50.0), (70.0, 23.3)])
   expect figures(tab) == ["1 loop circling"]
 }
+
+test "no pulse is started while a stroke is still being drawn" {
+  set_time_limit(2m)
+  tab = open_empty_page()
+  draw_square(tab, 20.0, 20.0, 30.0)
+  point_at(tab, 100.0, 20.0)
+  tab.pointer_down()
+  point_at(tab, 120.0, 20.0)
+  tab.press("h")
+  wait(2s)
+  expect figures(tab) == ["0 of 1 loop circling"]
+  tab.pointer_up()
+  wait(400ms)
+  expect figures(tab) == ["1 loop circling"]
+}

@@ -28,7 +28,8 @@ pub view Help(on.close) {
         <h3>"Loops"</h3>
         <p>
           "If the way round takes longer than a microbe takes to recover, a pulse always finds "
-          "rested ones ahead of it. The page starts one for you, in a single direction."
+          "rested ones ahead of it. The page starts one for you, in a single direction. "
+          "In a tight mesh, some loops have no room for their own, and carry their neighbors' light."
         </p>
         <h3>"Patches"</h3>
         <p>

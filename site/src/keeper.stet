@@ -34,7 +34,7 @@ pub fn Keeper.tend(edit self, edit tank: Tank) {
 }
 
 fn sow(site: Site, edit tank: Tank) {
-  if not site.has_pulse(tank) and has_room(tank, site.seed) { _ = tank.plant(site.seed) }
+  if site.is_vacant(tank) and has_room(tank, site.seed) { _ = tank.plant(site.seed) }
 }
 
 // A seed that landed on another wave would tear it, so everything near it has to be rested.

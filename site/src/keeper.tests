@@ -91,3 +91,37 @@ test "no loop in a scribble is overlooked" (corners: [Corner; 9], rest: Rest) {
     expect pool.count(cell => centers.has(tank.mesh.point(cell))) == 1
   }
 }
+
+test "thickening a loop while its pulse goes round neither turns it back nor earns it a second" {
+  var tank = empty_tank(), keeper = Keeper()
+  circle(edit tank, :thread, at(30.0, 20.0), 15.0)
+  keep(edit keeper, edit tank, each(20, 33, 47))
+  circle(edit tank, :ribbon, at(30.0, 20.0), 15.0)
+  keep(edit keeper, edit tank, 80)
+  site = keeper.survey.loops[0]
+  expect period_of(edit tank, site.seed.ring[0]) == site.steps()
+}
+
+test "a tight mesh is hushed only once, and a loop that's apart from it isn't hushed at all" {
+  var tank = empty_tank(), keeper = Keeper(), hushes = 0, was_alight = true
+  for x in 0..7 {
+    line(edit tank, :thread, at(3.0 + F64(x) * 5.5, 3.0), at(3.0 + F64(x) * 5.5, 36.0))
+  }
+
+  for y in 0..7 {
+    line(edit tank, :thread, at(3.0, 3.0 + F64(y) * 5.5), at(36.0, 3.0 + F64(y) * 5.5))
+  }
+
+  circle(edit tank, :thread, at(50.0, 20.0), 7.0)
+  for step in 0..600 {
+    if step % 200 == 0 { keeper.look_again(tank) }
+    tank.step()
+    keeper.tend(edit tank)
+    expect tank.mesh.within(at(50.0, 20.0), 9.0).any(cell => tank.is_lit(cell))
+    is_alight = tank.mesh.within(at(15.0, 20.0), 25.0).any(cell => tank.is_lit(cell))
+    if was_alight and not is_alight { hushes += 1 }
+    was_alight = is_alight
+  }
+
+  expect hushes == 1 and not all_have_pulses(keeper.survey, tank)
+}

@@ -50,6 +50,17 @@ test "a link shows its drawing, and leaves the visitor's own saved until they ch
   expect settled_figures(tab) == ["2 loops circling"]
 }
 
+test "Undo goes back from a link's drawing to the visitor's own" {
+  set_time_limit(2m)
+  tab = open_empty_page()
+  draw_square(tab, 20.0, 20.0, 30.0)
+  tab.visit("/#tank=8-16264a")
+  tab.reload()
+  expect settled_figures(tab) == ["1 broad patch"]
+  tab.click("Undo")
+  expect settled_figures(tab) == ["1 loop circling"]
+}
+
 test "a link that was cut short says so" {
   set_time_limit(2m)
   tab = open_page(address: "/#tank=8-120w3a")

@@ -65,3 +65,9 @@ pub fn Site.steps(self) -> Int { @seed.ring.size }
 pub fn Site.has_pulse(self, tank: Tank) -> Bool {
   ring.pulses_on(tank, @seed.ring) > 0 or ring.pulses_on(tank, @seed.ring.reversed()) > 0
 }
+
+// Whether it's certain that none is. For a few steps after a stroke has disturbed a wave, the count
+// may fall short, and then neither this nor `has_pulse` is true.
+pub fn Site.is_vacant(self, tank: Tank) -> Bool {
+  ring.pulses_on(tank, @seed.ring) == 0 and ring.pulses_on(tank, @seed.ring.reversed()) == 0
+}

@@ -132,9 +132,10 @@ pub fn Tank.paint(edit self, cell: Int, species: Species?) {
   claim @cells[cell].species == species
 
   // A newcomer falls in with the rest of those round it. Otherwise, painting over the wake of a
-  // wave would open a lane for the wave to turn back through.
+  // wave would open a lane for the wave to turn back through. It's ready two steps sooner than
+  // they are, since with less than that its rest spreads ahead of the wave and tears it.
   if species is not none and not @is_painted(cell) {
-    @cells[cell].hold_until(@latest_ready_beside(cell) - 1)
+    @cells[cell].hold_until(@latest_ready_beside(cell) - 2)
   }
 
   @cells[cell].species = species
