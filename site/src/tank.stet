@@ -29,6 +29,13 @@ pub type Tank {
     cell.flashed_at <= @now and cell.ready_at > cell.flashed_at + @rest
   }
   claim every pub method { lets_cells_rest(old self, self) }
+  // Each kind of change belongs to the methods that are named here. So no other, even one that's
+  // added later, can bridge a gap, skip the clock past a rest or start a flash.
+  claim every pub method { identical(@mesh, old @mesh) }
+  claim every pub method except [paint] { keeps_drawing(old self, self) }
+  claim every pub method except [step] { @now == old @now }
+  claim every pub method except [set_rest] { @rest == old @rest }
+  claim every pub method except [step, spark, plant] { flashed_only(old self, self, []) }
 
 // No rest is ever shortened, and no cell flashes until its rest is over.
 spec fn lets_cells_rest(before: Tank, after: Tank) -> Bool {
@@ -47,6 +54,17 @@ spec fn flashed_only(before: Tank, after: Tank, sources: [Int]) -> Bool {
     after.cells[i].flashed_at == before.cells[i].flashed_at
       or (sources.has(i) and before.is_painted(i))
   }
+}
+
+spec fn keeps_drawing(before: Tank, after: Tank) -> Bool {
+  after.cells.size == before.cells.size
+    and every i in 0..before.cells.size { after.cells[i].species == before.cells[i].species }
+}
+
+// Whether every cell but these is just as it was.
+spec fn changed_only(before: Tank, after: Tank, cells: [Int]) -> Bool {
+  after.cells.size == before.cells.size
+    and every i in 0..before.cells.size { cells.has(i) or after.cells[i] == before.cells[i] }
 }
 
 pub fn Tank.new(mesh: Frozen<Mesh>, rest: Rest) -> Tank {
@@ -120,7 +138,7 @@ fn Cell.hold_until(edit self, step: Int) { @ready_at = max(@ready_at, step) }
 
 // Makes a microbe flash, unless it's resting.
 pub fn Tank.spark(edit self, cell: Int) {
-  claim flashed_only(old self, self, [cell])
+  claim flashed_only(old self, self, [cell]) and changed_only(old self, self, [cell])
   claim if (old self).is_ready(cell) { @is_lit(cell) }
 
   if @is_ready(cell) { @cells[cell].flash(@now, @rest) }
@@ -128,8 +146,7 @@ pub fn Tank.spark(edit self, cell: Int) {
 
 // Puts a microbe in a cell, or with none takes it out.
 pub fn Tank.paint(edit self, cell: Int, species: Species?) {
-  claim flashed_only(old self, self, [])
-  claim @cells[cell].species == species
+  claim @cells[cell].species == species and changed_only(old self, self, [cell])
 
   // A newcomer falls in with the rest of those round it. Otherwise, painting over the wake of a
   // wave would open a lane for the wave to turn back through. It's ready two steps sooner than
@@ -152,14 +169,14 @@ fn Tank.latest_ready_beside(self, cell: Int) -> Int {
 
 // Puts out the light among these cells, by having them all rest at once.
 pub fn Tank.hush(edit self, cells: [Int]) {
-  claim flashed_only(old self, self, [])
+  claim changed_only(old self, self, cells)
 
   for cell in cells { @cells[cell].hold_until(@now + @rest + 1) }
 }
 
 // A microbe that's resting goes on for the old count or the new one, whichever is longer.
 pub fn Tank.set_rest(edit self, rest: Rest) {
-  claim flashed_only(old self, self, []) and @rest == rest
+  claim @rest == rest
 
   for edit cell in @cells { cell.hold_until(cell.flashed_at + rest + 1) }
 
