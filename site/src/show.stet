@@ -9,8 +9,16 @@ import ./tank { Rest, Tank }
 
 pub type Speed = Int where 2 <= it <= 60
 
-pub var tank = Tank(Frozen.of(Mesh.full_size()), 8)
+// The rules are proved of one tank, so this one has to last as long as the page. Change it only by
+// its methods, and never assign to it.
+pub var tank = first_tank()
 pub var keeper = Keeper()
+
+// No proof can follow a var. So the steps are also counted here, and a tank that had been swapped
+// for a new one, or for an earlier copy, would have fallen behind.
+var steps_taken = 0
+
+tested claim @tank.now == @steps_taken
 
 // This goes up whenever a cell is painted or erased.
 pub var edition = 0
@@ -27,6 +35,8 @@ pub var shows_lengths = false
 
 // This goes up at each spark, which changes the picture even while the clock is stopped.
 pub var sparks = 0
+
+fn first_tank() -> Tank { Tank(Frozen.of(Mesh.full_size()), 8) }
 
 pub fn toggle_playing() { @is_playing = not @is_playing }
 
@@ -58,6 +68,7 @@ pub fn advance(seconds: F64) {
 
 fn step() {
   @tank.step()
+  @steps_taken += 1
 
   // The keeper stands back while a stroke is being drawn.
   if @is_seeding and @surveyed_edition == @edition { @keeper.tend(edit @tank) }

@@ -38,7 +38,7 @@ pub type Tank {
   claim every pub method except [step, spark, plant] { flashed_only(old self, self, []) }
 
 // No rest is ever shortened, and no cell flashes until its rest is over.
-spec fn lets_cells_rest(before: Tank, after: Tank) -> Bool {
+pub spec fn lets_cells_rest(before: Tank, after: Tank) -> Bool {
   after.cells.size == before.cells.size and every i in 0..before.cells.size {
     (was, is_now) = (before.cells[i], after.cells[i])
     is_now.ready_at >= was.ready_at
@@ -56,7 +56,7 @@ spec fn flashed_only(before: Tank, after: Tank, sources: [Int]) -> Bool {
   }
 }
 
-spec fn keeps_drawing(before: Tank, after: Tank) -> Bool {
+pub spec fn keeps_drawing(before: Tank, after: Tank) -> Bool {
   after.cells.size == before.cells.size
     and every i in 0..before.cells.size { after.cells[i].species == before.cells[i].species }
 }

@@ -1,0 +1,60 @@
+import test_tabs { BrowserTab, wait }
+import ./visitor { open_empty_page, sight_at, stroke, tap }
+
+with test_tabs
+
+type Detour = undo_and_redo | clear | scene | link | other_tab | eraser
+
+// Takes away the line that was drawn last, or paints it afresh, and leaves it as it was.
+fn take_detour(tab: BrowserTab, detour: Detour) {
+  saved = tab.stored(:local, "drawing") else panic("the line was saved")
+  match detour {
+    :undo_and_redo => for button in ["Undo", "Redo"] { tab.click(button) }
+    :clear => for button in ["Clear", "Undo"] { tab.click(button) }
+    :scene => for button in ["Scenes", "Rose window", "Undo"] { tab.click(button) }
+    :link => {
+      tab.visit("/#tank=4-16264w")
+      wait(200ms)
+      expect sight_at(tab, 40.0, 80.0) == :water
+      tab.click("Undo")
+    }
+    :other_tab => {
+      tab.store(:local, "drawing", `"4-16264w"`)
+      wait(400ms)
+      expect sight_at(tab, 40.0, 80.0) == :water
+      tab.store(:local, "drawing", saved)
+    }
+    :eraser => {
+      tab.click("Eraser")
+      tap(tab, 40.0, 80.0)
+      tab.click("Thread")
+      stroke(tab, [(20.0, 80.0), (70.0, 80.0)])
+    }
+  }
+
+  wait(400ms)
+}
+
+fn choose_rest(tab: BrowserTab, rest: Int) {
+  tab.click("Tune")
+  tab.type("Rest", "{rest}")
+  tab.press("escape")
+}
+
+// Some detours hush the tank. The count is lowered first so that a hush can't pass for the rest.
+test "a microbe's rest outlasts every way of replacing the drawing" {
+  set_time_limit(4m)
+  tab = open_empty_page()
+  stroke(tab, [(20.0, 80.0), (70.0, 80.0)])
+  tab.click("Pause")
+  tap(tab, 40.0, 80.0)
+  expect sight_at(tab, 40.0, 80.0) == :light
+  choose_rest(tab, 4)
+  take_detour(tab, each(Detour.all))
+  for _ in 0..8 { tab.click("One step") }
+  tap(tab, 40.0, 80.0)
+  expect sight_at(tab, 40.0, 80.0) == :microbe
+  tab.click("One step")
+  tap(tab, 40.0, 80.0)
+  expect sight_at(tab, 40.0, 80.0) == :light
+}
