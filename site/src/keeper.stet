@@ -1,6 +1,6 @@
 // The keeper tends the tank, by planting a pulse in each loop and patch that hasn't got one.
 import ./survey { Site, Survey }
-import ./tank { Seed, Tank, keeps_drawing, lets_cells_rest }
+import ./tank { Seed, Tank, keeps_drawing, holds_no_longer_than_a_flash, lets_cells_rest }
 
 // A pulse is planted between the waves that come from elsewhere. If they leave no room for this
 // many steps, the keeper hushes the whole colony, so that all its sites can start together.
@@ -28,6 +28,7 @@ pub fn Keeper.look_again(edit self, tank: Tank) {
 pub fn Keeper.tend(edit self, edit tank: Tank) {
   // It's lent the page's tank, so it has to keep the rules as the tank's own methods do.
   claim lets_cells_rest(old tank, tank) and keeps_drawing(old tank, tank)
+  claim holds_no_longer_than_a_flash(old tank, tank)
   claim tank.now == old tank.now and tank.rest == old tank.rest
   claim identical(tank.mesh, old tank.mesh)
 

@@ -29,6 +29,12 @@ pub type Tank {
     cell.flashed_at <= @now and cell.ready_at > cell.flashed_at + @rest
   }
   claim every pub method { lets_cells_rest(old self, self) }
+  // Rests don't pile up. However a cell is hushed and painted, it never has longer to wait than if
+  // it had just flashed at the longest count.
+  claim every cell in @cells { 0 <= cell.ready_at <= @now + longest_rest + 1 }
+  // Only a newcomer can be given more than the present count, by a neighbor that began its rest
+  // before the count was lowered.
+  claim every pub method except [paint] { holds_no_longer_than_a_flash(old self, self) }
   // Each kind of change belongs to the methods that are named here. So no other, even one that's
   // added later, can bridge a gap, skip the clock past a rest or start a flash.
   claim every pub method { identical(@mesh, old @mesh) }
@@ -45,6 +51,12 @@ pub spec fn lets_cells_rest(before: Tank, after: Tank) -> Bool {
       and if is_now.flashed_at != was.flashed_at {
         is_now.flashed_at >= was.ready_at and is_now.flashed_at - was.flashed_at > after.rest
       }
+  }
+}
+
+pub spec fn holds_no_longer_than_a_flash(before: Tank, after: Tank) -> Bool {
+  after.cells.size == before.cells.size and every i in 0..before.cells.size {
+    after.cells[i].ready_at <= max(before.cells[i].ready_at, after.now + after.rest + 1)
   }
 }
 
@@ -68,6 +80,9 @@ spec fn changed_only(before: Tank, after: Tank, cells: [Int]) -> Bool {
 }
 
 pub fn Tank.new(mesh: Frozen<Mesh>, rest: Rest) -> Tank {
+  claim result.rest == rest
+  claim every cell in result.cells { cell.species is none and cell.ready_at <= result.now }
+
   Tank { mesh, cells: List.filled(mesh.size(), Cell {}), rest }
 }
 
@@ -139,7 +154,7 @@ fn Cell.hold_until(edit self, step: Int) { @ready_at = max(@ready_at, step) }
 // Makes a microbe flash, unless it's resting.
 pub fn Tank.spark(edit self, cell: Int) {
   claim flashed_only(old self, self, [cell]) and changed_only(old self, self, [cell])
-  claim if (old self).is_ready(cell) { @is_lit(cell) }
+  claim if (old self).is_ready(cell) { @is_lit(cell) } else { identical(self, old self) }
 
   if @is_ready(cell) { @cells[cell].flash(@now, @rest) }
 }
@@ -147,6 +162,11 @@ pub fn Tank.spark(edit self, cell: Int) {
 // Puts a microbe in a cell, or with none takes it out.
 pub fn Tank.paint(edit self, cell: Int, species: Species?) {
   claim @cells[cell].species == species and changed_only(old self, self, [cell])
+  claim if species is not none and not (old self).is_painted(cell) {
+    falls_in_with_neighbors(old self, cell, @cells[cell].ready_at)
+  } else {
+    @cells[cell].ready_at == (old self).cells[cell].ready_at
+  }
 
   // A newcomer falls in with the rest of those round it. Otherwise, painting over the wake of a
   // wave would open a lane for the wave to turn back through. It's ready two steps sooner than
@@ -156,6 +176,29 @@ pub fn Tank.paint(edit self, cell: Int, species: Species?) {
   }
 
   @cells[cell].species = species
+}
+
+// A newcomer is ready two steps before the last of the dark microbes that it touches, or when its
+// place's own rest is over, whichever is later.
+spec fn falls_in_with_neighbors(before: Tank, cell: Int, ready_at: Int) -> Bool {
+  require 0 <= cell < before.cells.size
+
+  (own, neighbors) = (before.cells[cell].ready_at, before.mesh.neighbors[cell])
+  is_late_enough = ready_at >= own and every other in neighbors {
+    if before.is_dark_microbe(other) { ready_at >= before.cells[other].ready_at - 2 }
+  }
+
+  is_no_later = ready_at == own or any other in neighbors {
+    before.is_dark_microbe(other) and ready_at == before.cells[other].ready_at - 2
+  }
+
+  is_late_enough and is_no_later
+}
+
+spec fn Tank.is_dark_microbe(self, cell: Int) -> Bool {
+  require 0 <= cell < @cells.size
+
+  @cells[cell].species is not none and @cells[cell].flashed_at < @now
 }
 
 fn Tank.latest_ready_beside(self, cell: Int) -> Int {
@@ -171,12 +214,26 @@ fn Tank.latest_ready_beside(self, cell: Int) -> Int {
 pub fn Tank.hush(edit self, cells: [Int]) {
   claim changed_only(old self, self, cells)
 
+  // They rest as if they had just flashed, unless they already had longer to go.
+  claim every i in 0..@cells.size {
+    if cells.has(i) {
+      @cells[i].ready_at == max((old self).cells[i].ready_at, @now + @rest + 1)
+    }
+  }
+
+  claim every i in 0..@cells.size {
+    if cells.has(i) { not @catches_light(i) }
+  }
+
   for cell in cells { @cells[cell].hold_until(@now + @rest + 1) }
 }
 
 // A microbe that's resting goes on for the old count or the new one, whichever is longer.
 pub fn Tank.set_rest(edit self, rest: Rest) {
   claim @rest == rest
+  claim every i, was in old @cells {
+    @cells[i].ready_at == max(was.ready_at, was.flashed_at + rest + 1)
+  }
 
   for edit cell in @cells { cell.hold_until(cell.flashed_at + rest + 1) }
 

@@ -72,6 +72,38 @@ test "a hush puts out a wave" {
   expect count_flashes(edit tank).sum() == 1
 }
 
+test "a hush lasts as long as a flash and its rest, however often it's repeated" {
+  var tank = tank_of(is_on_bar), seen = ""
+  cell = tank.at(20.0, 10.0)
+  for _ in 0..each(1, 3) { tank.hush([cell, cell]) }
+  for _ in 0..8 {
+    tank.spark(cell)
+    seen.add(if tank.is_lit(cell) { "*" } else { "." })
+    tank.step()
+  }
+
+  expect seen == ".......*"
+}
+
+// How long a microbe has to wait if it's painted this many steps after its only neighbor flashed.
+fn newcomer_wait(steps: Int) -> Int {
+  var tank = tank_of(_ => false)
+  elder = tank.at(20.0, 10.0)
+  newcomer = tank.mesh.neighbors[elder][0]
+  tank.paint(elder, :lagoon)
+  tank.spark(elder)
+  for _ in 0..steps { tank.step() }
+  tank.paint(newcomer, :coral)
+  tank.steps_left(newcomer)
+}
+
+test newcomer_wait {
+  0 => 0
+  1 => 4
+  4 => 1
+  5 => 0
+}
+
 type Meddling = step | spark(u8) | paint(u8) | erase(u8) | hush(u8) | set_rest(Rest)
 
 // This keeps its own count of the dark steps that each cell owes.
