@@ -1,6 +1,7 @@
 // A pulse is started at a gate, which is a cut across a loop. The cut runs straight up from a point
 // inside the loop, as far as the open water beyond it. A pulse goes through it from left to right,
 // and so circles clockwise.
+import ./colony
 import ./mesh { longest_link }
 import ./point { Point }
 import ./tank { Seed, Tank }
@@ -102,9 +103,12 @@ fn retrace(came_from: Map<Int, Int>, last: Int) -> List<Int> {
 pub fn Gate.seed(self, tank: Tank, ring: [Int]) -> Seed {
   require ring.size > tank.rest
 
+  // On its way through a short loop, the cut may pass over an island, which has to be left dark.
+  joined = colony.reach(tank, ring[0], @crossings.map(crossing => crossing.right))
+  crossings = @crossings.filter(crossing => joined.has(crossing.right))
   var taken = Set.of(ring)
-  front = [ring[0]] + @take_track(tank, @crossings.map(crossing => crossing.right), edit taken)
-  var wake = List<List<Int>>(), behind = @crossings.map(crossing => crossing.left)
+  front = [ring[0]] + @take_track(tank, crossings.map(crossing => crossing.right), edit taken)
+  var wake = List<List<Int>>(), behind = crossings.map(crossing => crossing.left)
   for depth in 0..tank.rest {
     layer = [ring[ring.size - 1 - depth]] + @take_track(tank, behind, edit taken)
     behind = layer.flat_map(cell => tank.mesh.neighbors[cell])

@@ -48,3 +48,36 @@ test "a seed isn't planted on a ring that has since been cut" {
   line(edit tank, :eraser, at(30.0, 20.0), at(30.0, 40.0))
   expect not tank.plant(seed) and is_dark(tank)
 }
+
+// At a rest of 30, the loop in the middle is long enough, and the one in the corner isn't.
+fn long_and_short() -> (Tank, Seed, List<Int>) {
+  var tank = empty_tank(rest: 30)
+  circle(edit tank, :thread, at(30.0, 20.0), 14.0)
+  circle(edit tank, :thread, at(6.0, 6.0), 3.5)
+  gate = gate_in(tank)
+  seed = gate.seed(tank, gate.shortest_ring(tank) else [])
+  short_gate = Gate(tank, at(6.0, 6.0), List.filled(tank.cells.size, false))
+  short = short_gate.shortest_ring(tank) else panic("a circle is a loop")
+  (tank, seed, short)
+}
+
+test "a long loop's pulse can't vouch for a front on a short loop, even one that it's joined to" {
+  var (tank, seed, short) = long_and_short()
+  expect tank.plant(seed)
+  if each(false, true) { line(edit tank, :thread, at(8.0, 8.0), at(20.0, 14.0)) }
+  expect not tank.plant(Seed { ring: seed.ring, front: [short[0]], wake: [] })
+  expect not tank.plant(Seed { ring: seed.ring, front: [seed.ring[0], short[0]], wake: [] })
+  expect tank.is_ready(short[0])
+}
+
+test "a good seed is refused once its front or its wake reaches across a gap" {
+  var (tank, seed, short) = long_and_short()
+  expect not tank.plant(Seed { ..seed, front: seed.front + [short[0]] })
+  expect not tank.plant(Seed { ..seed, wake: [seed.wake[0] + [short[0]]] + seed.wake[1..] })
+  expect tank.plant(seed)
+}
+
+test "a ring can't go round its loop twice" {
+  var (tank, seed, _) = long_and_short()
+  expect not tank.plant(Seed { ..seed, ring: seed.ring + seed.ring })
+}

@@ -125,3 +125,15 @@ test "a tight mesh is hushed only once, and a loop that's apart from it isn't hu
 
   expect hushes == 1 and not all_have_pulses(keeper.survey, tank)
 }
+
+// The long loop's gate runs up through the short one, and so through the island.
+test "an island stays dark inside a short loop that sits on top of a long one" {
+  var tank = empty_tank(rest: 40), keeper = Keeper()
+  circle(edit tank, :thread, at(30.0, 8.0), 2.5)
+  island = tank.mesh.within(at(30.0, 8.0), 5.0).filter(cell => tank.is_painted(cell))
+  circle(edit tank, :thread, at(30.0, 8.0), 6.0)
+  circle(edit tank, :thread, at(30.0, 26.0), 12.0)
+  keep(edit keeper, edit tank, 200)
+  expect keeper.survey.loops.size == 1 and all_have_pulses(keeper.survey, tank)
+  expect island.all(cell => tank.cells[cell].flashed_at < 0 and tank.cells[cell].ready_at == 0)
+}

@@ -24,6 +24,28 @@ pub spec fn are_linked(tank: Tank, ring: [Int]) -> Bool {
     and every index in 0..ring.size { tank.mesh.neighbors[next_on(ring, index)].has(ring[index]) }
 }
 
+pub fn is_simple(ring: [Int]) -> Bool {
+  claim result == has_no_repeats(ring)
+
+  var seen = Set<Int>()
+  for index, cell in ring {
+    invariant every it in seen {
+      any earlier in 0..index { ring[earlier] == it }
+    }
+
+    if seen.has(cell) { return false }
+    seen.add(cell)
+  }
+
+  true
+}
+
+pub spec fn has_no_repeats(ring: [Int]) -> Bool {
+  every later in 0..ring.size {
+    every earlier in 0..later { ring[earlier] != ring[later] }
+  }
+}
+
 // Counts the wave fronts that are going the ring's own way, less the things that will stop one:
 // fronts that are coming the other way, and cells that are much less rested than the one before.
 pub fn pulses_on(tank: Tank, ring: [Int]) -> Int {

@@ -1,4 +1,5 @@
 // The microbes, and the rules by which they flash.
+import ./colony
 import ./mesh { Mesh }
 import ./ring
 import ./species { Drawing, Species }
@@ -244,25 +245,61 @@ pub fn Tank.set_rest(edit self, rest: Rest) {
 // gone by, so that the light has only one way to go. The wake is in layers, the nearest first.
 pub data Seed { ring: List<Int>, front: List<Int>, wake: List<List<Int>> }
 
-// Returns false, and does nothing, unless the ring is long enough and the pulse would be trapped.
+// Returns false, and does nothing, unless the ring is long enough, the seed belongs to it, and its
+// pulse would be trapped.
 pub fn Tank.plant(edit self, seed: Seed) -> Bool {
   claim if result {
     seed.ring.size > @rest + 1 and ring.traps_a_pulse(self, seed.ring)
   }
 
+  // The ring's size is its real length, since no cell is counted twice.
+  claim if result { ring.has_no_repeats(seed.ring) }
+
+  // The pulse is the seed's own doing, and starts on the ring.
+  claim if result {
+    not ring.traps_a_pulse(old self, seed.ring)
+      and (old self).is_ready(seed.ring[0])
+      and @is_lit(seed.ring[0])
+  }
+
+  // It neither lights nor holds back anything that's across a gap from the ring.
+  claim if result {
+    every i in 0..@cells.size {
+      @cells[i] == (old self).cells[i] or colony.are_joined(old self, seed.ring[0], i)
+    }
+  }
+
   claim if not result { identical(self, old self) }
   claim flashed_only(old self, self, seed.front)
 
-  if seed.ring.size <= @recovery() { return false }
+  if seed.ring.size <= @recovery() or not ring.is_simple(seed.ring) { return false }
+  if ring.has_trapped_pulse(self, seed.ring) { return false }
+  start = seed.ring[0]
+  if not @is_ready(start) { return false }
+  if not colony.joins_all(self, start, seed.front) { return false }
+  if not colony.joins_all(self, start, seed.wake.flat_map(layer => layer)) { return false }
   var trial = copy self
   trial.lay_wake(seed.wake)
-  for cell in seed.front { trial.spark(cell) }
-  if not ring.has_trapped_pulse(trial, seed.ring) { return false }
+  for cell in seed.front {
+    invariant lets_cells_rest(self, trial) and holds_no_longer_than_a_flash(self, trial)
+    invariant every i in 0..@cells.size {
+      trial.cells[i] == @cells[i] or colony.are_joined(self, start, i)
+    }
+
+    trial.spark(cell)
+  }
+
+  if not trial.is_lit(start) or not ring.has_trapped_pulse(trial, seed.ring) { return false }
   self = trial
   true
 }
 
 fn Tank.lay_wake(edit self, wake: [List<Int>]) {
+  claim lets_cells_rest(old self, self) and holds_no_longer_than_a_flash(old self, self)
+  claim every i in 0..@cells.size {
+    @cells[i] == (old self).cells[i] or any layer in wake { layer.has(i) }
+  }
+
   for depth, layer in wake {
     for cell in layer { @cells[cell].hold_until(@now + @rest - depth) }
   }

@@ -1,0 +1,76 @@
+// A colony is a group of microbes that hang together. This file says what a gap is, and proves that
+// light never crosses one.
+import ./tank { Tank }
+
+// Whether there's a gap all round these cells, so that no microbe among them touches one outside.
+pub spec fn is_cut_off(tank: Tank, region: Set<Int>) -> Bool {
+  every cell in 0..tank.cells.size {
+    every other in tank.mesh.neighbors[cell] {
+      if tank.cells[cell].species is not none and tank.cells[other].species is not none {
+        region.has(cell) == region.has(other)
+      }
+    }
+  }
+}
+
+// Whether there's no gap between two cells.
+pub spec fn are_joined(tank: Tank, one: Int, other: Int) -> Bool {
+  every region: Set<Int> {
+    if is_cut_off(tank, region) { region.has(one) == region.has(other) }
+  }
+}
+
+pub spec fn is_dark(tank: Tank, region: Set<Int>) -> Bool {
+  every cell in 0..tank.cells.size {
+    if region.has(cell) { not tank.is_lit(cell) }
+  }
+}
+
+// What's dark and cut off is still so after a step, and so for ever, whatever shines round it.
+pub proof fn stays_dark(before: Tank, after: Tank, region: Set<Int>) {
+  require is_cut_off(before, region) and is_dark(before, region) and after.is_one_step_after(before)
+  claim is_cut_off(after, region) and is_dark(after, region)
+}
+
+pub fn joins_all(tank: Tank, start: Int, cells: [Int]) -> Bool {
+  claim if result {
+    every cell in cells { are_joined(tank, start, cell) }
+  }
+
+  reached = reach(tank, start, cells)
+  cells.all(cell => reached.has(cell))
+}
+
+// Searches outward from a microbe through its colony, and returns the cells that it came to. It
+// stops once it has all the `goals`, which are seldom far.
+pub fn reach(tank: Tank, start: Int, goals: [Int]) -> Set<Int> {
+  require 0 <= start < tank.cells.size and tank.is_painted(start)
+  claim every cell in result { are_joined(tank, start, cell) }
+
+  var reached = Set.of([start]), queue: List<Int> = [start], next = 0
+  for goal in goals {
+    invariant are_in_colony(tank, start, queue) and every cell in reached { queue.has(cell) }
+
+    while next < queue.size and not reached.has(goal) {
+      invariant are_in_colony(tank, start, queue) and every cell in reached { queue.has(cell) }
+
+      for other in tank.mesh.neighbors[queue[next]] {
+        invariant are_in_colony(tank, start, queue) and every cell in reached { queue.has(cell) }
+
+        if reached.has(other) or not tank.is_painted(other) { continue }
+        reached.add(other)
+        queue.push(other)
+      }
+
+      next += 1
+    }
+  }
+
+  reached
+}
+
+spec fn are_in_colony(tank: Tank, start: Int, cells: [Int]) -> Bool {
+  every cell in cells {
+    0 <= cell < tank.cells.size and tank.is_painted(cell) and are_joined(tank, start, cell)
+  }
+}
