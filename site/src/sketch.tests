@@ -20,6 +20,20 @@ pub fn circle(edit tank: Tank, brush: Brush, center: Point, radius: F64) {
   }
 }
 
+pub data Bubble { x: u8, y: u8, size: u8, is_thick: Bool }
+
+// Circles of all sizes, crowded together so that they often cross or lie inside one another.
+pub fn bubble_bath(bubbles: [Bubble], rest: Rest) -> Tank {
+  var tank = empty_tank(rest: rest)
+  for bubble in bubbles {
+    center = at(20.0 + F64(bubble.x % 20), 8.0 + F64(bubble.y % 24))
+    brush = if bubble.is_thick { Brush.ribbon } else { :thread }
+    circle(edit tank, brush, center, 0.5 + F64(bubble.size % 12))
+  }
+
+  tank
+}
+
 pub fn at(x: F64, y: F64) -> Point { Point { x, y } }
 
 pub fn run(edit tank: Tank, steps: Int) {

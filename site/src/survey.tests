@@ -1,5 +1,7 @@
 import ./brush { Brush }
-import ./sketch { at, circle, empty_tank, line, period_of, run }
+import ./mesh { longest_link }
+import ./sketch { Bubble, at, bubble_bath, circle, empty_tank, line, period_of, run }
+import ./tank { Rest }
 
 // The numbers of long loops, short loops and patches.
 fn census(tank: Tank) -> (Int, Int, Int) {
@@ -79,4 +81,84 @@ test "a loop's pulse takes just the steps that were measured" (
   expect tank.plant(site.seed)
   run(edit tank, 200)
   expect period_of(edit tank, site.seed.ring[0]) == site.steps()
+}
+
+fn passes_left_of(place: Point, a: Point, b: Point) -> Bool {
+  (a.y < place.y) != (b.y < place.y) and a.toward(b, (place.y - a.y) / (b.y - a.y)).x < place.x
+}
+
+// A slow model, which shares nothing with the gate. A walk that ends where it began has gone round
+// a place if it has passed to the left of it an odd number of times.
+fn quickest_lap_from(tank: Tank, start: Int, place: Point) -> Int? {
+  var seen = Set.of([(start, false)]), layer: List<(Int, Bool)> = [(start, false)], steps = 0
+  while not layer.is_empty() {
+    if seen.has((start, true)) { return steps }
+    var next = List<(Int, Bool)>()
+    for (cell, is_odd) in layer {
+      for other in tank.mesh.neighbors[cell] {
+        passes = passes_left_of(place, tank.mesh.point(cell), tank.mesh.point(other))
+        state = (other, is_odd != passes)
+        if not tank.is_painted(other) or seen.has(state) { continue }
+        seen.add(state)
+        next.push(state)
+      }
+    }
+
+    layer = next
+    steps += 1
+  }
+
+  none
+}
+
+// Every lap has to pass to the left somewhere, so it's enough to start from there.
+fn quickest_lap(tank: Tank, place: Point) -> Int? {
+  var laps = List<Int>()
+  for cell, neighbors in tank.mesh.neighbors {
+    if not tank.is_painted(cell) { continue }
+    point = tank.mesh.point(cell)
+    if not neighbors.any(other => passes_left_of(place, point, tank.mesh.point(other))) { continue }
+    if quickest_lap_from(tank, cell, place) is some(steps) { laps.push(steps) }
+  }
+
+  laps.min()
+}
+
+test "each pool's loop is long or short by the quickest of all the ways round it" (
+  bubbles: [Bubble; 5],
+  rest: Rest,
+) {
+  set_time_limit(2m)
+  tank = bubble_bath(bubbles, rest)
+  var long = List<(Point, Int)>(), short = List<(Point, Int)>()
+  for pool in tank.mesh.groups(tank.cells.map(cell => cell.species is none)) {
+    if pool.size <= 3 { continue }
+    center = tank.mesh.point(tank.mesh.middle_of(pool))
+    steps = quickest_lap(tank, center) else continue
+    if steps > rest + 1 { long.push((center, steps)) } else { short.push((center, steps)) }
+  }
+
+  survey = Survey.of(tank)
+  expect survey.loops.map(site => (site.center, site.steps())) == long
+  expect survey.short_loops.map(it => (it.center, it.steps)) == short
+}
+
+// A tank that refused every seed would keep all its claims, so this asks for the other half.
+test "a rested tank accepts each seed that's found, and lights only a line across its ring" (
+  bubbles: [Bubble; 8],
+  rest: Rest,
+) {
+  tank = bubble_bath(bubbles, rest)
+  survey = Survey.of(tank)
+  for site in survey.loops + survey.patches {
+    var seeded = copy tank
+    expect seeded.plant(site.seed)
+    start = tank.mesh.point(site.seed.ring[0])
+    for cell in 0..tank.cells.size {
+      expect seeded.is_lit(cell) == site.seed.front.has(cell)
+      if seeded.is_lit(cell) {
+        expect (tank.mesh.point(cell).x - start.x).abs() < longest_link
+      }
+    }
+  }
 }
