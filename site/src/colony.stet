@@ -42,7 +42,7 @@ pub fn joins_all(tank: Tank, start: Int, cells: [Int]) -> Bool {
 }
 
 // Searches outward from a microbe through its colony, and returns the cells that it came to. It
-// stops once it has all the `goals`, which are seldom far.
+// stops once it has all the `goals`.
 pub fn reach(tank: Tank, start: Int, goals: [Int]) -> Set<Int> {
   require 0 <= start < tank.cells.size and tank.is_painted(start)
   claim every cell in result { are_joined(tank, start, cell) }
@@ -50,6 +50,12 @@ pub fn reach(tank: Tank, start: Int, goals: [Int]) -> Set<Int> {
   var reached = Set.of([start]), queue: List<Int> = [start], next = 0
   for goal in goals {
     invariant are_in_colony(tank, start, queue) and every cell in reached { queue.has(cell) }
+
+    // A seed's cells mostly touch the ones before them, which saves searching all of a broad patch.
+    if tank.is_painted(goal) and tank.mesh.neighbors[goal].any(other => reached.has(other)) {
+      reached.add(goal)
+      queue.push(goal)
+    }
 
     while next < queue.size and not reached.has(goal) {
       invariant are_in_colony(tank, start, queue) and every cell in reached { queue.has(cell) }
