@@ -26,6 +26,8 @@ fn letter_of(species: Species?) -> u8 {
 
 // It's none unless the text has exactly `size` cells, so a link that has been cut short is refused.
 pub fn Snapshot.decode(text: Str, size: Int) -> Snapshot? {
+  claim if result is some(snapshot) { snapshot.drawing.size == size }
+
   (count, some(runs)) = text.cut('-') else return none
   rest = try Rest.of(try count.to_int())
   var drawing = Drawing(), length = 0
