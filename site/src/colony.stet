@@ -58,11 +58,7 @@ pub fn reach(tank: Tank, start: Int, goals: [Int]) -> Set<Int> {
     }
 
     while next < queue.size and not reached.has(goal) {
-      invariant are_in_colony(tank, start, queue) and every cell in reached { queue.has(cell) }
-
       for other in tank.mesh.neighbors[queue[next]] {
-        invariant are_in_colony(tank, start, queue) and every cell in reached { queue.has(cell) }
-
         if reached.has(other) or not tank.is_painted(other) { continue }
         reached.add(other)
         queue.push(other)

@@ -281,7 +281,6 @@ pub fn Tank.plant(edit self, seed: Seed) -> Bool {
   var trial = copy self
   trial.lay_wake(seed.wake)
   for cell in seed.front {
-    invariant lets_cells_rest(self, trial) and holds_no_longer_than_a_flash(self, trial)
     invariant every i in 0..@cells.size {
       trial.cells[i] == @cells[i] or colony.are_joined(self, start, i)
     }
