@@ -162,3 +162,12 @@ test "a rested tank accepts each seed that's found, and lights only a line acros
     }
   }
 }
+
+test "a seed's front spans a short loop that sits on its gate" {
+  var tank = empty_tank(rest: 30)
+  circle(edit tank, :thread, at(30.0, 24.0), 14.0)
+  circle(edit tank, :thread, at(30.0, 6.5), 4.0)
+  expect census(tank) == (1, 1, 0)
+  heights = Survey.of(tank).loops[0].seed.front.map(cell => tank.mesh.point(cell).y)
+  expect heights.any(y => y > 8.0) and heights.any(y => y < 5.0)
+}
