@@ -1,15 +1,11 @@
 import test_tabs { BrowserTab, css, wait }
-import ./visitor { draw_square, figures, open_empty_page, open_page, sight_at, stroke, tap }
+import ./visitor {
+  choose_rest, draw_square, figures, open_empty_page, open_page, sight_at, stroke, tap,
+}
 
 with test_tabs
 
 fn remark(tab: BrowserTab) -> Text { tab.texts(css(".remark")).join("") }
-
-fn set_rest(tab: BrowserTab, rest: Int) {
-  tab.click("Tune")
-  tab.type("Rest", "{rest}")
-  tab.press("escape")
-}
 
 test "the first scene has six bubbles, the loop at the tree's root, and two jellyfish" {
   set_time_limit(2m)
@@ -41,7 +37,7 @@ test "the figures follow what's drawn, cut and hushed" {
 test "a loop that's too short is left dark, until the rest is short enough for it" {
   set_time_limit(2m)
   tab = open_empty_page()
-  set_rest(tab, 40)
+  choose_rest(tab, 40)
   tab.click("Tune")
   tab.click("Show each loop's steps")
   tab.press("escape")
@@ -51,10 +47,10 @@ test "a loop that's too short is left dark, until the rest is short enough for i
   // The square is 32 units round, and microbes are a little over a unit apart.
   expect 22 <= steps <= 32
   expect remark(tab).starts_with("That loop takes only {steps} steps, and a microbe needs 41 ")
-  set_rest(tab, steps - 1)
+  choose_rest(tab, steps - 1)
   wait(3s)
   expect figures(tab) == ["1 too short"] and sight_at(tab, 34.0, 70.0) == :microbe
-  set_rest(tab, steps - 2)
+  choose_rest(tab, steps - 2)
   wait(1s)
   expect figures(tab) == ["1 loop circling"] and tab.texts(css(".length")) == ["{steps}"]
   draw_square(tab, 100.0, 20.0, 40.0)

@@ -1,5 +1,5 @@
 import test_tabs { BrowserTab, css, open_blank_tab, role, wait }
-import ./visitor { draw_square, figures, open_empty_page, open_page }
+import ./visitor { choose_rest, draw_square, figures, open_empty_page, open_page }
 
 with test_tabs
 
@@ -58,6 +58,42 @@ test "Undo goes back from a link's drawing to the visitor's own" {
   tab.reload()
   expect settled_figures(tab) == ["1 broad patch"]
   tab.click("Undo")
+  expect settled_figures(tab) == ["1 loop circling"]
+}
+
+test "tuning a link's drawing leaves the visitor's own saved" {
+  set_time_limit(2m)
+  tab = open_empty_page()
+  draw_square(tab, 20.0, 20.0, 30.0)
+  tab.visit("/#tank=8-16264w")
+  expect settled_figures(tab).is_empty()
+  choose_rest(tab, 12)
+  tab.visit("/")
+  tab.reload()
+  expect settled_figures(tab) == ["1 loop circling"]
+}
+
+// At the link's count, the visitor's loop would be too short.
+test "Undo brings back the visitor's count of rest, even once the link's drawing was changed" {
+  set_time_limit(2m)
+  strokes = each(0, 1)
+  tab = open_empty_page()
+  draw_square(tab, 20.0, 20.0, 6.0)
+  tab.visit("/#tank=40-16264w")
+  expect settled_figures(tab).is_empty()
+  for _ in 0..strokes { draw_square(tab, 70.0, 20.0, 30.0) }
+  for _ in 0..=strokes { tab.click("Undo") }
+  tab.reload()
+  expect settled_figures(tab) == ["1 loop circling"]
+}
+
+test "Back goes from a link's drawing to the visitor's own" {
+  set_time_limit(2m)
+  tab = open_empty_page()
+  draw_square(tab, 20.0, 20.0, 30.0)
+  tab.visit("/#tank=8-16264w")
+  expect settled_figures(tab).is_empty()
+  tab.back()
   expect settled_figures(tab) == ["1 loop circling"]
 }
 

@@ -1,5 +1,5 @@
 import test_tabs { BrowserTab, wait }
-import ./visitor { open_empty_page, sight_at, stroke, tap }
+import ./visitor { choose_rest, open_empty_page, sight_at, stroke, tap }
 
 with test_tabs
 
@@ -33,12 +33,6 @@ fn take_detour(tab: BrowserTab, detour: Detour) {
   }
 
   wait(400ms)
-}
-
-fn choose_rest(tab: BrowserTab, rest: Int) {
-  tab.click("Tune")
-  tab.type("Rest", "{rest}")
-  tab.press("escape")
 }
 
 // Some detours hush the tank. The count is lowered first so that a hush can't pass for the rest.
