@@ -97,6 +97,68 @@ test "Back goes from a link's drawing to the visitor's own" {
   expect settled_figures(tab) == ["1 loop circling"]
 }
 
+fn saved_text(tab: BrowserTab) -> Text {
+  (tab.stored(:local, "drawing") else panic("a drawing was saved")).replace(`"`, "")
+}
+
+// Draws one more loop in a row of them, and returns the text of the whole drawing.
+fn add_loop(tab: BrowserTab, number: Int) -> Text {
+  draw_square(tab, F64(number) * 15.0, 20.0, 10.0)
+  saved_text(tab)
+}
+
+// The show is paused, so that there are few frames to draw, and no loop is seeded.
+fn open_still_page() -> BrowserTab {
+  tab = open_empty_page()
+  tab.set_reduced_motion(true)
+  tab.reload()
+  wait(400ms)
+  tab
+}
+
+fn shows_loops(tab: BrowserTab, loops: Int) -> Bool {
+  figures(tab) == ["0 of {loops.with_noun("loop", "loops")} circling"]
+}
+
+type Look = other_link | broken_link | tune | undo | redo | back | reload
+
+// The visitor's drawing has one loop, and the links' have two and three.
+test "until a link's drawing is changed, the visitor's stays saved, and the address says which shows" {
+  set_time_limit(4m)
+  tab = open_still_page()
+  var own = add_loop(tab, 1)
+  (link, other_link) = ("/#tank={add_loop(tab, 2)}", "/#tank={add_loop(tab, 3)}")
+  tab.store(:local, "drawing", "\"{own}\"")
+  tab.reload()
+  for first in Look.all {
+    for second in Look.all {
+      tab.visit(link)
+      wait(10ms)
+      for look in [first, second] {
+        was_home = not [link, other_link].has(tab.address())
+        match look {
+          :other_link => tab.visit(other_link)
+          :broken_link => tab.visit("/#tank=8-12")
+          :tune => {
+            rest = if own.starts_with("8-") { 9 } else { 8 }
+            choose_rest(tab, rest)
+            if was_home { own = "{rest}{own[1..]}" }
+          }
+          :undo => tab.press("ctrl+z")
+          :redo => tab.press("ctrl+shift+z")
+          :back => tab.back()
+          :reload => tab.reload()
+        }
+
+        wait(10ms)
+        if tab.is_visible("Dismiss") { tab.click("Dismiss") }
+        expect saved_text(tab) == own
+        expect shows_loops(tab, ([link, other_link].find(tab.address()) else -1) + 2)
+      }
+    }
+  }
+}
+
 test "a link that was cut short says so" {
   set_time_limit(2m)
   tab = open_page(address: "/#tank=8-120w3a")
