@@ -14,9 +14,7 @@ live saved = storage.slot("drawing", "", on.outside_change: follow_other_tab())
 
 fn decode(text: Str) -> Snapshot? { Snapshot.decode(text, show.tank.cells.size) }
 
-fn encode() -> Text {
-  Snapshot { rest: show.tank.rest, drawing: show.tank.drawing() }.encode()
-}
+fn encode() -> Text { studio.snapshot().encode() }
 
 task open_saved { studio.start_from(decode(@saved.value) else first_scene()) }
 
@@ -24,32 +22,38 @@ fn first_scene() -> Snapshot {
   Snapshot { rest: show.tank.rest, drawing: Scene.jellyfish.drawing(show.tank.mesh.value) }
 }
 
-// A link's drawing isn't saved over the visitor's own until they change it.
+// The tank shows the drawing that's in the address, or else the visitor's own.
 task open_link {
   restart on router.url
 
   fragment = router.fragment()
-  text = fragment.strip_prefix(link_prefix) else return
+  text = fragment.strip_prefix(link_prefix) else return studio.close_shared()
   if decode(text) is some(snapshot) {
     studio.open_shared(snapshot)
   } else {
+    studio.close_shared()
     toasts.show("That link's drawing couldn't be read. It may have been cut short.", kind: :warning)
   }
 }
 
-fn is_showing_link() -> Bool { router.fragment().starts_with(link_prefix) }
+// Back then leads to the link again.
+pub fn leave_link() { router.push("/") }
+
+fn has_link_in_address() -> Bool { router.fragment().starts_with(link_prefix) }
 
 fn follow_other_tab() {
-  if not is_showing_link() and decode(@saved.value) is some(snapshot) {
+  if not has_link_in_address() and decode(@saved.value) is some(snapshot) {
     studio.start_from(snapshot)
   }
 }
 
+// A link's drawing isn't saved over the visitor's own until they change it.
 pub fn save() {
+  if studio.is_showing_link { return }
   @saved.set(encode())
 
   // Otherwise a reload would bring back the link's drawing in place of this one.
-  if is_showing_link() { router.replace("/") }
+  if has_link_in_address() { router.replace("/") }
 }
 
 pub action copy_link() {

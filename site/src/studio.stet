@@ -18,27 +18,51 @@ pub var symmetry = Symmetry.single
 
 pub var remark: Text = remarks.welcome
 
-pub var history = undo.History<Drawing>.new(max_steps: 100)
+// A drawing that Undo or Redo can bring back. It has a count of rest if a link's took its place.
+data Version { drawing: Drawing, rest: Rest? = none }
+
+var history = undo.History<Version>.new(max_steps: 100)
+
+// The visitor's own drawing waits here while the tank shows a link's that they haven't changed.
+// Until they do, nothing is saved, and the history is still that of their own.
+var set_aside: Snapshot? = none
+
+pub live is_showing_link = @set_aside is not none
+pub live can_undo = @is_showing_link or @history.can_undo()
+pub live can_redo = not @is_showing_link and @history.can_redo()
 
 // While a stroke is being drawn, this is the drawing as it was before.
 var before_stroke: Drawing? = none
+
+pub fn snapshot() -> Snapshot { Snapshot { rest: show.tank.rest, drawing: show.tank.drawing() } }
 
 // Begins again from a saved drawing, with nothing to undo.
 pub fn start_from(snapshot: Snapshot) {
   @before_stroke = none
   @history.clear()
+  put_in_tank(snapshot)
+}
+
+fn put_in_tank(snapshot: Snapshot) {
   show.repaint(snapshot.drawing)
   if snapshot.rest != show.tank.rest { show.set_rest(snapshot.rest) }
 }
 
-// Shows a drawing from a link. Undo brings back the visitor's own.
-pub fn open_shared(snapshot: Snapshot) {
+// Shows a drawing from a link.
+pub fn open_shared(shared: Snapshot) {
   end_stroke()
-  @history.record(show.tank.drawing())
+  if @set_aside is none { @set_aside = snapshot() }
   show.hush()
-  show.repaint(snapshot.drawing)
-  show.set_rest(snapshot.rest)
+  put_in_tank(shared)
   @remark = remarks.shared
+}
+
+// Brings back the visitor's own drawing, if it was set aside.
+pub fn close_shared() {
+  if @is_showing_link { end_stroke() }
+  own = @set_aside.take() else return
+  put_in_tank(own)
+  @remark = remarks.welcome
 }
 
 pub fn choose_brush(brush: Brush) { @brush = brush }
@@ -116,24 +140,29 @@ fn replace_drawing(drawing: Drawing) {
 
 fn record_change(before: Drawing) {
   if before == show.tank.drawing() { return }
-  @history.record(before)
+  if @set_aside.take() is some(own) {
+    @history.record(Version { drawing: own.drawing, rest: own.rest })
+  }
+
+  @history.record(Version { drawing: before })
   keepsake.save()
 }
 
 pub fn undo_change() {
   end_stroke()
-  var drawing = show.tank.drawing()
-  if @history.undo(edit drawing) { restore(drawing) }
+  if @is_showing_link { return keepsake.leave_link() }
+  var version = Version { drawing: show.tank.drawing() }
+  if @history.undo(edit version) { restore(version) }
 }
 
 pub fn redo_change() {
   end_stroke()
-  var drawing = show.tank.drawing()
-  if @history.redo(edit drawing) { restore(drawing) }
+  var version = Version { drawing: show.tank.drawing() }
+  if @can_redo and @history.redo(edit version) { restore(version) }
 }
 
-fn restore(drawing: Drawing) {
-  show.repaint(drawing)
+fn restore(version: Version) {
+  put_in_tank(Snapshot { rest: version.rest else show.tank.rest, drawing: version.drawing })
   @remark = remarks.welcome
   keepsake.save()
 }

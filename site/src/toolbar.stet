@@ -46,7 +46,7 @@ pub view Toolbar() {
         class="ghost icon"
         aria-label="Undo"
         data-tip="Undo"
-        disabled={not studio.history.can_undo()}
+        disabled={not studio.can_undo}
         on.click={studio.undo_change()}
       >
         <Icon name={icons.undo_2}/>
@@ -55,7 +55,7 @@ pub view Toolbar() {
         class="ghost icon"
         aria-label="Redo"
         data-tip="Redo"
-        disabled={not studio.history.can_redo()}
+        disabled={not studio.can_redo}
         on.click={studio.redo_change()}
       >
         <Icon name={icons.redo_2}/>
