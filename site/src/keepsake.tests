@@ -175,6 +175,36 @@ test "two tabs show one drawing, and neither can undo the other's work" {
   expect settled_figures(first) == ["2 loops circling"] and first.is_disabled("Undo")
 }
 
+test "Undo in a tab that shows a link keeps what has since been drawn in another" {
+  set_time_limit(2m)
+  first = open_empty_page()
+  second = open_page(address: "/#tank=8-16264w")
+  draw_square(first, 20.0, 20.0, 30.0)
+  second.click("Undo")
+  expect settled_figures(first) == ["1 loop circling"] and figures(second) == ["1 loop circling"]
+}
+
+test "a tab that was opened by a broken link still follows the others" {
+  set_time_limit(2m)
+  first = open_empty_page()
+  second = open_page(address: "/#tank=8-12")
+  draw_square(first, 20.0, 20.0, 30.0)
+  draw_square(second, 70.0, 20.0, 30.0)
+  expect settled_figures(first) == ["2 loops circling"]
+}
+
+test "a Clear can still be undone after another tab has changed the count of rest" {
+  set_time_limit(2m)
+  first = open_empty_page()
+  second = open_page()
+  draw_square(first, 20.0, 20.0, 30.0)
+  first.click("Clear")
+  choose_rest(second, 12)
+  expect first.is_enabled("Undo")
+  first.click("Undo")
+  expect settled_figures(first) == ["1 loop circling"]
+}
+
 test "a picture is saved as a PNG" {
   set_time_limit(2m)
   tab = open_page()
