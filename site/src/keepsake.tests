@@ -1,5 +1,5 @@
 import test_tabs { BrowserTab, css, open_blank_tab, role, wait }
-import ./visitor { choose_rest, draw_square, figures, open_empty_page, open_page }
+import ./visitor { choose_rest, draw_square, figures, open_empty_page, open_page, stroke }
 
 with test_tabs
 
@@ -101,6 +101,12 @@ fn saved_text(tab: BrowserTab) -> Text {
   (tab.stored(:local, "drawing") else panic("a drawing was saved")).replace(`"`, "")
 }
 
+// The page hears this as another tab's doing.
+fn save_elsewhere(tab: BrowserTab, text: Str) {
+  tab.store(:local, "drawing", "\"{text}\"")
+  wait(10ms)
+}
+
 // Draws one more loop in a row of them, and returns the text of the whole drawing.
 fn add_loop(tab: BrowserTab, number: Int) -> Text {
   draw_square(tab, F64(number) * 15.0, 20.0, 10.0)
@@ -128,7 +134,7 @@ test "until a link's drawing is changed, the visitor's stays saved, and the addr
   tab = open_still_page()
   var own = add_loop(tab, 1)
   (link, other_link) = ("/#tank={add_loop(tab, 2)}", "/#tank={add_loop(tab, 3)}")
-  tab.store(:local, "drawing", "\"{own}\"")
+  save_elsewhere(tab, own)
   tab.reload()
   for first in Look.all {
     for second in Look.all {
@@ -203,6 +209,33 @@ test "a Clear can still be undone after another tab has changed the count of res
   expect first.is_enabled("Undo")
   first.click("Undo")
   expect settled_figures(first) == ["1 loop circling"]
+}
+
+type Errand = tune | undo | redo | stroke | clear
+
+test "whatever a tab was showing and does next, undoing it all leaves another tab's latest drawing" {
+  set_time_limit(4m)
+  tab = open_still_page()
+  (older, latest, linked) = (add_loop(tab, 1), add_loop(tab, 2), add_loop(tab, 3))
+  for address in ["/#home", "/#tank={linked}", "/#tank=8-12"] {
+    for errand in Errand.all {
+      save_elsewhere(tab, older)
+      tab.click("Clear")
+      tab.visit(address)
+      save_elsewhere(tab, latest)
+      if tab.is_visible("Dismiss") { tab.click("Dismiss") }
+      match errand {
+        :tune => choose_rest(tab, 9)
+        :undo => tab.press("ctrl+z")
+        :redo => tab.press("ctrl+shift+z")
+        :stroke => stroke(tab, [(70.0, 70.0), (80.0, 70.0)])
+        :clear => tab.click("Clear")
+      }
+
+      while tab.is_enabled("Undo") { tab.click("Undo") }
+      expect shows_loops(tab, 2) and saved_text(tab).cut('-').1 == latest.cut('-').1
+    }
+  }
 }
 
 test "a picture is saved as a PNG" {
