@@ -16,7 +16,7 @@ fn decode(text: Str) -> Snapshot? { Snapshot.decode(text, show.tank.cells.size) 
 
 fn encode() -> Text { studio.snapshot().encode() }
 
-task open_saved { studio.start_from(decode(@saved.value) else first_scene()) }
+task open_saved { studio.take_saved(decode(@saved.value) else first_scene()) }
 
 fn first_scene() -> Snapshot {
   Snapshot { rest: show.tank.rest, drawing: Scene.jellyfish.drawing(show.tank.mesh.value) }
@@ -39,12 +39,8 @@ task open_link {
 // Back then leads to the link again.
 pub fn leave_link() { router.push("/") }
 
-fn has_link_in_address() -> Bool { router.fragment().starts_with(link_prefix) }
-
 fn follow_other_tab() {
-  if not has_link_in_address() and decode(@saved.value) is some(snapshot) {
-    studio.start_from(snapshot)
-  }
+  if decode(@saved.value) is some(snapshot) { studio.take_saved(snapshot) }
 }
 
 // A link's drawing isn't saved over the visitor's own until they change it.
@@ -53,7 +49,7 @@ pub fn save() {
   @saved.set(encode())
 
   // Otherwise a reload would bring back the link's drawing in place of this one.
-  if has_link_in_address() { router.replace("/") }
+  if router.fragment().starts_with(link_prefix) { router.replace("/") }
 }
 
 pub action copy_link() {

@@ -36,11 +36,17 @@ var before_stroke: Drawing? = none
 
 pub fn snapshot() -> Snapshot { Snapshot { rest: show.tank.rest, drawing: show.tank.drawing() } }
 
-// Begins again from a saved drawing, with nothing to undo.
-pub fn start_from(snapshot: Snapshot) {
-  @before_stroke = none
-  @history.clear()
-  put_in_tank(snapshot)
+// Takes the saved drawing as the visitor's own. If it's a different one, there's nothing to undo,
+// since that would erase another tab's work.
+pub fn take_saved(saved: Snapshot) {
+  own = @set_aside else snapshot()
+  if saved.drawing != own.drawing { @history.clear() }
+  if @is_showing_link {
+    @set_aside = saved
+  } else {
+    @before_stroke = none
+    put_in_tank(saved)
+  }
 }
 
 fn put_in_tank(snapshot: Snapshot) {
