@@ -111,6 +111,15 @@ test "a stroke that ends just short of its start is closed, but a wide gap is le
   expect figures(tab) == ["1 loop circling"]
 }
 
+test "a stroke that ends just short of its start is closed, though it has crossed a line" {
+  set_time_limit(2m)
+  tab = open_empty_page()
+  stroke(tab, [(60.0, 35.0), (110.0, 35.0)])
+  stroke(tab, [(70.0, 20.0), (100.0, 20.0), (100.0, 50.0), (70.0, 50.0), (70.0, 23.3)])
+  wait(1s)
+  expect figures(tab) == ["2 loops circling"]
+}
+
 test "no pulse is started while a stroke is still being drawn" {
   set_time_limit(2m)
   tab = open_empty_page()
