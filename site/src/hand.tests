@@ -2,6 +2,7 @@ import ./visitor {
   canvas, color_near, draw_square, figures, open_empty_page, point_at, sight_at, stroke, tap, watch,
 }
 import test_tabs { wait }
+import ./symmetry { Symmetry }
 
 with test_tabs
 
@@ -118,6 +119,37 @@ test "a stroke that ends just short of its start is closed, though it has crosse
   stroke(tab, [(70.0, 20.0), (100.0, 20.0), (100.0, 50.0), (70.0, 50.0), (70.0, 23.3)])
   wait(1s)
   expect figures(tab) == ["2 loops circling"]
+}
+
+test "stopping just short of the start makes the same loops as going all the way" {
+  set_time_limit(4m)
+  tab = open_empty_page()
+  tab.click("Pause")
+  square: List<(F64, F64)> = [(120.0, 50.0), (132.0, 50.0), (132.0, 62.0), (120.0, 62.0)]
+  eight: List<(F64, F64)> = [(120.0, 50.0), (144.0, 62.0), (144.0, 50.0), (120.0, 62.0)]
+  for symmetry in Symmetry.all {
+    tab.click("Symmetry")
+    tab.click(symmetry.label)
+    for corners in [square, eight] {
+      var seen = List<List<Text>>()
+      for gap in [0.0, 2.0, 3.3] {
+        stroke(tab, corners + [(120.0, 50.0 + gap)])
+        seen.push(figures(tab))
+        tab.click("Undo")
+      }
+
+      expect not seen[0].is_empty() and seen.all(it => it == seen[0])
+    }
+  }
+}
+
+// A line between the two ends would enclose a little loop of its own.
+test "a stroke that has just crossed its own start isn't closed a second time" {
+  set_time_limit(2m)
+  tab = open_empty_page()
+  stroke(tab, [(20.0, 20.0), (40.0, 27.0), (60.0, 40.0), (60.0, 10.0), (26.0, 21.8), (20.0, 23.5)])
+  expect sight_at(tab, 19.5, 21.8) == :water
+  expect figures(tab) == ["1 loop circling"]
 }
 
 test "no pulse is started while a stroke is still being drawn" {
