@@ -1,5 +1,6 @@
 // A colony is a group of microbes that hang together. This file says what a gap is, and proves that
 // light never crosses one.
+import ./point { Point }
 import ./tank { Tank }
 
 // Whether there's a gap all round these cells, so that no microbe among them touches one outside.
@@ -30,6 +31,14 @@ pub spec fn is_dark(tank: Tank, region: Set<Int>) -> Bool {
 pub proof fn stays_dark(before: Tank, after: Tank, region: Set<Int>) {
   require is_cut_off(before, region) and is_dark(before, region) and after.is_one_step_after(before)
   claim is_cut_off(after, region) and is_dark(after, region)
+}
+
+// Whether microbes lead from one place to another without going `radius` from the second.
+pub fn meet_within(tank: Tank, from: Point, to: Point, radius: F64) -> Bool {
+  (some(first), some(last)) = (tank.mesh.cell_at(from), tank.mesh.cell_at(to)) else return false
+  var is_path = List.filled(tank.cells.size, false)
+  for cell in tank.mesh.within(to, radius) { is_path[cell] = tank.is_painted(cell) }
+  tank.mesh.groups(is_path).any(group => group.has(first) and group.has(last))
 }
 
 pub fn joins_all(tank: Tank, start: Int, cells: [Int]) -> Bool {

@@ -60,8 +60,9 @@ pub fn lift(event: PointerEvent) {
   @grip = none
   reach = reach_pixels / screen_of(event).scale(show.tank.mesh.value)
   if @pointers.lift(event) { return tap_with_ripple(point_of(event), reach) }
-  has_come_back = held.point.distance(held.start) < reach and held.farthest > 2.0 * reach
-  if has_come_back { studio.close_gap(held.point, held.start) }
+  near_start = 2.0 * reach
+  has_come_back = held.point.distance(held.start) < reach and held.farthest > near_start
+  if has_come_back { studio.close_gap(held.point, held.start, near_start) }
   studio.end_stroke()
 }
 

@@ -1,6 +1,6 @@
 // The tools, and all that a person can do to the drawing.
 import extra/undo
-import ./survey { Survey }
+import ./colony
 import ./symmetry { Symmetry }
 import ./tank { Rest }
 import ./brush { Brush }
@@ -34,7 +34,9 @@ pub live can_redo = not @is_showing_link and @history.can_redo()
 // While a stroke is being drawn, this is the drawing as it was before.
 var before_stroke: Drawing? = none
 
-pub fn snapshot() -> Snapshot { Snapshot { rest: show.tank.rest, drawing: show.tank.drawing() } }
+pub fn snapshot() -> Snapshot {
+  Snapshot { rest: show.tank.rest, drawing: show.tank.drawing() }
+}
 
 // Takes the saved drawing as the visitor's own. If it's a different one, there's nothing to undo,
 // since that would erase another tab's work.
@@ -90,19 +92,27 @@ pub fn set_rest(rest: Rest) {
 
 // Adds a piece to the stroke that's being drawn, or begins one.
 pub fn draw(from: Point, to: Point) {
-  if @before_stroke is none { @before_stroke = show.tank.drawing() }
-  paint = if @brush == :eraser { none } else { some(@species) }
-  center = show.tank.mesh.center()
-  ends = @symmetry.copies(to, center)
-  for i, start in @symmetry.copies(from, center) {
-    show.paint(@brush.cells_under(show.tank.mesh.value, start, ends[i]), paint)
+  for (start, end) in copies_of(from, to) { draw_one(start, end) }
+}
+
+// Joins a stroke's end to its start, in each copy where they don't already meet within `radius`.
+pub fn close_gap(end: Point, start: Point, radius: F64) {
+  if @brush == :eraser { return }
+  for (from, to) in copies_of(end, start) {
+    if not colony.meet_within(show.tank, from, to, radius) { draw_one(from, to) }
   }
 }
 
-// Joins a stroke's end to its start, unless it has already made a loop.
-pub fn close_gap(end: Point, start: Point) {
-  if @brush == :eraser { return }
-  if Survey.of(show.tank).loops.size <= show.keeper.survey.loops.size { draw(end, start) }
+fn copies_of(from: Point, to: Point) -> List<(Point, Point)> {
+  center = show.tank.mesh.center()
+  (starts, ends) = (@symmetry.copies(from, center), @symmetry.copies(to, center))
+  List.filled_by(starts.size, i => (starts[i], ends[i]))
+}
+
+fn draw_one(from: Point, to: Point) {
+  if @before_stroke is none { @before_stroke = show.tank.drawing() }
+  paint = if @brush == :eraser { none } else { some(@species) }
+  show.paint(@brush.cells_under(show.tank.mesh.value, from, to), paint)
 }
 
 pub fn end_stroke() {
