@@ -52,3 +52,16 @@ test "a microbe's rest outlasts every way of replacing the drawing" {
   tap(tab, 40.0, 80.0)
   expect sight_at(tab, 40.0, 80.0) == :light
 }
+
+test "a line that's drawn where another was shining is dark" {
+  set_time_limit(2m)
+  tab = open_empty_page()
+  stroke(tab, [(20.0, 80.0), (70.0, 80.0)])
+  tab.click("Pause")
+  tap(tab, 40.0, 80.0)
+  for _ in 0..each(0, 1) { tab.click("One step") }
+  expect sight_at(tab, 40.0, 80.0) == :light
+  tab.click("Clear")
+  stroke(tab, [(20.0, 80.0), (70.0, 80.0)])
+  expect sight_at(tab, 40.0, 80.0) == :microbe
+}

@@ -85,6 +85,15 @@ test "a hush lasts as long as a flash and its rest, however often it's repeated"
   expect seen == ".......*"
 }
 
+test "a microbe that's painted where a lit one was erased is dark, and lights nothing" {
+  var tank = tank_of(is_on_bar)
+  cell = tank.at(20.0, 10.0)
+  tank.spark(cell)
+  tank.paint(cell, none)
+  tank.paint(cell, :coral)
+  expect count_flashes(edit tank).sum() == 0
+}
+
 // How long a microbe has to wait if it's painted this many steps after its only neighbor flashed.
 fn newcomer_wait(steps: Int) -> Int {
   var tank = tank_of(_ => false)
