@@ -61,11 +61,12 @@ pub spec fn holds_no_longer_than_a_flash(before: Tank, after: Tank) -> Bool {
   }
 }
 
-// Whether the only cells to have flashed since `before` are among `sources`.
+// Whether the only cells to have flashed or become lit since `before` are among `sources`.
 spec fn flashed_only(before: Tank, after: Tank, sources: [Int]) -> Bool {
   after.now == before.now and every i in 0..before.cells.size {
-    after.cells[i].flashed_at == before.cells[i].flashed_at
-      or (sources.has(i) and before.is_painted(i))
+    is_no_brighter = after.cells[i].flashed_at == before.cells[i].flashed_at
+      and if after.is_lit(i) { before.is_lit(i) }
+    is_no_brighter or (sources.has(i) and before.is_painted(i))
   }
 }
 
