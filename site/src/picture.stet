@@ -72,7 +72,7 @@ fn Picture.draw_light(self, tank: Tank, moment: F64) {
     ages = if strain.is_crowd { tank.recovery() } else { glimmer_steps }
     var batches = List.filled(ages, List<Int>())
     for index, body in strain.bodies {
-      age = tank.now - tank.cells[body.cell].flashed_at
+      age = tank.steps_since_flash(body.cell) else continue
       if age < ages { batches[age].push(index) }
     }
 

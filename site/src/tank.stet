@@ -16,6 +16,8 @@ pub data Cell {
   species: Species? = none,
   flashed_at: Int = -1000,
   ready_at: Int = 0,  // The first step at which its rest is over.
+  // The light belongs to the microbe, so a newcomer doesn't shine with an earlier one's flash.
+  has_flashed: Bool = false,
 }
 
 pub type Tank {
@@ -91,7 +93,12 @@ pub fn Tank.new(mesh: Frozen<Mesh>, rest: Rest) -> Tank {
 pub fn Tank.is_painted(self, cell: Int) -> Bool { @cells[cell].species is not none }
 
 pub fn Tank.is_lit(self, cell: Int) -> Bool {
-  @is_painted(cell) and @cells[cell].flashed_at == @now
+  @is_painted(cell) and @cells[cell].has_flashed and @cells[cell].flashed_at == @now
+}
+
+// How many steps ago a microbe flashed, if it ever has.
+pub fn Tank.steps_since_flash(self, cell: Int) -> Int? {
+  if @cells[cell].has_flashed { @now - @cells[cell].flashed_at } else { none }
 }
 
 pub fn Tank.is_ready(self, cell: Int) -> Bool {
@@ -113,7 +120,9 @@ pub spec fn Tank.catches_light(self, cell: Int) -> Bool {
   @cells[cell].species is not none
     and @cells[cell].ready_at <= @now
     and any other in @mesh.neighbors[cell] {
-      @cells[other].species is not none and @cells[other].flashed_at == @now
+      @cells[other].species is not none
+        and @cells[other].has_flashed
+        and @cells[other].flashed_at == @now
     }
 }
 
@@ -135,7 +144,12 @@ pub spec fn Tank.is_one_step_after(self, before: Tank) -> Bool {
     and every i in 0..@cells.size {
       @cells[i]
         == if before.catches_light(i) {
-          Cell { ..before.cells[i], flashed_at: @now, ready_at: @now + @rest + 1 }
+          Cell {
+            ..before.cells[i],
+            flashed_at: @now,
+            ready_at: @now + @rest + 1,
+            has_flashed: true,
+          }
         } else {
           before.cells[i]
         }
@@ -149,6 +163,7 @@ fn Tank.touches_light(self, cell: Int) -> Bool {
 fn Cell.flash(edit self, now: Int, rest: Rest) {
   @flashed_at = now
   @ready_at = now + rest + 1
+  @has_flashed = true
 }
 
 fn Cell.hold_until(edit self, step: Int) { @ready_at = max(@ready_at, step) }
@@ -166,6 +181,7 @@ pub fn Tank.paint(edit self, cell: Int, species: Species?) {
   claim @cells[cell].species == species and changed_only(old self, self, [cell])
   claim if species is not none and not (old self).is_painted(cell) {
     falls_in_with_neighbors(old self, cell, @cells[cell].ready_at)
+      and @steps_since_flash(cell) is none
   } else {
     @cells[cell].ready_at == (old self).cells[cell].ready_at
   }
@@ -175,6 +191,7 @@ pub fn Tank.paint(edit self, cell: Int, species: Species?) {
   // they are, since with less than that its rest spreads ahead of the wave and tears it.
   if species is not none and not @is_painted(cell) {
     @cells[cell].hold_until(@latest_ready_beside(cell) - 2)
+    @cells[cell].has_flashed = false
   }
 
   @cells[cell].species = species
@@ -200,7 +217,8 @@ spec fn falls_in_with_neighbors(before: Tank, cell: Int, ready_at: Int) -> Bool 
 spec fn Tank.is_dark_microbe(self, cell: Int) -> Bool {
   require 0 <= cell < @cells.size
 
-  @cells[cell].species is not none and @cells[cell].flashed_at < @now
+  @cells[cell].species is not none
+    and (not @cells[cell].has_flashed or @cells[cell].flashed_at < @now)
 }
 
 fn Tank.latest_ready_beside(self, cell: Int) -> Int {
