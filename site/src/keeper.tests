@@ -5,6 +5,11 @@ import ./tank { Rest }
 
 fn keep(edit keeper: Keeper, edit tank: Tank, steps: Int) {
   keeper.look_again(tank)
+  tend(edit keeper, edit tank, steps)
+}
+
+// Runs on with no change to the drawing.
+fn tend(edit keeper: Keeper, edit tank: Tank, steps: Int) {
   for _ in 0..steps {
     tank.step()
     keeper.tend(edit tank)
@@ -44,6 +49,29 @@ test "a loop that's closed while a spiral's waves crowd it still gets a pulse of
   expect not keeper.survey.loops[0].has_pulse(tank)
   keep(edit keeper, edit tank, 120)
   expect all_have_pulses(keeper.survey, tank)
+}
+
+// The spiral's waves leave no room on the loop, so its pulse can only start along with theirs.
+fn crowded_loop() -> Tank {
+  var tank = empty_tank()
+  line(edit tank, :patch, at(14.0, 20.0), at(14.0, 20.0))
+  circle(edit tank, :thread, at(46.0, 20.0), 10.0)
+  line(edit tank, :thread, at(14.0, 20.0), at(36.0, 20.0))
+  tank
+}
+
+test "a crowded loop gets its pulse back when a tap has ended it" {
+  var tank = crowded_loop(), keeper = Keeper()
+  keep(edit keeper, edit tank, 200)
+  site = copy keeper.survey.loops[0]
+  expect site.has_pulse(tank)
+  for cell in site.seed.ring {
+    if site.has_pulse(tank) { tank.spark(cell) }
+  }
+
+  expect not site.has_pulse(tank)
+  tend(edit keeper, edit tank, 200)
+  expect site.has_pulse(tank)
 }
 
 test "loops that share their sides all get pulses" {
