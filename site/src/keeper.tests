@@ -1,6 +1,6 @@
 import ./brush { Brush }
 import ./ring
-import ./sketch { at, circle, empty_tank, is_dark, line, period_of }
+import ./sketch { at, circle, empty_tank, is_dark, line, period_of, run }
 import ./tank { Rest }
 
 fn keep(edit keeper: Keeper, edit tank: Tank, steps: Int) {
@@ -72,6 +72,38 @@ test "a crowded loop gets its pulse back when a tap has ended it" {
   expect not site.has_pulse(tank)
   tend(edit keeper, edit tank, 200)
   expect site.has_pulse(tank)
+}
+
+type Upset = taps(u8) | hush | hush_then_tap(u8)
+
+test "whatever upsets a crowded loop, and however often, its pulse comes back and is left alone" (
+  upsets: [(Upset, u8); 4],
+) {
+  set_time_limit(2m)
+  var tank = crowded_loop(), keeper = Keeper()
+  keep(edit keeper, edit tank, 100)
+  cells = copy keeper.survey.loops[0].seed.ring
+  everywhere = List.filled_by(tank.cells.size, cell => cell)
+  for (upset, pause) in upsets {
+    match upset {
+      :taps(count) => for cell in cells[..Int(count) % cells.size] { tank.spark(cell) }
+      :hush => tank.hush(everywhere)
+      :hush_then_tap(place) => {
+        tank.hush(everywhere)
+        for _ in 0..tank.recovery() { tank.step() }
+        tank.spark(cells[Int(place) % cells.size])
+      }
+    }
+
+    tend(edit keeper, edit tank, pause)
+  }
+
+  tend(edit keeper, edit tank, 120)
+  expect all_have_pulses(keeper.survey, tank)
+  var untended = copy tank
+  run(edit untended, 100)
+  tend(edit keeper, edit tank, 100)
+  expect tank.cells == untended.cells
 }
 
 test "loops that share their sides all get pulses" {
