@@ -1,4 +1,5 @@
 // The keeper tends the tank, by planting a pulse in each loop and patch that hasn't got one.
+import ./ring
 import ./survey { Site, Survey }
 import ./tank { Seed, Tank, keeps_drawing, holds_no_longer_than_a_flash, lets_cells_rest }
 
@@ -12,6 +13,8 @@ pub type Keeper {
   // The rings of the sites that have had their hush. In a tight mesh there may never be room for
   // them all, and the rest of the show shouldn't keep being stopped for them.
   hushed_for: Set<List<Int>> = Set(),
+  // The rings that had a pulse when the keeper last left the tank.
+  circling: List<List<Int>> = [],
 }
 
 pub fn Keeper.new() -> Keeper { Keeper {} }
@@ -20,7 +23,7 @@ pub fn Keeper.new() -> Keeper { Keeper {} }
 pub fn Keeper.look_again(edit self, tank: Tank) {
   @survey = Survey.of(tank)
   unseeded = (@survey.patches + @survey.loops).filter(site => not site.has_pulse(tank))
-  @hushed_for = Set.of(unseeded.map(site => site.seed.ring).filter(ring => @hushed_for.has(ring)))
+  @hushed_for = Set.of(unseeded.map(site => site.seed.ring).filter(it => @hushed_for.has(it)))
   @waited = 0
 }
 
@@ -32,11 +35,24 @@ pub fn Keeper.tend(edit self, edit tank: Tank) {
   claim tank.now == old tank.now and tank.rest == old tank.rest
   claim identical(tank.mesh, old tank.mesh)
 
+  @notice_losses(tank)
+
   // A gate between two loops gives a pulse to both, so the lower one, whose gate it is, goes first.
   for site in reverse @survey.patches { sow(site, edit tank) }
   for site in reverse @survey.loops { sow(site, edit tank) }
   @waited += 1
   if @waited == patience { @make_room(edit tank) }
+  @circling = @survey.rings_with_pulses(tank)
+}
+
+// A step never ends a pulse, so one that has gone was ended by a person, and its site starts
+// waiting afresh. The keeper's own doings don't count, or one hush could lead to another for ever.
+fn Keeper.notice_losses(edit self, tank: Tank) {
+  for cells in @circling {
+    if ring.has_pulse_either_way(tank, cells) { continue }
+    _ = @hushed_for.swap_remove(cells)
+    @waited = 0
+  }
 }
 
 fn sow(site: Site, edit tank: Tank) {

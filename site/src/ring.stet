@@ -57,6 +57,10 @@ pub fn pulses_on(tank: Tank, ring: [Int]) -> Int {
   pulses
 }
 
+pub fn has_pulse_either_way(tank: Tank, ring: [Int]) -> Bool {
+  pulses_on(tank, ring) > 0 or pulses_on(tank, ring.reversed()) > 0
+}
+
 fn pulses_between(tank: Tank, behind: Int, ahead: Int) -> Int {
   if tank.is_lit(behind) and tank.is_ready(ahead) { return 1 }
   if tank.steps_left(ahead) - tank.steps_left(behind) >= 2 { -1 } else { 0 }

@@ -58,13 +58,16 @@ fn Survey.add_pool(edit self, tank: Tank, pool: [Int], is_open_water: [Bool]) ->
   true
 }
 
+pub fn Survey.rings_with_pulses(self, tank: Tank) -> List<List<Int>> {
+  rings = @patches.map(site => site.seed.ring) + @loops.map(site => site.seed.ring)
+  rings.filter(cells => ring.has_pulse_either_way(tank, cells))
+}
+
 // How many steps a pulse takes to go round.
 pub fn Site.steps(self) -> Int { @seed.ring.size }
 
 // Whether a pulse is circling here, in either direction.
-pub fn Site.has_pulse(self, tank: Tank) -> Bool {
-  ring.pulses_on(tank, @seed.ring) > 0 or ring.pulses_on(tank, @seed.ring.reversed()) > 0
-}
+pub fn Site.has_pulse(self, tank: Tank) -> Bool { ring.has_pulse_either_way(tank, @seed.ring) }
 
 // Whether it's certain that none is. For a few steps after a stroke has disturbed a wave, the count
 // may fall short, and then neither this nor `has_pulse` is true.
