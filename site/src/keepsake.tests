@@ -1,12 +1,7 @@
 import test_tabs { BrowserTab, css, open_blank_tab, role, wait }
-import ./visitor { choose_rest, draw_square, figures, open_empty_page, open_page, stroke }
+import ./visitor { choose_rest, draw_square, figures, open_empty_page, open_page, open_still_page, save_elsewhere, saved_text, settled_figures, stroke }
 
 with test_tabs
-
-fn settled_figures(tab: BrowserTab) -> List<Text> {
-  wait(1s)
-  figures(tab)
-}
 
 test "the drawing and the count of rest outlast a reload" {
   set_time_limit(2m)
@@ -97,29 +92,10 @@ test "Back goes from a link's drawing to the visitor's own" {
   expect settled_figures(tab) == ["1 loop circling"]
 }
 
-fn saved_text(tab: BrowserTab) -> Text {
-  (tab.stored(:local, "drawing") else panic("a drawing was saved")).replace(`"`, "")
-}
-
-// The page hears this as another tab's doing.
-fn save_elsewhere(tab: BrowserTab, text: Str) {
-  tab.store(:local, "drawing", "\"{text}\"")
-  wait(10ms)
-}
-
 // Draws one more loop in a row of them, and returns the text of the whole drawing.
 fn add_loop(tab: BrowserTab, number: Int) -> Text {
   draw_square(tab, F64(number) * 15.0, 20.0, 10.0)
   saved_text(tab)
-}
-
-// The show is paused, so that there are few frames to draw, and no loop is seeded.
-fn open_still_page() -> BrowserTab {
-  tab = open_empty_page()
-  tab.set_reduced_motion(true)
-  tab.reload()
-  wait(400ms)
-  tab
 }
 
 fn shows_loops(tab: BrowserTab, loops: Int) -> Bool {

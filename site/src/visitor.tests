@@ -89,3 +89,27 @@ pub fn choose_rest(tab: BrowserTab, rest: Int) {
   tab.type("Rest", "{rest}")
   tab.press("escape")
 }
+
+pub fn settled_figures(tab: BrowserTab) -> List<Text> {
+  wait(1s)
+  figures(tab)
+}
+
+pub fn saved_text(tab: BrowserTab) -> Text {
+  (tab.stored(:local, "drawing") else panic("a drawing was saved")).replace(`"`, "")
+}
+
+// The page hears this as another tab's doing.
+pub fn save_elsewhere(tab: BrowserTab, text: Str) {
+  tab.store(:local, "drawing", "\"{text}\"")
+  wait(10ms)
+}
+
+// The show is paused, so that there are few frames to draw, and no loop is seeded.
+pub fn open_still_page() -> BrowserTab {
+  tab = open_empty_page()
+  tab.set_reduced_motion(true)
+  tab.reload()
+  wait(400ms)
+  tab
+}
