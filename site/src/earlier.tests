@@ -1,7 +1,8 @@
 // The list of earlier drawings, as a visitor meets it.
 import test_tabs { BrowserTab, role }
 import ./visitor {
-  choose_rest, draw_square, open_empty_page, saved_text, settled_figures, sight_at, stroke,
+  choose_rest, draw_square, open_empty_page, open_still_page, save_elsewhere, saved_text,
+  settled_figures, sight_at, stroke,
 }
 
 with test_tabs
@@ -54,4 +55,52 @@ test "a drawing outlasts a stroke on a link's and a reload" {
   expect sight_at(tab, 40.0, 80.0) == :microbe and sight_at(tab, 35.0, 20.0) == :water
   choose(tab, "Earlier drawing 1")
   expect saved_text(tab) == square and rest_of(tab) == "8"
+}
+
+// The ways that a visitor can come by a drawing of their own.
+type Origin = drawn | other_tab | changed_scene | changed_link | redone
+
+fn make_drawing(tab: BrowserTab, origin: Origin, number: Int) {
+  tab.click("Clear")
+  match origin {
+    :other_tab => return save_elsewhere(tab, "{10 + number}-{9000 + number}wbdf{7261 - number}w")
+    :changed_scene => choose(tab, "Orchard")
+    :changed_link => tab.visit("/#tank=20-3c16261w")
+    :drawn | :redone => choose_rest(tab, 10 + number)
+  }
+
+  stroke(tab, [(5.0, 5.0), (10.0 + 3.0 * F64(number), 5.0)])
+  if origin == :redone {
+    for button in ["Undo", "Redo"] { tab.click(button) }
+  }
+}
+
+type Replacement = scene | clear | stroke
+
+// A stroke replaces the visitor's drawing only if it's on a link's.
+test "however a drawing was made and replaced, it comes back exactly after a reload" {
+  set_time_limit(4m)
+  origin = each(Origin.all)
+  tab = open_still_page()
+  for number, (is_on_link, replacement) in [
+    (false, Replacement.scene),
+    (false, Replacement.clear),
+    (true, Replacement.scene),
+    (true, Replacement.clear),
+    (true, Replacement.stroke),
+  ] {
+    make_drawing(tab, origin, number)
+    own = saved_text(tab)
+    if is_on_link { tab.visit("/#tank=40-5e16259w") }
+    match replacement {
+      :scene => choose(tab, "Rose window")
+      :clear => tab.click("Clear")
+      :stroke => stroke(tab, [(20.0, 80.0), (70.0, 80.0)])
+    }
+
+    tab.reload()
+    expect saved_text(tab) != own and count_listed(tab) > 0
+    choose(tab, "Earlier drawing 1")
+    expect saved_text(tab) == own
+  }
 }
