@@ -1,8 +1,8 @@
 // The list of earlier drawings, as a visitor meets it.
-import test_tabs { BrowserTab, role }
+import test_tabs { BrowserTab, becomes_true, role }
 import ./visitor {
-  choose_rest, draw_square, open_empty_page, open_still_page, save_elsewhere, saved_text,
-  settled_figures, sight_at, stroke,
+  choose_rest, draw_square, figures, shows_loops, tap, open_empty_page, open_still_page,
+  save_elsewhere, saved_text, settled_figures, sight_at, stroke,
 }
 
 with test_tabs
@@ -55,6 +55,97 @@ test "a drawing outlasts a stroke on a link's and a reload" {
   expect sight_at(tab, 40.0, 80.0) == :microbe and sight_at(tab, 35.0, 20.0) == :water
   choose(tab, "Earlier drawing 1")
   expect saved_text(tab) == square and rest_of(tab) == "8"
+}
+
+// The saved text of each listed drawing, from the top down.
+fn listed(tab: BrowserTab) -> List<Text> {
+  texts = (tab.stored(:local, "earlier") else "").lines().map(line => Text(line))
+  expect count_listed(tab) == texts.size
+  texts
+}
+
+test "a scene is listed only once it has been painted on, and an empty tank never is" {
+  set_time_limit(4m)
+  tab = open_still_page()
+  draw_square(tab, 20.0, 20.0, 30.0)
+  square = saved_text(tab)
+  for round in 0..3 {
+    for scene in ["Jellyfish", "Rose window", "Orchard", "Whirlpools"] {
+      choose(tab, scene)
+      tap(tab, 98.0, 80.0)
+      choose_rest(tab, 9 + round)
+    }
+  }
+
+  for _ in 0..2 { tab.click("Clear") }
+  expect listed(tab) == [square] and square.starts_with("8-")
+  choose(tab, "Orchard")
+  stroke(tab, [(5.0, 5.0), (25.0, 5.0)])
+  changed = saved_text(tab)
+  tab.click("Clear")
+  expect listed(tab) == [changed, square]
+}
+
+test "an earlier drawing brings its count of rest, and Undo and Redo carry it and leave the list" {
+  set_time_limit(2m)
+  tab = open_empty_page()
+  draw_square(tab, 20.0, 20.0, 8.0)
+  small = saved_text(tab)
+  tab.click("Clear")
+  choose_rest(tab, 40)
+  draw_square(tab, 80.0, 20.0, 30.0)
+  large = saved_text(tab)
+  choose(tab, "Earlier drawing 1")
+  expect saved_text(tab) == small and rest_of(tab) == "8" and listed(tab) == [large, small]
+  expect becomes_true(3s, () => figures(tab) == ["1 loop circling"])
+  tab.click("Undo")
+  expect saved_text(tab) == large and rest_of(tab) == "40" and listed(tab) == [large, small]
+  tab.click("Redo")
+  expect saved_text(tab) == small and rest_of(tab) == "8" and listed(tab) == [large, small]
+}
+
+// Draws a line of a length that goes by the number, and returns the text of the whole drawing.
+fn draw_line(tab: BrowserTab, number: Int) -> Text {
+  stroke(tab, [(20.0, 80.0), (30.0 + 5.0 * F64(number), 80.0)])
+  saved_text(tab)
+}
+
+test "the list holds eight, and a ninth never pushes off the one that's being chosen" {
+  set_time_limit(2m)
+  tab = open_still_page()
+  var drawings = List<Text>()
+  for number in 1..=9 {
+    drawings.push(draw_line(tab, number))
+    tab.click("Clear")
+  }
+
+  expect listed(tab) == drawings[1..].reversed()
+  drawings.push(draw_line(tab, 10))
+  choose(tab, "Earlier drawing 8")
+  expect saved_text(tab) == drawings[1] and listed(tab) == drawings[3..].reversed() + [drawings[1]]
+}
+
+test "a drawing that's cleared twice is listed once, at its newer count of rest" {
+  set_time_limit(2m)
+  tab = open_still_page()
+  draw_square(tab, 20.0, 20.0, 30.0)
+  for button in ["Clear", "Undo"] { tab.click(button) }
+  choose_rest(tab, 12)
+  tab.click("Clear")
+  choose_rest(tab, 20)
+  expect count_listed(tab) == 1
+  choose(tab, "Earlier drawing 1")
+  expect shows_loops(tab, 1) and rest_of(tab) == "12"
+}
+
+test "an entry that can't be read is left out, and the others still open" {
+  set_time_limit(2m)
+  tab = open_still_page()
+  tab.store(:local, "earlier", "8-3a16261w\n[\"8-12\n9-3b16261w")
+  tab.reload()
+  expect count_listed(tab) == 2
+  choose(tab, "Earlier drawing 2")
+  expect saved_text(tab) == "9-3b16261w"
 }
 
 // The ways that a visitor can come by a drawing of their own.

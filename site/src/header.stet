@@ -3,21 +3,13 @@ import icons { Icon }
 import widgets/menus
 import ./commands
 import ./keepsake
-import ./scenes { Scene }
+import ./scenes_menu { ScenesMenu }
 import ./speaker
-import ./studio
 
 pub view Header() {
   <header class="masthead">
     <h1>"Living Lines of Light"</h1>
-    <menus.Menu class="ghost" aria-label="Scenes">
-      view label() {
-        <Icon name={icons.sparkles}/><span class="word">"Scenes"</span>
-      }
-      for scene in Scene.all {
-        <menus.MenuItem on.click={studio.open_scene(scene)}>{scene.label}</menus.MenuItem>
-      }
-    </menus.Menu>
+    <ScenesMenu/>
     <button
       class="ghost"
       aria-label="Sound"

@@ -1,16 +1,27 @@
-// Keeps the drawing in the browser, and lets it leave as a link or a picture.
+// Keeps the drawing and the earlier ones in the browser, and lets it leave as a link or a picture.
 import browser
 import router
 import storage
 import widgets/toasts
 import ./scenes { Scene }
+import ./shelf { Shelf }
 import ./show
 import ./snapshot { Snapshot }
+import ./species { Drawing }
 import ./studio
 
 const link_prefix = "tank="
 
 live saved = storage.slot("drawing", "", on.outside_change: follow_other_tab())
+
+// This is kept as plain lines. As JSON, damage to one entry would make them all unreadable.
+live saved_shelf = storage.slot("earlier", "", from_text: read_plain, to_text: write_plain)
+
+pub live shelf = Shelf.decode(@saved_shelf.value, show.tank.mesh.size())
+
+fn read_plain(text: Str) -> Text? { text }
+
+fn write_plain(text: Text) -> Text { text }
 
 fn decode(text: Str) -> Snapshot? { Snapshot.decode(text, show.tank.cells.size) }
 
@@ -50,6 +61,15 @@ pub fn save() {
 
   // Otherwise a reload would bring back the link's drawing in place of this one.
   if router.fragment().starts_with(link_prefix) { router.replace("/") }
+}
+
+pub fn shelve(replaced: Snapshot, chosen: Drawing?) {
+  size = show.tank.mesh.size()
+  @saved_shelf.change(text => {
+    var newest = Shelf.decode(text, size)
+    newest.keep(replaced, chosen: chosen)
+    text = newest.encode()
+  })
 }
 
 pub action copy_link() {

@@ -1,5 +1,8 @@
 import test_tabs { BrowserTab, css, open_blank_tab, role, wait }
-import ./visitor { choose_rest, draw_square, figures, open_empty_page, open_page, open_still_page, save_elsewhere, saved_text, settled_figures, stroke }
+import ./visitor {
+  choose_rest, draw_square, figures, open_empty_page, open_page, open_still_page, save_elsewhere,
+  saved_text, settled_figures, shows_loops, stroke,
+}
 
 with test_tabs
 
@@ -96,10 +99,6 @@ test "Back goes from a link's drawing to the visitor's own" {
 fn add_loop(tab: BrowserTab, number: Int) -> Text {
   draw_square(tab, F64(number) * 15.0, 20.0, 10.0)
   saved_text(tab)
-}
-
-fn shows_loops(tab: BrowserTab, loops: Int) -> Bool {
-  figures(tab) == ["0 of {loops.with_noun("loop", "loops")} circling"]
 }
 
 type Look = other_link | broken_link | tune | undo | redo | back | reload

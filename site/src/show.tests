@@ -1,9 +1,11 @@
 import test_tabs { BrowserTab, wait }
-import ./visitor { choose_rest, open_empty_page, sight_at, stroke, tap }
+import ./visitor {
+  choose_rest, open_empty_page, open_still_page, saved_text, sight_at, stroke, tap,
+}
 
 with test_tabs
 
-type Detour = undo_and_redo | clear | scene | link | other_tab | eraser
+type Detour = undo_and_redo | clear | scene | earlier_drawing | link | other_tab | eraser
 
 // Takes away the line that was drawn last, or paints it afresh, and leaves it as it was.
 fn take_detour(tab: BrowserTab, detour: Detour) {
@@ -12,6 +14,7 @@ fn take_detour(tab: BrowserTab, detour: Detour) {
     :undo_and_redo => for button in ["Undo", "Redo"] { tab.click(button) }
     :clear => for button in ["Clear", "Undo"] { tab.click(button) }
     :scene => for button in ["Scenes", "Rose window", "Undo"] { tab.click(button) }
+    :earlier_drawing => for button in ["Clear", "Scenes", "Earlier drawing 1"] { tab.click(button) }
     :link => {
       tab.visit("/#tank=4-16264w")
       wait(200ms)
@@ -64,4 +67,25 @@ test "a line that's drawn where another was shining is dark" {
   tab.click("Clear")
   stroke(tab, [(20.0, 80.0), (70.0, 80.0)])
   expect sight_at(tab, 40.0, 80.0) == :microbe
+}
+
+test "a long rest is served in full when an earlier drawing brings a shorter count" {
+  set_time_limit(2m)
+  tab = open_still_page()
+  choose_rest(tab, 4)
+  stroke(tab, [(20.0, 80.0), (70.0, 80.0)])
+  tab.click("Clear")
+  choose_rest(tab, 20)
+  for _ in 0..5 { tab.click("One step") }
+  stroke(tab, [(20.0, 80.0), (70.0, 80.0)])
+  tap(tab, 40.0, 80.0)
+  expect sight_at(tab, 40.0, 80.0) == :light
+  for button in ["Scenes", "Earlier drawing 1"] { tab.click(button) }
+  expect saved_text(tab).starts_with("4-")
+  for _ in 0..20 { tab.click("One step") }
+  tap(tab, 40.0, 80.0)
+  expect sight_at(tab, 40.0, 80.0) == :microbe
+  tab.click("One step")
+  tap(tab, 40.0, 80.0)
+  expect sight_at(tab, 40.0, 80.0) == :light
 }

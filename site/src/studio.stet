@@ -18,50 +18,62 @@ pub var symmetry = Symmetry.single
 
 pub var remark: Text = remarks.welcome
 
-// A drawing that Undo or Redo can bring back. It has a count of rest if a link's took its place.
-data Version { drawing: Drawing, rest: Rest? = none }
+// A drawing that can be brought back to the tank.
+data Version { snapshot: Snapshot, era: Int }
+
+// A new era begins when a link or an earlier drawing brings its own count of rest. Tuning isn't a
+// change, so Undo and Redo set the count only when they pass from one era to another.
+var era = 0
 
 var history = undo.History<Version>.new(max_steps: 100)
 
 // The visitor's own drawing waits here while the tank shows a link's that they haven't changed.
 // Until they do, nothing is saved, and the history is still that of their own.
-var set_aside: Snapshot? = none
+var set_aside: Version? = none
 
 pub live is_showing_link = @set_aside is not none
 pub live can_undo = @is_showing_link or @history.can_undo()
 pub live can_redo = not @is_showing_link and @history.can_redo()
 
 // While a stroke is being drawn, this is the drawing as it was before.
-var before_stroke: Drawing? = none
+var before_stroke: Version? = none
+
+live scene_drawings = Scene.all.map(scene => scene.drawing(show.tank.mesh.value))
 
 pub fn snapshot() -> Snapshot {
   Snapshot { rest: show.tank.rest, drawing: show.tank.drawing() }
 }
 
+fn version_in_tank() -> Version { Version { snapshot: snapshot(), era: @era } }
+
+fn own_version() -> Version { @set_aside else version_in_tank() }
+
 // Takes the saved drawing as the visitor's own. If it's a different one, there's nothing to undo,
 // since that would erase another tab's work.
 pub fn take_saved(saved: Snapshot) {
-  own = @set_aside else snapshot()
-  if saved.drawing != own.drawing { @history.clear() }
+  own = own_version()
+  if saved.drawing != own.snapshot.drawing { @history.clear() }
+  version = Version { snapshot: saved, era: own.era }
   if @is_showing_link {
-    @set_aside = saved
+    @set_aside = version
   } else {
     @before_stroke = none
-    put_in_tank(saved)
+    put_in_tank(version)
   }
 }
 
-fn put_in_tank(snapshot: Snapshot) {
-  show.repaint(snapshot.drawing)
-  if snapshot.rest != show.tank.rest { show.set_rest(snapshot.rest) }
+fn put_in_tank(version: Version) {
+  show.repaint(version.snapshot.drawing)
+  if version.snapshot.rest != show.tank.rest { show.set_rest(version.snapshot.rest) }
+  @era = version.era
 }
 
 // Shows a drawing from a link.
 pub fn open_shared(shared: Snapshot) {
   end_stroke()
-  if @set_aside is none { @set_aside = snapshot() }
+  @set_aside = own_version()
   show.hush()
-  put_in_tank(shared)
+  put_in_tank(Version { snapshot: shared, era: @era + 1 })
   @remark = remarks.shared
 }
 
@@ -110,7 +122,7 @@ fn copies_of(from: Point, to: Point) -> List<(Point, Point)> {
 }
 
 fn draw_one(from: Point, to: Point) {
-  if @before_stroke is none { @before_stroke = show.tank.drawing() }
+  if @before_stroke is none { @before_stroke = version_in_tank() }
   paint = if @brush == :eraser { none } else { some(@species) }
   show.paint(@brush.cells_under(show.tank.mesh.value, from, to), paint)
 }
@@ -121,6 +133,8 @@ pub fn end_stroke() {
   show.survey()
   @remark =
     remarks.on_stroke(earlier_survey, show.keeper.survey, show.tank.recovery(), @brush == :eraser)
+  if before.snapshot.drawing == show.tank.drawing() { return }
+  if @is_showing_link { shelve_own() }
   record_change(before)
 }
 
@@ -146,39 +160,56 @@ pub fn open_scene(scene: Scene) {
   @remark = scene.remark
 }
 
+pub fn open_earlier(earlier: Snapshot) {
+  end_stroke()
+  shelve_own(chosen: copy earlier.drawing)
+  replace_with(Version { snapshot: earlier, era: @era + 1 })
+  @remark = remarks.earlier
+}
+
 fn replace_drawing(drawing: Drawing) {
   end_stroke()
-  before = show.tank.drawing()
+  if drawing == show.tank.drawing() { return show.hush() }
+  shelve_own()
+  replace_with(Version { snapshot: Snapshot { rest: show.tank.rest, drawing }, era: @era })
+}
+
+fn replace_with(version: Version) {
+  before = version_in_tank()
   show.hush()
-  show.repaint(drawing)
+  put_in_tank(version)
   record_change(before)
 }
 
-fn record_change(before: Drawing) {
-  if before == show.tank.drawing() { return }
-  if @set_aside.take() is some(own) {
-    @history.record(Version { drawing: own.drawing, rest: own.rest })
-  }
+// Call this before another drawing is saved over the visitor's own.
+fn shelve_own(chosen: Drawing? = none) {
+  own = own_version().snapshot
+  if own.drawing.all(species => species is none) or @scene_drawings.has(own.drawing) { return }
+  keepsake.shelve(own, chosen)
+}
 
-  @history.record(Version { drawing: before })
+fn record_change(before: Version) {
+  if @set_aside.take() is some(own) { @history.record(own) }
+  @history.record(before)
   keepsake.save()
 }
 
 pub fn undo_change() {
   end_stroke()
   if @is_showing_link { return keepsake.leave_link() }
-  var version = Version { drawing: show.tank.drawing() }
+  var version = version_in_tank()
   if @history.undo(edit version) { restore(version) }
 }
 
 pub fn redo_change() {
   end_stroke()
-  var version = Version { drawing: show.tank.drawing() }
+  var version = version_in_tank()
   if @can_redo and @history.redo(edit version) { restore(version) }
 }
 
-fn restore(version: Version) {
-  put_in_tank(Snapshot { rest: version.rest else show.tank.rest, drawing: version.drawing })
+fn restore(take version: Version) {
+  if version.era == @era { version.snapshot.rest = show.tank.rest }
+  put_in_tank(version)
   @remark = remarks.welcome
   keepsake.save()
 }

@@ -113,3 +113,7 @@ pub fn open_still_page() -> BrowserTab {
   wait(400ms)
   tab
 }
+
+pub fn shows_loops(tab: BrowserTab, loops: Int) -> Bool {
+  figures(tab) == ["0 of {loops.with_noun("loop", "loops")} circling"]
+}

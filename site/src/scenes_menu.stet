@@ -1,0 +1,27 @@
+// The menu of scenes and earlier drawings.
+import icons { Icon }
+import widgets/menus
+import ./keepsake
+import ./scenes { Scene }
+import ./studio
+
+pub view ScenesMenu() {
+  <menus.Menu class="ghost" aria-label="Scenes">
+    view label() {
+      <Icon name={icons.sparkles}/><span class="word">"Scenes"</span>
+    }
+    for scene in Scene.all {
+      <menus.MenuItem on.click={studio.open_scene(scene)}>{scene.label}</menus.MenuItem>
+    }
+    if not keepsake.shelf.entries.is_empty() { <EarlierDrawings/> }
+  </menus.Menu>
+}
+
+view EarlierDrawings() {
+  <hr/>
+  for i, earlier in keepsake.shelf.entries key i {
+    <menus.MenuItem on.click={studio.open_earlier(earlier)}>
+      "Earlier drawing {i + 1}"
+    </menus.MenuItem>
+  }
+}
