@@ -1,7 +1,7 @@
 // The list of earlier drawings, as a visitor meets it.
 import test_tabs { BrowserTab, becomes_true, role }
 import ./visitor {
-  choose_rest, draw_square, figures, shows_loops, tap, open_empty_page, open_still_page,
+  choose_rest, draw_square, figures, shows_loops, tap, open_empty_page, open_page, open_still_page,
   save_elsewhere, saved_text, settled_figures, sight_at, stroke,
 }
 
@@ -84,6 +84,42 @@ test "a scene is listed only once it has been painted on, and an empty tank neve
   changed = saved_text(tab)
   tab.click("Clear")
   expect listed(tab) == [changed, square]
+}
+
+test "two tabs share the list" {
+  set_time_limit(2m)
+  (first, second) = (open_still_page(), open_page())
+  older = draw_line(first, 1)
+  first.click("Clear")
+  newer = draw_line(second, 2)
+  second.click("Clear")
+  expect listed(first) == [newer, older] and listed(second) == [newer, older]
+}
+
+// A tab that's frozen in the background hears nothing.
+test "a tab that has missed another's work loses none of it by replacing the drawing" {
+  set_time_limit(2m)
+  tab = open_still_page()
+  replacement = each(Replacement.all)
+  _ = draw_line(tab, 1)
+  if replacement == :stroke { tab.visit("/#tank=40-5e16259w") }
+  tab.store(:local, "earlier", "9-3b16261w", is_heard: false)
+  tab.store(:local, "drawing", `"12-3c16261w"`, is_heard: false)
+  replace_by(tab, replacement)
+  expect listed(tab) == ["12-3c16261w", "9-3b16261w"]
+}
+
+test "nothing is saved over a drawing until the list that has it has been saved" {
+  set_time_limit(2m)
+  tab = open_still_page()
+  own = draw_line(tab, 1)
+  tab.set_storage_full(true)
+  choose(tab, "Orchard")
+  expect saved_text(tab) == own and tab.is_visible("Your changes couldn't be saved on this device.")
+  tab.set_storage_full(false)
+  tab.click("Clear")
+  tab.reload()
+  expect saved_text(tab) == "8-16264w" and listed(tab) == [own]
 }
 
 test "an earlier drawing brings its count of rest, and Undo and Redo carry it and leave the list" {
@@ -169,6 +205,14 @@ fn make_drawing(tab: BrowserTab, origin: Origin, number: Int) {
 type Replacement = scene | clear | stroke
 
 // A stroke replaces the visitor's drawing only if it's on a link's.
+fn replace_by(tab: BrowserTab, replacement: Replacement) {
+  match replacement {
+    :scene => choose(tab, "Rose window")
+    :clear => tab.click("Clear")
+    :stroke => stroke(tab, [(20.0, 80.0), (70.0, 80.0)])
+  }
+}
+
 test "however a drawing was made and replaced, it comes back exactly after a reload" {
   set_time_limit(4m)
   origin = each(Origin.all)
@@ -183,12 +227,7 @@ test "however a drawing was made and replaced, it comes back exactly after a rel
     make_drawing(tab, origin, number)
     own = saved_text(tab)
     if is_on_link { tab.visit("/#tank=40-5e16259w") }
-    match replacement {
-      :scene => choose(tab, "Rose window")
-      :clear => tab.click("Clear")
-      :stroke => stroke(tab, [(20.0, 80.0), (70.0, 80.0)])
-    }
-
+    replace_by(tab, replacement)
     tab.reload()
     expect saved_text(tab) != own and count_listed(tab) > 0
     choose(tab, "Earlier drawing 1")

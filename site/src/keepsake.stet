@@ -54,10 +54,16 @@ fn follow_other_tab() {
   if decode(@saved.value) is some(snapshot) { studio.take_saved(snapshot) }
 }
 
+// A tab that was frozen may have missed what another saved.
+pub fn catch_up() { @saved.read_again() }
+
 // A link's drawing isn't saved over the visitor's own until they change it.
 pub fn save() {
   if studio.is_showing_link { return }
-  @saved.set(encode())
+
+  // While the shelf can't be saved, the saved drawing may be the only lasting copy of its top entry.
+  if @saved_shelf.has_failed { @saved_shelf.set(@saved_shelf.value) }
+  if not @saved_shelf.has_failed { @saved.set(encode()) }
 
   // Otherwise a reload would bring back the link's drawing in place of this one.
   if router.fragment().starts_with(link_prefix) { router.replace("/") }

@@ -183,6 +183,7 @@ fn replace_with(version: Version) {
 
 // Call this before another drawing is saved over the visitor's own.
 fn shelve_own(chosen: Drawing? = none) {
+  keepsake.catch_up()
   own = own_version().snapshot
   if own.drawing.all(species => species is none) or @scene_drawings.has(own.drawing) { return }
   keepsake.shelve(own, chosen)
