@@ -86,6 +86,24 @@ test "a scene is listed only once it has been painted on, and an empty tank neve
   expect listed(tab) == [changed, square]
 }
 
+test "a link's drawing that Undo has gone back to isn't listed, until it's changed again" {
+  set_time_limit(2m)
+  tab = open_still_page()
+  own = draw_line(tab, 1)
+  tab.visit("/#tank=40-5e16259w")
+  _ = draw_line(tab, 2)
+  tab.click("Undo")
+  choose_rest(tab, 30)
+  if each(false, true) { tab.reload() }
+  expect rest_of(tab) == "30"
+  tab.click("Clear")
+  expect listed(tab) == [own]
+  tab.click("Undo")
+  changed = draw_line(tab, 3)
+  tab.click("Clear")
+  expect listed(tab) == [changed, own] and changed.starts_with("30-5e")
+}
+
 test "two tabs share the list" {
   set_time_limit(2m)
   (first, second) = (open_still_page(), open_page())

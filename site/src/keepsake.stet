@@ -12,6 +12,10 @@ import ./studio
 
 const link_prefix = "tank="
 
+// The saved text begins with this if it's a link's drawing just as it came. It reads as the sign of
+// the count of rest, so a tab that still runs an older build can open it too.
+const borrowed_mark = "+"
+
 live saved = storage.slot("drawing", "", on.outside_change: follow_other_tab())
 
 // This is kept as plain lines. As JSON, damage to one entry would make them all unreadable.
@@ -27,7 +31,11 @@ fn decode(text: Str) -> Snapshot? { Snapshot.decode(text, show.tank.cells.size) 
 
 fn encode() -> Text { studio.snapshot().encode() }
 
-task open_saved { studio.take_saved(decode(@saved.value) else first_scene()) }
+task open_saved { take_saved(decode(@saved.value) else first_scene()) }
+
+fn take_saved(snapshot: Snapshot) {
+  studio.take_saved(snapshot, @saved.value.starts_with(borrowed_mark))
+}
 
 fn first_scene() -> Snapshot {
   Snapshot { rest: show.tank.rest, drawing: Scene.jellyfish.drawing(show.tank.mesh.value) }
@@ -51,7 +59,7 @@ task open_link {
 pub fn leave_link() { router.push("/") }
 
 fn follow_other_tab() {
-  if decode(@saved.value) is some(snapshot) { studio.take_saved(snapshot) }
+  if decode(@saved.value) is some(snapshot) { take_saved(snapshot) }
 }
 
 // A tab that was frozen may have missed what another saved.
@@ -63,7 +71,8 @@ pub fn save() {
 
   // While the shelf can't be saved, the saved drawing may be the only lasting copy of its top entry.
   if @saved_shelf.has_failed { @saved_shelf.set(@saved_shelf.value) }
-  if not @saved_shelf.has_failed { @saved.set(encode()) }
+  mark = if studio.is_borrowed { borrowed_mark } else { "" }
+  if not @saved_shelf.has_failed { @saved.set("{mark}{encode()}") }
 
   // Otherwise a reload would bring back the link's drawing in place of this one.
   if router.fragment().starts_with(link_prefix) { router.replace("/") }

@@ -19,11 +19,15 @@ pub var symmetry = Symmetry.single
 pub var remark: Text = remarks.welcome
 
 // A drawing that can be brought back to the tank.
-data Version { snapshot: Snapshot, era: Int }
+data Version { snapshot: Snapshot, era: Int, is_borrowed: Bool = false }
 
 // A new era begins when a link or an earlier drawing brings its own count of rest. Tuning isn't a
 // change, so Undo and Redo set the count only when they pass from one era to another.
 var era = 0
+
+// Whether the tank has a link's drawing just as it came. Undo can bring one back after it has taken
+// the place of the visitor's own.
+pub var is_borrowed = false
 
 var history = undo.History<Version>.new(max_steps: 100)
 
@@ -44,16 +48,16 @@ pub fn snapshot() -> Snapshot {
   Snapshot { rest: show.tank.rest, drawing: show.tank.drawing() }
 }
 
-fn version_in_tank() -> Version { Version { snapshot: snapshot(), era: @era } }
+fn version_in_tank() -> Version { Version { snapshot: snapshot(), era: @era, is_borrowed: @is_borrowed } }
 
 fn own_version() -> Version { @set_aside else version_in_tank() }
 
 // Takes the saved drawing as the visitor's own. If it's a different one, there's nothing to undo,
 // since that would erase another tab's work.
-pub fn take_saved(saved: Snapshot) {
+pub fn take_saved(saved: Snapshot, is_borrowed: Bool) {
   own = own_version()
   if saved.drawing != own.snapshot.drawing { @history.clear() }
-  version = Version { snapshot: saved, era: own.era }
+  version = Version { snapshot: saved, era: own.era, is_borrowed }
   if @is_showing_link {
     @set_aside = version
   } else {
@@ -66,6 +70,7 @@ fn put_in_tank(version: Version) {
   show.repaint(version.snapshot.drawing)
   if version.snapshot.rest != show.tank.rest { show.set_rest(version.snapshot.rest) }
   @era = version.era
+  @is_borrowed = version.is_borrowed
 }
 
 // Shows a drawing from a link.
@@ -73,7 +78,7 @@ pub fn open_shared(shared: Snapshot) {
   end_stroke()
   @set_aside = own_version()
   show.hush()
-  put_in_tank(Version { snapshot: shared, era: @era + 1 })
+  put_in_tank(Version { snapshot: shared, era: @era + 1, is_borrowed: true })
   @remark = remarks.shared
 }
 
@@ -135,6 +140,7 @@ pub fn end_stroke() {
     remarks.on_stroke(earlier_survey, show.keeper.survey, show.tank.recovery(), @brush == :eraser)
   if before.snapshot.drawing == show.tank.drawing() { return }
   if @is_showing_link { shelve_own() }
+  @is_borrowed = false
   record_change(before)
 }
 
@@ -184,9 +190,13 @@ fn replace_with(version: Version) {
 // Call this before another drawing is saved over the visitor's own.
 fn shelve_own(chosen: Drawing? = none) {
   keepsake.catch_up()
-  own = own_version().snapshot
-  if own.drawing.all(species => species is none) or @scene_drawings.has(own.drawing) { return }
-  keepsake.shelve(own, chosen)
+  own = own_version()
+  if is_worth_keeping(own) { keepsake.shelve(own.snapshot, chosen) }
+}
+
+fn is_worth_keeping(version: Version) -> Bool {
+  drawing = version.snapshot.drawing
+  not version.is_borrowed and drawing.any(cell => cell is not none) and not @scene_drawings.has(drawing)
 }
 
 fn record_change(before: Version) {
