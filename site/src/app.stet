@@ -1,3 +1,4 @@
+import widgets/dialog
 import widgets/floating
 import widgets/toasts
 import widgets/tooltips
@@ -5,6 +6,7 @@ import ./caption { Caption }
 import ./commands
 import ./header { Header }
 import ./help { Help }
+import ./keepsake
 import ./show
 import ./studio
 import ./tank { Tank }
@@ -17,6 +19,12 @@ claim never uses Tank.new except [show.first_tank]
 // The page starts light only where it's tapped, or by a seed that the tank has accepted.
 claim never uses Tank.spark except [studio.tap, Tank.plant]
 
+// The earlier drawings are forgotten only when the visitor has agreed to it.
+claim before keepsake.forget_earlier() { dialog.confirm returned true }
+
+// Nothing else writes to the browser's storage.
+claim never uses Storage.set except [keepsake.save, keepsake.shelve, keepsake.forget_earlier]
+
 view Page() {
   <main class="dark" on.keydown={commands.press_key(event)}>
     <Header/>
@@ -24,6 +32,7 @@ view Page() {
     <Caption/>
     <Toolbar/>
     if commands.shows_help { <Help on.close={commands.show_help(false)}/> }
+    <dialog.ConfirmDialog/>
     <toasts.ToastList/>
     <tooltips.Tooltips placement={floating.Placement { side: :top, align: :center }}/>
   </main>

@@ -104,7 +104,7 @@ test "a link's drawing that Undo has gone back to isn't listed, until it's chang
   expect listed(tab) == [changed, own] and changed.starts_with("30-5e")
 }
 
-test "two tabs share the list" {
+test "two tabs share the list, and forgetting it asks first and leaves the tank alone" {
   set_time_limit(2m)
   (first, second) = (open_still_page(), open_page())
   older = draw_line(first, 1)
@@ -112,6 +112,22 @@ test "two tabs share the list" {
   newer = draw_line(second, 2)
   second.click("Clear")
   expect listed(first) == [newer, older] and listed(second) == [newer, older]
+  draw_square(first, 20.0, 20.0, 30.0)
+  square = saved_text(first)
+  choose(first, "Forget earlier drawings")
+  first.click("Cancel")
+  expect listed(first) == [newer, older] and listed(second) == [newer, older]
+  choose(first, "Forget earlier drawings")
+  first.click("Forget")
+  for tab in [first, second] {
+    for is_reloaded in [false, true] {
+      if is_reloaded { tab.reload() }
+      tab.click("Scenes")
+      expect tab.texts(role(:menuitem)) == ["Jellyfish", "Rose window", "Orchard", "Whirlpools"]
+      tab.press("escape")
+      expect saved_text(tab) == square and figures(tab).join("").ends_with("1 loop circling")
+    }
+  }
 }
 
 // A tab that's frozen in the background hears nothing.

@@ -87,6 +87,8 @@ pub fn shelve(replaced: Snapshot, chosen: Drawing?) {
   })
 }
 
+pub fn forget_earlier() { @saved_shelf.set("") }
+
 pub action copy_link() {
   skip if running
 

@@ -1,5 +1,6 @@
 // The menu of scenes and earlier drawings.
 import icons { Icon }
+import widgets/dialog
 import widgets/menus
 import ./keepsake
 import ./scenes { Scene }
@@ -24,4 +25,17 @@ view EarlierDrawings() {
       "Earlier drawing {i + 1}"
     </menus.MenuItem>
   }
+  <menus.MenuItem on.click={ask_to_forget()}>"Forget earlier drawings"</menus.MenuItem>
+}
+
+action ask_to_forget() {
+  skip if running
+
+  is_sure = await dialog.confirm(
+    "Forget your earlier drawings?",
+    detail: "The list will be emptied for good. The drawing in the tank stays.",
+    accept: "Forget",
+    is_destructive: true,
+  )
+  if is_sure { keepsake.forget_earlier() }
 }
