@@ -51,7 +51,7 @@ h1 {
   .tank { width: min(100cqw, 100cqh / 1.75); aspect-ratio: 4 / 7 }
 }
 
-canvas { position: absolute; inset: 0; width: 100%; height: 100%; touch-action: none; cursor: crosshair }
+#tank { position: absolute; inset: 0; width: 100%; height: 100%; touch-action: none; cursor: crosshair }
 
 /* The marks are in the tank's own units, so they turn with it. */
 .marks {
@@ -112,6 +112,16 @@ canvas { position: absolute; inset: 0; width: 100%; height: 100%; touch-action: 
   border-radius: 50%;
   background: currentColor;
   box-shadow: 0 0 10px -1px currentColor;
+}
+
+.thumbnail {
+  flex: none;
+  max-width: 98px;
+  max-height: 70px;
+  margin: 4px 4px 4px 0;
+  border-radius: 6px;
+  background: #02060d;
+  box-shadow: 0 0 0 1px #173548;
 }
 
 .tuning span { display: flex; justify-content: space-between }

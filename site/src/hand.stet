@@ -106,7 +106,7 @@ pub fn let_go() {
   if @grip is none { studio.end_stroke() }
 }
 
-fn screen_of_canvas() -> Screen {
+pub fn screen_of_canvas() -> Screen {
   box = document.element("canvas#tank").get_bounding_client_rect()
   Screen { width: box.width, height: box.height }
 }

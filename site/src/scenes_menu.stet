@@ -5,6 +5,7 @@ import widgets/menus
 import ./keepsake
 import ./scenes { Scene }
 import ./studio
+import ./thumbnail { Thumbnail }
 
 pub view ScenesMenu() {
   <menus.Menu class="ghost" aria-label="Scenes">
@@ -22,9 +23,11 @@ view EarlierDrawings() {
   <hr/>
   for i, earlier in keepsake.shelf.entries key i {
     <menus.MenuItem on.click={studio.open_earlier(earlier)}>
+      <Thumbnail drawing={earlier.drawing}/>
       "Earlier drawing {i + 1}"
     </menus.MenuItem>
   }
+  <hr/>
   <menus.MenuItem on.click={ask_to_forget()}>"Forget earlier drawings"</menus.MenuItem>
 }
 

@@ -2,7 +2,7 @@
 // 112 down.
 import test_tabs { BrowserTab, TestColor, css, open_blank_tab, wait }
 
-pub fn canvas() -> Text { css("canvas") }
+pub fn canvas() -> Text { css("#tank") }
 
 // Frames are slow to draw in a test, so there are only a few, with several steps in each.
 pub fn open_page(address: Str = "/") -> BrowserTab {
