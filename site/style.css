@@ -4,7 +4,19 @@
 
 :root { --radius: 10px; --toasts-inset: 60px 1rem auto auto }
 
-.floating-panel, dialog, .toast { background: #08182a; border-color: #173548; color: #e2f2f7 }
+/* The widgets take their colors from these, in place of the palette's grays. */
+.dark {
+  --background: #01040a;
+  --card: #08182a;
+  --popover: #08182a;
+  --muted: #0c2236;
+  --secondary: #0f2b40;
+  --accent: #12384a;
+  --border: #173548;
+  --input: #5a88a0;
+  --foreground: #e2f2f7;
+  --muted-foreground: #9dbccb;
+}
 
 body { margin: 0; background: #01040a }
 
@@ -121,7 +133,7 @@ h1 {
   margin: 4px 4px 4px 0;
   border-radius: 6px;
   background: #02060d;
-  box-shadow: 0 0 0 1px #173548;
+  box-shadow: 0 0 0 1px var(--border);
 }
 
 .tuning span { display: flex; justify-content: space-between }
