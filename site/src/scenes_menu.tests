@@ -1,5 +1,5 @@
 import test_tabs { BrowserTab, TestColor, css, role, wait }
-import ./visitor { open_still_page, saved_text }
+import ./visitor { is_within, open_still_page, saved_text }
 
 with test_tabs
 
@@ -50,10 +50,7 @@ test "every item of a full menu can be reached by the keys and by the pointer, i
   tab.press_in("Scenes", "enter")
   expect tab.texts(role(:menuitem)) == items
   for item in items {
-    box = tab.bounding_box(item)
-    expect tab.is_focused(item)
-    expect box.x >= 0.0 and box.x + box.width <= F64(width)
-    expect box.y >= 0.0 and box.y + box.height <= F64(height)
+    expect tab.is_focused(item) and is_within(tab.bounding_box(item), width, height)
     tab.press("down")
   }
 
@@ -61,8 +58,7 @@ test "every item of a full menu can be reached by the keys and by the pointer, i
   expect saved_text(tab) == drawings[7]
   tab.click("Scenes")
   tab.scroll_by(role(:menu), 0.0, 1000.0)
-  last = tab.bounding_box("Forget earlier drawings")
-  expect last.y + last.height <= F64(height)
+  expect is_within(tab.bounding_box("Forget earlier drawings"), width, height)
   tab.click("Forget earlier drawings")
   expect tab.is_visible("Forget your earlier drawings?")
 }

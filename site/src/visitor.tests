@@ -1,6 +1,6 @@
 // Helpers that use the page as a person does. Places are in the tank's units, of 196 across and
 // 112 down.
-import test_tabs { BrowserTab, TestColor, css, open_blank_tab, wait }
+import test_tabs { BoundingBox, BrowserTab, TestColor, css, open_blank_tab, wait }
 
 pub fn canvas() -> Text { css("#tank") }
 
@@ -116,4 +116,8 @@ pub fn open_still_page() -> BrowserTab {
 
 pub fn shows_loops(tab: BrowserTab, loops: Int) -> Bool {
   figures(tab) == ["0 of {loops.with_noun("loop", "loops")} circling"]
+}
+
+pub fn is_within(box: BoundingBox, width: Int, height: Int) -> Bool {
+  box.x >= 0.0 and box.x + box.width <= F64(width) and box.y >= 0.0 and box.y + box.height <= F64(height)
 }
