@@ -203,5 +203,6 @@ h1 {
   .toolbar { align-content: center; gap: 4px }
   .caption { grid-area: 3 / 2; flex-direction: column; height: 6.4em; font-size: 12px }
   .census { flex-wrap: wrap; justify-content: center; gap: 0 14px }
+  .tuning-panel { --popover-width: min(19rem, 100vw - 220px) }
   h1 { display: none }
 }

@@ -1,4 +1,5 @@
 // The controls for the clock, and for how the microbes behave.
+import browser
 import icons { Icon }
 import widgets/floating
 import widgets/menus
@@ -8,8 +9,13 @@ import ./tank { longest_rest, shortest_rest }
 
 pub view Playback() {
   live play_label = if show.is_playing { "Pause" } else { "Play" }
+  var placement = floating.Placement {}
 
-  <div class="tools" role="group" aria-label="Playback">
+  fn follow_layout() {
+    ResizeObserver(_ => @placement = beyond_caption()).observe(document.element("main"))
+  }
+
+  <div class="tools" role="group" aria-label="Playback" on.mount={follow_layout()}>
     <button
       class="ghost icon"
       aria-label={@play_label}
@@ -35,10 +41,12 @@ pub view Playback() {
       <Icon name={icons.zap_off}/>
     </button>
     <menus.Popover
+      id="tune"
       class="ghost"
       aria-label="Tune"
       popup_label="Tuning"
-      placement={floating.Placement { side: :top, align: :center }}
+      popup_class="tuning-panel"
+      placement={@placement}
     >
       view label() {
         <Icon name={icons.sliders_horizontal}/><span class="word">"Tune"</span>
@@ -46,6 +54,20 @@ pub view Playback() {
       <Tuning/>
     </menus.Popover>
   </div>
+}
+
+// The Tune panel opens over the tank, so that the figures can be watched while it's in use. They're
+// above its button, unless a phone on its side has both in a column beside the tank.
+fn beyond_caption() -> floating.Placement {
+  button = document.element("button#tune").get_bounding_client_rect()
+  caption = document.element("div.caption").get_bounding_client_rect()
+  (side, distance) = if caption.top < button.top {
+    (floating.Side.top, button.top - caption.top)
+  } else {
+    (floating.Side.left, button.left - caption.left)
+  }
+
+  floating.Placement { side, align: :center, gap: (distance + 4.0).to_int_clamped(0, 10_000) }
 }
 
 view Tuning() {
