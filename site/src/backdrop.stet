@@ -6,7 +6,7 @@ import ./mesh { Mesh, longest_link }
 import ./pens { Pen }
 import ./point { Point }
 import ./screen { Screen }
-import ./species { Drawing }
+import ./species { Drawing, Species }
 import ./tank { Tank }
 
 // A change to one cell can move the microbes that are up to about this far from it.
@@ -67,14 +67,18 @@ fn draw_strain(pen: Pen, strain: Strain, places: [Point], area: Area) {
     }
   }
 
-  pens.stroke(pen, 0.16, "hsl({strain.species.hue} 60% 15%)")
+  pens.stroke(pen, 0.16, unlit_color(strain.species, 0.58))
   pen.begin_path()
   for body in strain.bodies {
     if area.contains(body.center) { pens.trace_rod(pen, body) }
   }
 
-  lightness = if strain.is_crowd { 17 } else { 26 }
-  pens.stroke(pen, 0.62, "hsl({strain.species.hue} 60% {lightness}%)")
+  pens.stroke(pen, 0.62, unlit_color(strain.species, if strain.is_crowd { 0.65 } else { 1.0 }))
+}
+
+// `strength` is 1 for a microbe in a chain, and less for what's fainter.
+fn unlit_color(species: Species, strength: F64) -> Text {
+  "hsl({species.hue} {species.saturation}% {species.lightness * strength}%)"
 }
 
 // A rectangle, from its top left corner to its bottom right.

@@ -1,7 +1,6 @@
 import colors
 import palette
 import test_tabs { TestColor }
-import ./species { Species }
 import ./visitor { color_near, open_still_page, stroke, tap }
 
 with test_tabs
