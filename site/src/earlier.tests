@@ -1,5 +1,6 @@
 // The list of earlier drawings, as a visitor meets it.
-import test_tabs { BrowserTab, becomes_true, role }
+import random
+import test_tabs { BrowserTab, becomes_true, role, wait }
 import ./visitor {
   choose_rest, draw_square, figures, shows_loops, tap, open_empty_page, open_page, open_still_page,
   save_elsewhere, saved_text, settled_figures, sight_at, stroke,
@@ -267,4 +268,58 @@ test "however a drawing was made and replaced, it comes back exactly after a rel
     choose(tab, "Earlier drawing 1")
     expect saved_text(tab) == own
   }
+}
+
+type Move = stroke | scene | clear | link | earlier | tune | undo | redo | reload
+
+// The microbes and colors of a saved text, without its count of rest.
+fn runs_of(text: Str) -> Text { text.cut('-').1 else panic("it has a hyphen") }
+
+// The ticket's rules for the list, on saved texts.
+fn with_on_top(list: [Text], replaced: Str, chosen: Str) -> List<Text> {
+  var texts: List<Text> = [replaced]
+  texts.extend(list.filter(text => runs_of(text) != runs_of(replaced)))
+  if texts.size == 9 {
+    texts.remove(if texts[8] == chosen { 7 } else { 8 })
+  }
+
+  texts
+}
+
+test "whatever two tabs do in turn, the list has just the drawings that they've replaced" {
+  set_time_limit(4m)
+  var dice = random.new(each(1, 2, 3))
+  tabs = [open_still_page(), open_still_page()]
+  link = "40-5e16259w"
+  var unchanged = Set.of([runs_of(link), runs_of(saved_text(tabs[0]))])
+  choose(tabs[0], "Orchard")
+  unchanged.add(runs_of(saved_text(tabs[0])))
+  var model = List.filled_by(6, i => "{10 + i}-{i + 2}b{16262 - i}w")
+  tabs[0].store(:local, "earlier", model.join("\n"))
+  for turn in 0..50 {
+    tab = tabs[dice.below(2)]
+    (own, was_on_link) = (saved_text(tab), tab.address() != "/")
+    move = if dice.below(4) == 0 { Move.stroke } else { Move.all[dice.below(Move.all.size)] }
+    place = dice.below(model.size)
+    match move {
+      :stroke => stroke(tab, [(2.0, 8.0 + 2.0 * F64(turn)), (6.0, 8.0 + 2.0 * F64(turn))])
+      :scene => choose(tab, "Orchard")
+      :clear => tab.click("Clear")
+      :link => tab.visit("/#tank={link}")
+      :earlier => choose(tab, "Earlier drawing {place + 1}")
+      :tune => choose_rest(tab, 4 + dice.below(37))
+      :undo => tab.press("ctrl+z")
+      :redo => tab.press("ctrl+shift+z")
+      :reload => tab.reload()
+    }
+
+    wait(10ms)
+    chosen = if move == :earlier { copy model[place] } else { "" }
+    if move == :earlier { expect saved_text(tab) == chosen }
+    is_replaced = move is :scene | :clear | :earlier or (move == :stroke and was_on_link)
+    if is_replaced and not unchanged.has(runs_of(own)) { model = with_on_top(model, own, chosen) }
+    expect (tab.stored(:local, "earlier") else "") == model.join("\n")
+  }
+
+  expect model.size == 8 and tabs.all(tab => listed(tab) == model)
 }
