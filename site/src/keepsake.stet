@@ -69,7 +69,8 @@ pub fn catch_up() { @saved.read_again() }
 pub fn save() {
   if studio.is_showing_link { return }
 
-  // While the shelf can't be saved, the saved drawing may be the only lasting copy of its top entry.
+  // While the shelf can't be saved, the saved drawing may be the only lasting copy of its top
+  // entry.
   if @saved_shelf.has_failed { @saved_shelf.set(@saved_shelf.value) }
   mark = if studio.is_borrowed { borrowed_mark } else { "" }
   if not @saved_shelf.has_failed { @saved.set("{mark}{encode()}") }

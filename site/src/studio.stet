@@ -48,7 +48,9 @@ pub fn snapshot() -> Snapshot {
   Snapshot { rest: show.tank.rest, drawing: show.tank.drawing() }
 }
 
-fn version_in_tank() -> Version { Version { snapshot: snapshot(), era: @era, is_borrowed: @is_borrowed } }
+fn version_in_tank() -> Version {
+  Version { snapshot: snapshot(), era: @era, is_borrowed: @is_borrowed }
+}
 
 fn own_version() -> Version { @set_aside else version_in_tank() }
 
@@ -196,7 +198,9 @@ fn shelve_own(chosen: Drawing? = none) {
 
 fn is_worth_keeping(version: Version) -> Bool {
   drawing = version.snapshot.drawing
-  not version.is_borrowed and drawing.any(cell => cell is not none) and not @scene_drawings.has(drawing)
+  not version.is_borrowed
+    and drawing.any(cell => cell is not none)
+    and not @scene_drawings.has(drawing)
 }
 
 fn record_change(before: Version) {

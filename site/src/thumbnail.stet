@@ -7,7 +7,12 @@ import ./show
 import ./species { Drawing, Species }
 
 pub view Thumbnail(drawing: Drawing) {
-  <canvas class="thumbnail" aria-hidden="true" key={drawing} on.mount={draw(element, drawing)}></canvas>
+  <canvas
+    class="thumbnail"
+    aria-hidden="true"
+    key={drawing}
+    on.mount={draw(element, drawing)}
+  ></canvas>
 }
 
 // A unit of the tank is one pixel. A microbe takes four, so that a thread still shows.

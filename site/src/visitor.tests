@@ -119,5 +119,8 @@ pub fn shows_loops(tab: BrowserTab, loops: Int) -> Bool {
 }
 
 pub fn is_within(box: BoundingBox, width: Int, height: Int) -> Bool {
-  box.x >= 0.0 and box.x + box.width <= F64(width) and box.y >= 0.0 and box.y + box.height <= F64(height)
+  box.x >= 0.0
+    and box.x + box.width <= F64(width)
+    and box.y >= 0.0
+    and box.y + box.height <= F64(height)
 }
