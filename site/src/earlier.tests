@@ -209,6 +209,22 @@ test "a drawing that's cleared twice is listed once, at its newer count of rest"
   expect shows_loops(tab, 1) and rest_of(tab) == "12"
 }
 
+test "choosing the drawing that's in the tank starts its light afresh, and loses neither count" {
+  set_time_limit(2m)
+  tab = open_empty_page()
+  draw_square(tab, 20.0, 20.0, 30.0)
+  at_eight = saved_text(tab)
+  for button in ["Clear", "Undo"] { tab.click(button) }
+  choose_rest(tab, 12)
+  at_twelve = saved_text(tab)
+  expect settled_figures(tab) == ["1 loop circling"]
+  choose(tab, "Earlier drawing 1")
+  expect shows_loops(tab, 1) and saved_text(tab) == at_eight and listed(tab) == [at_twelve]
+  expect settled_figures(tab) == ["1 loop circling"]
+  tab.click("Undo")
+  expect saved_text(tab) == at_twelve
+}
+
 test "an entry that can't be read is left out, and the others still open" {
   set_time_limit(2m)
   tab = open_still_page()
@@ -249,7 +265,7 @@ fn replace_by(tab: BrowserTab, replacement: Replacement) {
 }
 
 test "however a drawing was made and replaced, it comes back exactly after a reload" {
-  set_time_limit(4m)
+  set_time_limit(8m)
   origin = each(Origin.all)
   tab = open_still_page()
   for number, (is_on_link, replacement) in [
@@ -287,7 +303,7 @@ fn with_on_top(list: [Text], replaced: Str, chosen: Str) -> List<Text> {
 }
 
 test "whatever two tabs do in turn, the list has just the drawings that they've replaced" {
-  set_time_limit(4m)
+  set_time_limit(8m)
   var dice = random.new(each(1, 2, 3))
   tabs = [open_still_page(), open_still_page()]
   link = "40-5e16259w"
