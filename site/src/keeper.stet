@@ -33,7 +33,7 @@ pub fn Keeper.tend(edit self, edit tank: Tank) {
   claim lets_cells_rest(old tank, tank) and keeps_drawing(old tank, tank)
   claim holds_no_longer_than_a_flash(old tank, tank)
   claim tank.now == old tank.now and tank.rest == old tank.rest
-  claim identical(tank.mesh, old tank.mesh)
+  claim identical(tank.mesh, old tank.mesh) and identical(tank.beacons, old tank.beacons)
 
   @notice_losses(tank)
 
@@ -64,12 +64,7 @@ fn has_room(tank: Tank, seed: Seed) -> Bool {
   is_calm(tank, seed.front) and seed.wake.all(layer => is_calm(tank, layer))
 }
 
-fn is_calm(tank: Tank, cells: [Int]) -> Bool {
-  cells.all(cell => {
-    tank.is_ready(cell)
-      and tank.mesh.neighbors[cell].all(other => tank.is_ready(other) or not tank.is_painted(other))
-  })
-}
+fn is_calm(tank: Tank, cells: [Int]) -> Bool { cells.all(cell => tank.is_calm(cell)) }
 
 fn Keeper.make_room(edit self, edit tank: Tank) {
   var crowded = Set<Int>()

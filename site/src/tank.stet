@@ -1,4 +1,5 @@
 // The microbes, and the rules by which they flash.
+import ./beacon { Beacons, most_beacons }
 import ./colony
 import ./mesh { Mesh }
 import ./ring
@@ -25,8 +26,12 @@ pub type Tank {
   pub readonly cells: List<Cell>,
   pub readonly rest: Rest,
   pub readonly now: Int = 0,
+  pub readonly beacons: Beacons = Map(),
 }
   claim @cells.size == @mesh.neighbors.size
+  // A beacon is always on a microbe.
+  claim @beacons.size <= 64
+    and every cell, _ in @beacons { 0 <= cell < @cells.size and @cells[cell].species is not none }
   // Every flash is followed by a whole count of resting steps.
   claim every cell in @cells {
     cell.flashed_at <= @now and cell.ready_at > cell.flashed_at + @rest
@@ -42,9 +47,12 @@ pub type Tank {
   // added later, can bridge a gap, skip the clock past a rest or start a flash.
   claim every pub method { identical(@mesh, old @mesh) }
   claim every pub method except [paint] { keeps_drawing(old self, self) }
+  claim every pub method except [paint, set_beacons] { identical(@beacons, old @beacons) }
   claim every pub method except [step] { @now == old @now }
   claim every pub method except [set_rest] { @rest == old @rest }
-  claim every pub method except [step, spark, plant] { flashed_only(old self, self, []) }
+  claim every pub method except [step, spark, plant, flash_beacons] {
+    flashed_only(old self, self, [])
+  }
 
 // No rest is ever shortened, and no cell flashes until its rest is over.
 pub spec fn lets_cells_rest(before: Tank, after: Tank) -> Bool {
@@ -176,9 +184,56 @@ pub fn Tank.spark(edit self, cell: Int) {
   if @is_ready(cell) { @cells[cell].flash(@now, @rest) }
 }
 
+// A beacon flashes on its beat, if it and every microbe that it touches are rested.
+pub spec fn Tank.keeps_beat(self, cell: Int) -> Bool {
+  require 0 <= cell < @cells.size
+
+  @beacons.get(cell) is some(timing)
+    and @now % timing.beat == timing.delay
+    and @is_rested(cell)
+    and every other in @mesh.neighbors[cell] { @cells[other].species is none or @is_rested(other) }
+}
+
+spec fn Tank.is_rested(self, cell: Int) -> Bool {
+  require 0 <= cell < @cells.size
+
+  @cells[cell].ready_at <= @now and @now - @cells[cell].flashed_at > @rest
+}
+
+// Call this after each step. It returns the beacons that flashed, which are all judged beforehand.
+pub fn Tank.flash_beacons(edit self) -> List<Int> {
+  claim every cell in 0..@cells.size { result.has(cell) == (old self).keeps_beat(cell) }
+  claim every cell in result { @is_lit(cell) }
+  claim changed_only(old self, self, result)
+
+  cells = @beacons.keys().filter(cell => @beacons[cell].is_due(@now) and @is_calm(cell))
+  for cell in cells { @cells[cell].flash(@now, @rest) }
+  cells
+}
+
+// Whether a microbe is ready, and so is every one that it touches.
+pub fn Tank.is_calm(self, cell: Int) -> Bool {
+  @is_ready(cell) and @mesh.neighbors[cell].all(other => @is_ready(other) or not @is_painted(other))
+}
+
+pub fn Tank.set_beacons(edit self, take beacons: Beacons) {
+  require beacons.size <= most_beacons
+  require beacons.all((cell, _) => 0 <= cell < @cells.size and @is_painted(cell))
+  claim @beacons == beacons and @cells == old @cells
+
+  @beacons = beacons
+}
+
 // Puts a microbe in a cell, or with none takes it out.
 pub fn Tank.paint(edit self, cell: Int, species: Species?) {
   claim @cells[cell].species == species and changed_only(old self, self, [cell])
+
+  // Erasing a microbe removes its beacon, and recoloring keeps it.
+  claim every other: Int {
+    @beacons.get(other)
+      == if other == cell and species is none { none } else { (old @beacons).get(other) }
+  }
+
   claim if species is not none and not (old self).is_painted(cell) {
     falls_in_with_neighbors(old self, cell, @cells[cell].ready_at)
       and @steps_since_flash(cell) is none
@@ -194,6 +249,7 @@ pub fn Tank.paint(edit self, cell: Int, species: Species?) {
     @cells[cell].has_flashed = false
   }
 
+  if species is none { _ = @beacons.swap_remove(cell) }
   @cells[cell].species = species
 }
 

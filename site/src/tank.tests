@@ -1,3 +1,4 @@
+import ./beacon { Timing }
 import ./point { Point }
 
 // A small tank, with microbes wherever `is_inside` says.
@@ -113,7 +114,14 @@ test newcomer_wait {
   5 => 0
 }
 
-type Meddling = step | spark(u8) | paint(u8) | erase(u8) | hush(u8) | set_rest(Rest)
+type Meddling =
+  | step
+  | spark(u8)
+  | paint(u8)
+  | erase(u8)
+  | hush(u8)
+  | set_rest(Rest)
+  | beacon_now(u8)
 
 // This keeps its own count of the dark steps that each cell owes.
 test "nothing makes a cell flash before its rest is over" (meddlings: List<Meddling>) {
@@ -129,6 +137,10 @@ test "nothing makes a cell flash before its rest is over" (meddlings: List<Meddl
       :erase(n) => tank.paint(Int(n) % size, none)
       :hush(n) => tank.hush([Int(n) % size])
       :set_rest(rest) => tank.set_rest(rest)
+      :beacon_now(n) => if tank.is_painted(Int(n) % size) {
+        tank.set_beacons(Map.of_pairs([(Int(n) % size, Timing { beat: 6, delay: tank.now % 6 })]))
+        _ = tank.flash_beacons()
+      }
     }
 
     for cell in 0..size {
