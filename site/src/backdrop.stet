@@ -2,32 +2,33 @@
 // canvas of their own, and a stroke redraws only the part that's near it.
 import browser
 import ./bodies { Poses, Strain }
+import ./drawing { Microbes }
 import ./mesh { Mesh, longest_link }
 import ./pens { Pen }
 import ./point { Point }
 import ./screen { Screen }
-import ./species { Drawing, Species }
+import ./species { Species }
 import ./tank { Tank }
 
 // A change to one cell can move the microbes that are up to about this far from it.
 const sway = 7.0
 
-// `drawing` and `screen` are those that the canvas shows.
-pub type Backdrop { pub readonly pen: Pen, drawing: Drawing = [], screen: Screen? = none }
+// `microbes` and `screen` are those that the canvas shows.
+pub type Backdrop { pub readonly pen: Pen, microbes: Microbes = [], screen: Screen? = none }
 
 pub fn Backdrop.new() -> Backdrop { Backdrop { pen: pens.spare_pen() } }
 
 pub fn Backdrop.update(edit self, tank: Tank, poses: Poses, screen: Screen) {
   mesh = tank.mesh.value
-  drawing = tank.drawing()
+  microbes = tank.microbes()
   if screen != @screen {
     pens.resize(@pen, screen)
     @draw(Area { from: Point {}, to: mesh.center() * 2.0 }.widened(1.0), mesh, poses, screen)
-  } else if changed_area(mesh, @drawing, drawing) is some(area) {
+  } else if changed_area(mesh, @microbes, microbes) is some(area) {
     @draw(area.widened(sway).on_whole_pixels(screen.scale(mesh)), mesh, poses, screen)
   }
 
-  @drawing = drawing
+  @microbes = microbes
   @screen = screen
 }
 
@@ -84,7 +85,7 @@ fn unlit_color(species: Species, strength: F64) -> Text {
 // A rectangle, from its top left corner to its bottom right.
 data Area { from: Point, to: Point }
 
-fn changed_area(mesh: Mesh, before: Drawing, after: Drawing) -> Area? {
+fn changed_area(mesh: Mesh, before: Microbes, after: Microbes) -> Area? {
   var changed: Area? = none
   for cell, species in after {
     if species == before[cell] { continue }

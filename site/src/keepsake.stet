@@ -3,11 +3,11 @@ import browser
 import router
 import storage
 import widgets/toasts
+import ./drawing { Drawing }
 import ./scenes { Scene }
 import ./shelf { Shelf }
 import ./show
 import ./snapshot { Snapshot }
-import ./species { Drawing }
 import ./studio
 
 const link_prefix = "tank="

@@ -1,9 +1,10 @@
 // Ready-made drawings, which are made with the same brushes that a person has.
 import math { pi, tau }
 import ./brush { Brush }
+import ./drawing { Drawing, Microbes }
 import ./mesh { Mesh }
 import ./point { Point }
-import ./species { Drawing, Species }
+import ./species { Species }
 
 pub table Scene | label: Str    | remark: Str {
   jellyfish     | "Jellyfish"   | "The spiral in each bell sends light down its arms."
@@ -20,16 +21,16 @@ pub fn Scene.drawing(self, mesh: Mesh) -> Drawing {
     :whirlpools => whirlpools()
   }
 
-  var drawing: Drawing = List.filled(mesh.size(), none)
+  var microbes: Microbes = List.filled(mesh.size(), none)
   for stroke in strokes {
     for i in 1..stroke.points.size {
       for cell in stroke.brush.cells_under(mesh, stroke.points[i - 1], stroke.points[i]) {
-        drawing[cell] = stroke.species
+        microbes[cell] = stroke.species
       }
     }
   }
 
-  drawing
+  Drawing { microbes }
 }
 
 data Stroke { brush: Brush, species: Species, points: List<Point> }

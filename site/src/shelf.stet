@@ -1,6 +1,6 @@
 // The list of earlier drawings, newest first.
+import ./drawing { Drawing }
 import ./snapshot { Snapshot }
-import ./species { Drawing }
 
 const capacity = 8
 
@@ -52,7 +52,7 @@ pub fn Shelf.encode(self) -> Text { @entries.map(entry => entry.encode()).join("
 
 // Leaves out any line that isn't a drawing of `size` cells.
 pub fn Shelf.decode(text: Str, size: Int) -> Shelf {
-  claim every entry in result.entries { entry.drawing.size == size }
+  claim every entry in result.entries { entry.drawing.microbes.size == size }
 
   var shelf = Shelf {}
   for line in reverse text.lines() {

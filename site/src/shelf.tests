@@ -1,3 +1,4 @@
+import ./beacon { Timing }
 import ./tank { Rest }
 
 const cells = 12
@@ -6,7 +7,9 @@ const cells = 12
 fn dot(cell: Int, rest: Rest = 8) -> Snapshot {
   Snapshot {
     rest,
-    drawing: List.filled_by(cells, i => if i == cell { some(:coral) } else { none }),
+    drawing: Drawing {
+      microbes: List.filled_by(cells, i => if i == cell { some(:coral) } else { none }),
+    },
   }
 }
 
@@ -37,9 +40,21 @@ test "a drawing that's already listed moves to the top with its newer count, and
 test "the same microbes in another color are another drawing" {
   var shelf = shelf_of([1])
   var recolored = dot(1)
-  recolored.drawing[1] = :amber
+  recolored.drawing.microbes[1] = :amber
   shelf.keep(recolored)
   expect shelf.entries == [recolored, dot(1)]
+}
+
+fn beacon_dot(timing: Timing) -> Snapshot {
+  Snapshot { rest: 8, drawing: Drawing { ..dot(1).drawing, beacons: Map.of_pairs([(1, timing)]) } }
+}
+
+test "the same microbes with a beacon, or with another timing, are another drawing" {
+  var shelf = shelf_of([1])
+  timings = [Timing {}, Timing { beat: 47 }, Timing { delay: 1 }]
+  for timing in timings { shelf.keep(beacon_dot(timing)) }
+  expect shelf.entries == timings.reversed().map(beacon_dot) + [dot(1)]
+  expect Shelf.decode(shelf.encode(), cells) == shelf
 }
 
 test "a shelf reads back as it was" (kept: List<(u8, Rest)>) {

@@ -1,10 +1,11 @@
 // The living tank, and the clock that drives it.
+import ./drawing { Drawing }
 import ./keeper { Keeper }
 import ./mesh { Mesh }
 import ./music
 import ./point { Point }
 import ./speaker
-import ./species { Drawing, Species }
+import ./species { Species }
 import ./tank { Rest, Tank }
 
 pub type Speed = Int where 2 <= it <= 60
@@ -90,7 +91,8 @@ pub fn survey() {
 
 // Changes the whole drawing. The light goes on wherever its microbes are still there.
 pub fn repaint(drawing: Drawing) {
-  for cell, species in drawing { @tank.paint(cell, species) }
+  for cell, species in drawing.microbes { @tank.paint(cell, species) }
+  @tank.set_beacons(drawing.beacons)
   @edition += 1
   survey()
 }

@@ -11,6 +11,3 @@ pub table Species | label: Str | hue: Int | drift: F64 | saturation: Int | light
   amber  | "Amber"  | 38  | -40.0 | 62 | 32.0 | "hsl(38 100% 58%)"
   moss   | "Moss"   | 112 | 70.0  | 60 | 27.0 | "hsl(112 90% 62%)"
 }
-
-// What lives in each cell of a mesh. An unpainted cell has none.
-pub type Drawing = List<Species?>

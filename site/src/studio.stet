@@ -1,6 +1,7 @@
 // The tools, and all that a person can do to the drawing.
 import extra/undo
 import ./colony
+import ./drawing { Drawing }
 import ./symmetry { Symmetry }
 import ./tank { Rest }
 import ./brush { Brush }
@@ -10,7 +11,7 @@ import ./remarks
 import ./scenes { Scene }
 import ./show
 import ./snapshot { Snapshot }
-import ./species { Drawing, Species }
+import ./species { Species }
 
 pub var brush = Brush.thread
 pub var species = Species.lagoon
@@ -159,7 +160,7 @@ pub fn tap(point: Point, reach: F64) {
 }
 
 pub fn clear() {
-  replace_drawing(List.filled(show.tank.cells.size, none))
+  replace_drawing(Drawing { microbes: List.filled(show.tank.cells.size, none) })
   @remark = remarks.empty_tank
 }
 
@@ -199,7 +200,7 @@ fn shelve_own(chosen: Drawing? = none) {
 fn is_worth_keeping(version: Version) -> Bool {
   drawing = version.snapshot.drawing
   not version.is_borrowed
-    and drawing.any(cell => cell is not none)
+    and drawing.microbes.any(cell => cell is not none)
     and not @scene_drawings.has(drawing)
 }
 

@@ -1,9 +1,10 @@
 // The microbes, and the rules by which they flash.
 import ./beacon { Beacons, most_beacons }
 import ./colony
+import ./drawing { Drawing, Microbes }
 import ./mesh { Mesh }
 import ./ring
-import ./species { Drawing, Species }
+import ./species { Species }
 
 pub const shortest_rest = 4
 pub const longest_rest = 40
@@ -119,7 +120,9 @@ pub fn Tank.steps_left(self, cell: Int) -> Int { max(@cells[cell].ready_at - @no
 // A microbe takes its flash and then its rest to recover.
 pub fn Tank.recovery(self) -> Int { @rest + 1 }
 
-pub fn Tank.drawing(self) -> Drawing { @cells.map(cell => cell.species) }
+pub fn Tank.microbes(self) -> Microbes { @cells.map(cell => cell.species) }
+
+pub fn Tank.drawing(self) -> Drawing { Drawing { microbes: @microbes(), beacons: @beacons } }
 
 // Light goes to each rested microbe that touches a lit one, and nowhere else.
 pub spec fn Tank.catches_light(self, cell: Int) -> Bool {

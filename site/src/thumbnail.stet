@@ -1,16 +1,17 @@
 // A small picture of a drawing, the same way up as the tank.
 import browser
+import ./drawing { Drawing }
 import ./hand
 import ./pens
 import ./screen { Screen }
 import ./show
-import ./species { Drawing, Species }
+import ./species { Species }
 
 pub view Thumbnail(drawing: Drawing) {
   <canvas
     class="thumbnail"
     aria-hidden="true"
-    key={drawing}
+    key={drawing.microbes}
     on.mount={draw(element, drawing)}
   ></canvas>
 }
@@ -28,7 +29,7 @@ fn draw(canvas: HTMLCanvasElement, drawing: Drawing) {
   pens.aim(pen, screen, mesh)
   for species in Species.all {
     pen.fill_style = species.swatch
-    for cell, painted in drawing {
+    for cell, painted in drawing.microbes {
       if painted != species { continue }
       point = mesh.point(cell)
       pen.fill_rect(point.x.round() - 1.0, point.y.round() - 1.0, 2, 2)
