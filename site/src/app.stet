@@ -16,8 +16,10 @@ import ./toolbar { Toolbar }
 // A new tank would know nothing of the rests that are owed in the old one.
 claim never uses Tank.new except [show.first_tank]
 
-// The page starts light only where it's tapped, or by a seed that the tank has accepted.
+// The page starts light only where it's tapped, by a seed that the tank has accepted, or at a
+// beacon as a step is taken.
 claim never uses Tank.spark except [studio.tap, Tank.plant]
+claim never uses Tank.flash_beacons except [show.step]
 
 // The earlier drawings are forgotten only when the visitor has agreed to it.
 claim before keepsake.forget_earlier() { dialog.confirm returned true }

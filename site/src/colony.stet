@@ -41,6 +41,44 @@ pub fn meet_within(tank: Tank, from: Point, to: Point, radius: F64) -> Bool {
   tank.mesh.groups(is_path).any(group => group.has(first) and group.has(last))
 }
 
+// Every microbe that's in a colony with one of these.
+pub fn around(tank: Tank, cells: [Int]) -> Set<Int> {
+  require cells.all(cell => 0 <= cell < tank.cells.size and tank.is_painted(cell))
+  claim every member in result { 0 <= member < tank.cells.size }
+  claim every member in 0..tank.cells.size {
+    result.has(member) == any cell in cells { are_joined(tank, cell, member) }
+  }
+
+  var reached = Set.of(cells), queue = cells.map(cell => cell), next = 0
+  while next < queue.size {
+    invariant 0 <= next <= queue.size and every cell in cells { reached.has(cell) }
+    invariant (every it in reached { queue.has(it) }) and every it in queue { reached.has(it) }
+    invariant every it in queue { is_in_colonies(tank, cells, it) }
+    invariant every done in 0..next {
+      every other in tank.mesh.neighbors[queue[done]] {
+        if tank.is_painted(other) { reached.has(other) }
+      }
+    }
+
+    for other in tank.mesh.neighbors[queue[next]] {
+      if reached.has(other) or not tank.is_painted(other) { continue }
+      reached.add(other)
+      queue.push(other)
+    }
+
+    next += 1
+  }
+
+  prove is_cut_off(tank, reached)
+  reached
+}
+
+spec fn is_in_colonies(tank: Tank, cells: [Int], member: Int) -> Bool {
+  0 <= member < tank.cells.size
+    and tank.is_painted(member)
+    and any cell in cells { are_joined(tank, cell, member) }
+}
+
 pub fn joins_all(tank: Tank, start: Int, cells: [Int]) -> Bool {
   claim if result {
     every cell in cells { are_joined(tank, start, cell) }

@@ -1,3 +1,4 @@
+import ./beacon { Timing }
 import ./brush { Brush }
 import ./ring
 import ./sketch { at, circle, empty_tank, is_dark, line, period_of, run }
@@ -12,6 +13,7 @@ fn keep(edit keeper: Keeper, edit tank: Tank, steps: Int) {
 fn tend(edit keeper: Keeper, edit tank: Tank, steps: Int) {
   for _ in 0..steps {
     tank.step()
+    _ = tank.flash_beacons()
     keeper.tend(edit tank)
   }
 }
@@ -196,4 +198,51 @@ test "an island stays dark inside a short loop that sits on top of a long one" {
   keep(edit keeper, edit tank, 200)
   expect keeper.survey.loops.size == 1 and all_have_pulses(keeper.survey, tank)
   expect island.all(cell => tank.cells[cell].flashed_at < 0 and tank.cells[cell].ready_at == 0)
+}
+
+fn put_beacon(edit tank: Tank, cell: Int) { tank.set_beacons(Map.of_pairs([(cell, Timing {})])) }
+
+test "a patch and a loop that have a beacon flash only with it, until they're cut off from it" {
+  var tank = crowded_loop(), keeper = Keeper()
+  seeds = (Survey.of(tank).loops + Survey.of(tank).patches).map(site => site.seed)
+  put_beacon(edit tank, tank.mesh.cell_at(at(14.0, 20.0)) else panic("it's in the tank"))
+  for seed in seeds { expect not tank.plant(seed) }
+  keep(edit keeper, edit tank, 47)
+  expect keeper.survey == Survey {} and tank.cells.all(cell => cell.flashed_at < 0)
+  tend(edit keeper, edit tank, 96)
+  for seed in seeds { expect not ring.has_pulse_either_way(tank, seed.ring) }
+  expect tank.cells.all(cell => cell.species is none or 96 <= cell.flashed_at)
+  line(edit tank, :eraser, at(30.0, 20.0), at(30.0, 20.0))
+  keep(edit keeper, edit tank, 60)
+  expect keeper.survey.loops.size == 1 and keeper.survey.patches.is_empty()
+  expect all_have_pulses(keeper.survey, tank)
+}
+
+test "a loop's pulse runs on when a stroke joins it to a beacon" {
+  var tank = empty_tank(), keeper = Keeper()
+  circle(edit tank, :thread, at(46.0, 20.0), 10.0)
+  line(edit tank, :thread, at(5.0, 20.0), at(20.0, 20.0))
+  put_beacon(edit tank, tank.mesh.cell_at(at(5.0, 20.0)) else panic("it's in the tank"))
+  keep(edit keeper, edit tank, each(20, 45, 70))
+  site = copy keeper.survey.loops[0]
+  line(edit tank, :thread, at(20.0, 20.0), at(36.0, 20.0))
+  keep(edit keeper, edit tank, 400)
+  expect keeper.survey.loops.is_empty() and site.has_pulse(tank)
+}
+
+// This finds the beacon's colony another way, by the mesh's groups.
+test "a beacon takes its own colony out of the survey, and leaves the rest as they were" (
+  bubbles: [sketch.Bubble; 4],
+  rest: Rest,
+  choice: u8,
+) {
+  var tank = sketch.bubble_bath(bubbles, rest)
+  colonies = tank.mesh.groups(tank.cells.map(cell => cell.species is not none))
+  led = colonies[Int(choice) % colonies.size]
+  before = Survey.of(tank)
+  put_beacon(edit tank, led[led.size / 2])
+  after = Survey.of(tank)
+  expect after.loops == before.loops.filter(site => not led.has(site.seed.ring[0]))
+  expect after.patches == before.patches.filter(site => not led.has(site.seed.ring[0]))
+  if colonies.size == 1 { expect after == Survey {} }
 }

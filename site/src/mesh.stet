@@ -14,7 +14,7 @@ pub type Mesh {
   pub readonly neighbors: List<List<Int>>,
   scatter: Scatter,
 }
-  claim are_all_cells(@neighbors)
+  claim are_all_cells(@neighbors) and are_mutual(@neighbors)
 
 spec fn are_all_cells(neighbors: [List<Int>]) -> Bool {
   every list in neighbors {
@@ -22,11 +22,19 @@ spec fn are_all_cells(neighbors: [List<Int>]) -> Bool {
   }
 }
 
+spec fn are_mutual(neighbors: [List<Int>]) -> Bool {
+  require are_all_cells(neighbors)
+
+  every cell in 0..neighbors.size {
+    every other in neighbors[cell] { neighbors[other].has(cell) }
+  }
+}
+
 pub fn Mesh.new(width: F64, height: F64) -> Mesh {
   scatter = Scatter(width, height)
   var neighbors = List.filled(scatter.points.size, List<Int>())
   for cell, point in scatter.points {
-    invariant are_all_cells(neighbors)
+    invariant are_all_cells(neighbors) and are_mutual(neighbors)
 
     nearby = scatter.within(point, longest_link)
     rivals = nearby.map(other => scatter.points[other])

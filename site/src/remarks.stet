@@ -61,5 +61,9 @@ pub fn census(survey: Survey, tank: Tank) -> List<Text> {
     figures.push(survey.patches.size.with_noun("broad patch", "broad patches"))
   }
 
+  if not tank.beacons.is_empty() {
+    figures.push(tank.beacons.size.with_noun("beacon", "beacons"))
+  }
+
   figures
 }

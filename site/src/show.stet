@@ -1,4 +1,5 @@
 // The living tank, and the clock that drives it.
+import ./beacon { Beacons }
 import ./drawing { Drawing }
 import ./keeper { Keeper }
 import ./mesh { Mesh }
@@ -70,6 +71,7 @@ pub fn advance(seconds: F64) {
 fn step() {
   @tank.step()
   @steps_taken += 1
+  _ = @tank.flash_beacons()
 
   // The keeper stands back while a stroke is being drawn.
   if @is_seeding and @surveyed_edition == @edition { @keeper.tend(edit @tank) }
@@ -92,9 +94,17 @@ pub fn survey() {
 // Changes the whole drawing. The light goes on wherever its microbes are still there.
 pub fn repaint(drawing: Drawing) {
   for cell, species in drawing.microbes { @tank.paint(cell, species) }
-  @tank.set_beacons(drawing.beacons)
+  set_beacons(drawing.beacons)
   @edition += 1
   survey()
+}
+
+// A new beacon hushes its colony, unless it's in the drawing that the page loads with. Call
+// `survey` if any has come or gone.
+pub fn set_beacons(beacons: Beacons) {
+  newcomers = beacons.keys().filter(cell => not @tank.beacons.has(cell))
+  @tank.set_beacons(beacons)
+  if @edition > 0 { @tank.hush_colonies(newcomers) }
 }
 
 // Puts out all the light.

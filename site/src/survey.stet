@@ -14,7 +14,7 @@ pub data Site { center: Point, seed: Seed }
 // A loop that light would get round before the first cell had recovered.
 pub data ShortLoop { center: Point, steps: Int }
 
-// Each list goes from the top of the tank down.
+// Each list goes from the top of the tank down, and leaves out the colonies that have a beacon.
 pub data Survey {
   loops: List<Site> = [],
   short_loops: List<ShortLoop> = [],
@@ -26,16 +26,18 @@ pub data Survey {
 pub fn Survey.of(tank: Tank) -> Survey {
   var survey = Survey {}, is_open_water = List.filled(tank.cells.size, false)
   var is_solid = tank.cells.map(cell => cell.species is not none)
+  led = tank.led_cells()
   for pool in tank.mesh.groups(is_solid.map(it => not it)) {
     if pool.size <= largest_speck {
       for cell in pool { is_solid[cell] = true }
-    } else if survey.add_pool(tank, pool, is_open_water) {
+    } else if survey.add_pool(tank, pool, is_open_water, led) {
       for cell in pool { is_open_water[cell] = true }
     }
   }
 
   for patch in patches.find(tank.mesh.value, is_solid) {
     seed = patches.spiral_seed(tank, patch, is_open_water) else continue
+    if led.has(seed.ring[0]) { continue }
     survey.patches.push(Site { center: tank.mesh.point(patch.heart), seed })
   }
 
@@ -44,10 +46,17 @@ pub fn Survey.of(tank: Tank) -> Survey {
 
 // Returns whether a gate may end in this pool. It may not end in a short loop, since the pulse
 // would get round that and into its own wake.
-fn Survey.add_pool(edit self, tank: Tank, pool: [Int], is_open_water: [Bool]) -> Bool {
+fn Survey.add_pool(
+  edit self,
+  tank: Tank,
+  pool: [Int],
+  is_open_water: [Bool],
+  led: Set<Int>,
+) -> Bool {
   top = pool.min_by(cell => tank.mesh.point(cell).y) else panic("a pool has cells")
   gate = Gate(tank, tank.mesh.point(top), is_open_water)
   cells = gate.shortest_ring(tank) else return true
+  if led.has(cells[0]) { return cells.size > tank.recovery() }
   center = tank.mesh.point(tank.mesh.middle_of(pool))
   if cells.size <= tank.recovery() {
     @short_loops.push(ShortLoop { center, steps: cells.size })

@@ -307,6 +307,23 @@ pub fn Tank.hush(edit self, cells: [Int]) {
   for cell in cells { @cells[cell].hold_until(@now + @rest + 1) }
 }
 
+// Hushes the whole of each colony that has one of these microbes, and nothing else.
+pub fn Tank.hush_colonies(edit self, cells: [Int]) {
+  require cells.all(cell => 0 <= cell < @cells.size and @is_painted(cell))
+  claim every i in 0..@cells.size {
+    if any cell in cells { colony.are_joined(old self, cell, i) } {
+      @cells[i].ready_at == max((old self).cells[i].ready_at, @now + @rest + 1)
+    } else {
+      @cells[i] == (old self).cells[i]
+    }
+  }
+
+  @hush(colony.around(self, cells).into_list())
+}
+
+// The microbes that are in a colony with a beacon.
+pub fn Tank.led_cells(self) -> Set<Int> { colony.around(self, @beacons.keys()) }
+
 // A microbe that's resting goes on for the old count or the new one, whichever is longer.
 pub fn Tank.set_rest(edit self, rest: Rest) {
   claim @rest == rest
@@ -323,8 +340,8 @@ pub fn Tank.set_rest(edit self, rest: Rest) {
 // gone by, so that the light has only one way to go. The wake is in layers, the nearest first.
 pub data Seed { ring: List<Int>, front: List<Int>, wake: List<List<Int>> }
 
-// Returns false, and does nothing, unless the ring is long enough, the seed belongs to it, and its
-// pulse would be trapped.
+// Returns false, and does nothing, unless the ring is long enough, the seed belongs to it, its
+// colony has no beacon, and its pulse would be trapped.
 pub fn Tank.plant(edit self, seed: Seed) -> Bool {
   claim if result {
     seed.ring.size > @rest + 1 and ring.traps_a_pulse(self, seed.ring)
@@ -347,13 +364,20 @@ pub fn Tank.plant(edit self, seed: Seed) -> Bool {
     }
   }
 
+  // So a colony that has a beacon is left just as it was.
+  claim every beacon, _ in old @beacons {
+    every i in 0..@cells.size {
+      if colony.are_joined(old self, beacon, i) { @cells[i] == (old self).cells[i] }
+    }
+  }
+
   claim if not result { identical(self, old self) }
   claim flashed_only(old self, self, seed.front)
 
   if seed.ring.size <= @recovery() or not ring.is_simple(seed.ring) { return false }
   if ring.has_trapped_pulse(self, seed.ring) { return false }
   start = seed.ring[0]
-  if not @is_ready(start) { return false }
+  if not @is_ready(start) or @led_cells().has(start) { return false }
   if not colony.joins_all(self, start, seed.front) { return false }
   if not colony.joins_all(self, start, seed.wake.flat_map(layer => layer)) { return false }
   var trial = copy self
