@@ -83,6 +83,9 @@ h1 {
 
 .outline { stroke: #d7f6ff70; stroke-width: 0.18 }
 
+.beacon rect { stroke: #e9eef2; stroke-width: 1.5px; vector-effect: non-scaling-stroke }
+.beacon .edge { stroke: #01040a; stroke-width: 4.5px }
+
 .ripple {
   stroke: #b8f1ff;
   stroke-width: 0.25;
@@ -191,7 +194,8 @@ h1 {
   .masthead .ghost, .tools .ghost { width: min(36px, 9.1vw); min-width: 0; height: 38px; min-height: 0; padding: 0 }
   .toolbar { gap: 6px }
   .tools { gap: 0; padding: 2px }
-  .swatch { width: min(29px, 7.4vw); height: min(29px, 7.4vw); min-height: 0 }
+  .brushes .ghost { width: min(32px, 8.2vw) }
+  .swatch { width: min(29px, 6.85vw); height: min(29px, 6.85vw); min-height: 0 }
   .caption { height: 3.8em; font-size: 12.5px }
 }
 

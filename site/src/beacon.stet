@@ -14,3 +14,24 @@ pub type Beacons = Map<Int, Timing>
 
 // The steps are counted from the page's loading, so all beacons keep time with each other.
 pub fn Timing.is_due(self, step: Int) -> Bool { step % @beat == @delay }
+
+// Makes a beacon of each of these cells that isn't one. It's none if that would be too many.
+pub fn placed(beacons: Beacons, cells: [Int]) -> Beacons? {
+  claim if result is some(after) {
+    after.size <= 64 and every cell: Int {
+      after.get(cell)
+        == if cells.has(cell) and not beacons.has(cell) {
+          some(Timing { beat: 48, delay: 0 })
+        } else {
+          beacons.get(cell)
+        }
+    }
+  }
+
+  var after = copy beacons
+  for cell in cells {
+    if not after.has(cell) { after[cell] = Timing {} }
+  }
+
+  if after.size <= most_beacons { after } else { none }
+}

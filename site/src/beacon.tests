@@ -75,3 +75,11 @@ test "recoloring a microbe keeps its beacon, and erasing it removes that for goo
   tank.paint(cell, :coral)
   expect lit_steps(edit tank, cell, 50).is_empty()
 }
+
+fn first_cells(count: Int) -> List<Int> { List.filled_by(count, cell => cell) }
+
+test "the tank holds 64 beacons, and one that's tapped twice or is already there counts once" {
+  sixty = placed(Beacons(), first_cells(60)) else panic("there's room")
+  expect placed(sixty, first_cells(64) + [63])?.size == 64
+  expect placed(sixty, first_cells(65)) is none
+}

@@ -2,12 +2,14 @@
 import ./mesh { Mesh }
 import ./point { Point }
 
-// A brush covers the cells that it passes through, and all those within its radius.
+// A brush covers the cells that it passes through, and all those within its radius. The Beacon
+// tool is chosen as a brush is, but it only taps.
 pub table Brush | label: Str | radius: F64 {
   thread        | "Thread"   | 0.0
   ribbon        | "Ribbon"   | 1.7
   patch         | "Patch"    | 11.0
   eraser        | "Eraser"   | 3.0
+  beacon        | "Beacon"   | 0.0
 }
 
 // A stroke is followed in moves of about this length, which is less than a cell's width.

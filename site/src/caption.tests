@@ -1,11 +1,9 @@
-import test_tabs { BrowserTab, css, wait }
+import test_tabs { css, wait }
 import ./visitor {
-  choose_rest, draw_square, figures, open_empty_page, open_page, sight_at, stroke, tap,
+  choose_rest, draw_square, figures, open_empty_page, open_page, remark, sight_at, stroke, tap,
 }
 
 with test_tabs
-
-fn remark(tab: BrowserTab) -> Text { tab.texts(css(".remark")).join("") }
 
 test "the first scene has six bubbles, the loop at the tree's root, and two jellyfish" {
   set_time_limit(2m)

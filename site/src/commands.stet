@@ -12,6 +12,7 @@ pub const commands: List<Command<Shortcut>> = [
   Command { id: :choose(:ribbon), label: "Ribbon", keys: "2" },
   Command { id: :choose(:patch), label: "Patch", keys: "3" },
   Command { id: :choose(:eraser), label: "Eraser", keys: "4" },
+  Command { id: :choose(:beacon), label: "Beacon", keys: "5" },
   Command { id: :play, label: "Pause or play", keys: "p" },
   Command { id: :step, label: "One step", keys: "." },
   Command { id: :hush, label: "Hush", keys: "h" },

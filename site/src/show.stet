@@ -112,9 +112,19 @@ pub fn hush() { @tank.hush(List.filled_by(@tank.cells.size, cell => cell)) }
 
 // Sparks the nearest microbe, and returns false if there's none within reach.
 pub fn spark_near(point: Point, reach: F64) -> Bool {
-  microbes = @tank.mesh.within(point, reach).filter(cell => @tank.is_painted(cell))
-  cell = @tank.mesh.nearest(microbes, point) else return false
+  cell = @tank.mesh.nearest(microbes_within(point, reach), point) else return false
   @tank.spark(cell)
   @sparks += 1
   true
+}
+
+// The nearest beacon within reach, or else the nearest microbe.
+pub fn beacon_place_near(point: Point, reach: F64) -> Int? {
+  microbes = microbes_within(point, reach)
+  beacons = microbes.filter(cell => @tank.beacons.has(cell))
+  @tank.mesh.nearest(if beacons.is_empty() { microbes } else { beacons }, point)
+}
+
+fn microbes_within(point: Point, reach: F64) -> List<Int> {
+  @tank.mesh.within(point, reach).filter(cell => @tank.is_painted(cell))
 }

@@ -1,5 +1,6 @@
 // The tools, and all that a person can do to the drawing.
 import extra/undo
+import ./beacon { Beacons }
 import ./colony
 import ./drawing { Drawing }
 import ./symmetry { Symmetry }
@@ -95,10 +96,10 @@ pub fn close_shared() {
 
 pub fn choose_brush(brush: Brush) { @brush = brush }
 
-// Nobody picks a color in order to go on erasing.
+// Nobody picks a color in order to go on with a tool that doesn't paint.
 pub fn choose_species(species: Species) {
   @species = species
-  if @brush == :eraser { @brush = :thread }
+  if @brush is :eraser | :beacon { choose_brush(:thread) }
 }
 
 pub fn choose_symmetry(symmetry: Symmetry) { @symmetry = symmetry }
@@ -130,6 +131,7 @@ fn copies_of(from: Point, to: Point) -> List<(Point, Point)> {
 }
 
 fn draw_one(from: Point, to: Point) {
+  if @brush == :beacon { return }
   if @before_stroke is none { @before_stroke = version_in_tank() }
   paint = if @brush == :eraser { none } else { some(@species) }
   show.paint(@brush.cells_under(show.tank.mesh.value, from, to), paint)
@@ -141,6 +143,11 @@ pub fn end_stroke() {
   show.survey()
   @remark =
     remarks.on_stroke(earlier_survey, show.keeper.survey, show.tank.recovery(), @brush == :eraser)
+  record_edit(before)
+}
+
+// Records a change to part of the drawing, if there has been one.
+fn record_edit(before: Version) {
   if before.snapshot.drawing == show.tank.drawing() { return }
   if @is_showing_link { shelve_own() }
   @is_borrowed = false
@@ -149,7 +156,9 @@ pub fn end_stroke() {
 
 // A tap sparks a microbe within reach. With a broad tool, there's also a use for a single dab.
 pub fn tap(point: Point, reach: F64) {
-  if @brush != :eraser and show.spark_near(point, reach) {
+  if @brush == :beacon {
+    tap_beacons(point, reach)
+  } else if @brush != :eraser and show.spark_near(point, reach) {
     @remark = remarks.tapped
   } else if @brush is :eraser | :patch {
     draw(point, point)
@@ -157,6 +166,27 @@ pub fn tap(point: Point, reach: F64) {
   } else {
     @remark = remarks.missed
   }
+}
+
+// Each copy of the tap goes by the beacons that were there before it, so a symmetry stays whole.
+fn tap_beacons(point: Point, reach: F64) {
+  end_stroke()
+  copies = @symmetry.copies(point, show.tank.mesh.center())
+  cells = copies.filter_map(place => show.beacon_place_near(place, reach))
+  if beacon.placed(show.tank.beacons, cells) is some(beacons) {
+    change_beacons(beacons)
+    @remark = if cells.is_empty() { remarks.beacon_missed } else { remarks.beacon_tapped }
+  } else {
+    @remark = remarks.too_many_beacons
+  }
+}
+
+fn change_beacons(beacons: Beacons) {
+  if beacons == show.tank.beacons { return }
+  before = version_in_tank()
+  show.set_beacons(beacons)
+  show.survey()
+  record_edit(before)
 }
 
 pub fn clear() {

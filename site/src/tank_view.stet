@@ -45,6 +45,7 @@ pub view TankView() {
       ></canvas>
       <svg class="marks" viewBox="0 0 196 112" aria-hidden="true">
         if show.shows_lengths { <Lengths/> }
+        <BeaconMarks/>
         if hand.ripple is some(ripple) {
           <circle class="ripple" key={ripple.number} cx={ripple.point.x} cy={ripple.point.y} r="6"/>
         }
@@ -56,6 +57,18 @@ pub view TankView() {
       </svg>
     </div>
   </div>
+}
+
+// A mark is a hollow diamond with a dark edge. Nothing that shines has corners.
+view BeaconMarks() {
+  live places = show.tank.beacons.keys().map(cell => show.tank.mesh.point(cell))
+
+  for i, place in @places key i {
+    <g class="beacon" transform="translate({place.x} {place.y}) rotate(45)">
+      <rect class="edge" x="-1.4" y="-1.4" width="2.8" height="2.8"/>
+      <rect x="-1.4" y="-1.4" width="2.8" height="2.8"/>
+    </g>
+  }
 }
 
 // Writes in each loop how many steps it takes.

@@ -9,7 +9,7 @@ import ./studio
 
 pub view Toolbar() {
   <footer class="toolbar">
-    <div class="tools" role="group" aria-label="Brush">
+    <div class="tools brushes" role="group" aria-label="Brush">
       for brush in Brush.all {
         <button
           class="ghost"
@@ -20,6 +20,8 @@ pub view Toolbar() {
         >
           if brush == :eraser {
             <Icon name={icons.eraser}/>
+          } else if brush == :beacon {
+            <Icon name={icons.diamond}/>
           } else {
             <span class="nib nib-{brush.name}"></span>
           }
@@ -91,4 +93,5 @@ table purpose_of(brush: Brush) -> Str {
   :ribbon => "A thicker, brighter line"
   :patch  => "Broad enough to grow a spiral"
   :eraser => "Cut a gap that light can't cross"
+  :beacon => "Make a microbe tap itself, on a beat"
 }

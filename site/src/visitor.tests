@@ -84,6 +84,8 @@ pub fn draw_square(tab: BrowserTab, x: F64, y: F64, side: F64) {
 // The figures under the tank.
 pub fn figures(tab: BrowserTab) -> List<Text> { tab.texts(css(".census li")) }
 
+pub fn remark(tab: BrowserTab) -> Text { tab.texts(css(".remark")).join("") }
+
 pub fn choose_rest(tab: BrowserTab, rest: Int) {
   tab.click("Tune")
   tab.type("Rest", "{rest}")

@@ -1,0 +1,115 @@
+// Beacons, as a visitor meets them.
+import test_tabs { BrowserTab, becomes_true, css, wait }
+import ./visitor {
+  draw_square, figures, open_still_page, remark, saved_text, sight_at, stroke, tap,
+}
+
+with test_tabs
+
+fn place(tab: BrowserTab, x: F64, y: F64) {
+  tab.click("Beacon")
+  tap(tab, x, y)
+}
+
+fn take_steps(tab: BrowserTab, steps: Int) {
+  for _ in 0..steps { tab.press(".") }
+  wait(200ms)
+}
+
+// Steps on from step `from`, and expects the light to come to each place just in the step that's
+// given for it, and not in the one before.
+fn expect_flashes(tab: BrowserTab, flashes: [(Int, F64, F64)], from: Int = 0) {
+  var now = from
+  for (step, x, y) in flashes {
+    take_steps(tab, step - 1 - now)
+    expect (step - 1, sight_at(tab, x, y)) == (step - 1, :microbe)
+    take_steps(tab, 1)
+    expect (step, sight_at(tab, x, y)) == (step, :light)
+    now = step
+  }
+}
+
+test "a beacon lights its own line on each beat, and the tool paints nothing" {
+  set_time_limit(4m)
+  tab = open_still_page()
+  for y in [50.0, 60.0] { stroke(tab, [(20.0, y), (80.0, y)]) }
+  tab.press("5")
+  expect tab.attribute("Beacon", "aria-pressed") == "true"
+  tap(tab, 20.0, 50.0)
+  expect figures(tab) == ["1 beacon"] and tab.count(css(".beacon")) == 1
+  saved = saved_text(tab)
+  tap(tab, 150.0, 90.0)
+  expect remark(tab).starts_with("There's no microbe there")
+  stroke(tab, [(100.0, 80.0), (130.0, 80.0), (130.0, 100.0), (100.0, 82.0)])
+  expect saved_text(tab) == saved and sight_at(tab, 115.0, 80.0) == :water
+  expect_flashes(tab, [(48, 20.0, 50.0), (96, 20.0, 50.0), (144, 20.0, 50.0)])
+  expect sight_at(tab, 20.0, 60.0) == :microbe
+}
+
+test "a tap picks a beacon in reach before a nearer microbe, which is no change and no hush" {
+  set_time_limit(2m)
+  tab = open_still_page()
+  stroke(tab, [(20.0, 50.0), (80.0, 50.0)])
+  place(tab, 20.0, 50.0)
+  take_steps(tab, 45)
+  tap(tab, 22.5, 50.0)
+  expect figures(tab) == ["1 beacon"]
+  expect_flashes(tab, [(48, 20.0, 50.0)], from: 45)
+  tap(tab, 26.0, 50.0)
+  expect figures(tab) == ["2 beacons"]
+  for _ in 0..2 { tab.click("Undo") }
+  expect figures(tab).is_empty() and sight_at(tab, 70.0, 50.0) == :microbe
+}
+
+test "a beacon takes over its own loop, and gives it back when it's erased" {
+  set_time_limit(4m)
+  tab = open_still_page()
+  draw_square(tab, 20.0, 20.0, 30.0)
+  draw_square(tab, 80.0, 20.0, 20.0)
+  take_steps(tab, 20)
+  expect figures(tab) == ["2 loops circling"]
+  place(tab, 35.0, 20.0)
+  with_beacon = saved_text(tab)
+  for _ in 0..12 {
+    expect figures(tab) == ["1 loop circling", "1 beacon"]
+    tab.press(".")
+  }
+
+  tab.click("Coral")
+  stroke(tab, [(30.0, 20.0), (40.0, 20.0)])
+  expect saved_text(tab) != with_beacon and figures(tab) == ["1 loop circling", "1 beacon"]
+  tab.click("Undo")
+  tab.click("Eraser")
+  tap(tab, 35.0, 20.0)
+  tab.click("Lagoon")
+  stroke(tab, [(30.0, 20.0), (40.0, 20.0)])
+  tab.click("Play")
+  expect becomes_true(5s, () => figures(tab) == ["2 loops circling"])
+
+  // The pulse is well clear of the eraser's gap, which would otherwise end it.
+  wait(1s)
+  tab.click("Pause")
+  for _ in 0..2 { tab.click("Undo") }
+  expect saved_text(tab) == with_beacon and figures(tab) == ["1 loop circling", "1 beacon"]
+
+  // The keeper would count a pulse that was still there as soon as the beacon had gone.
+  for _ in 0..2 { tab.click("Redo") }
+  expect figures(tab) == ["1 of 2 loops circling"]
+}
+
+test "with a symmetry, each copy of a tap places a beacon, or none does if they wouldn't all fit" {
+  set_time_limit(2m)
+  tab = open_still_page()
+  tab.click("Symmetry")
+  tab.click("Snowflake")
+  stroke(tab, [(104.0, 36.0), (112.0, 6.0)])
+  place(tab, 112.0, 6.0)
+  expect figures(tab) == ["12 beacons"]
+  tab.click("Undo")
+  expect figures(tab).is_empty()
+  for i, count in [12, 24, 36, 48, 60, 60] {
+    tap(tab, 112.0 - 1.6 * F64(i), 6.0 + 6.0 * F64(i))
+    expect figures(tab) == ["{count} beacons"]
+    expect remark(tab).starts_with("The tank holds 64 beacons") == (i == 5)
+  }
+}
