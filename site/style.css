@@ -46,7 +46,7 @@ h1 {
 }
 
 /* The tank is as large as the stage allows, and stands on end if that's taller than it's wide. */
-.stage { container-type: size; display: grid; place-items: center }
+.stage { position: relative; container-type: size; display: grid; place-items: center }
 
 .tank {
   position: relative;
@@ -85,6 +85,7 @@ h1 {
 
 .beacon rect { stroke: #e9eef2; stroke-width: 1.5px; vector-effect: non-scaling-stroke }
 .beacon .edge { stroke: #01040a; stroke-width: 4.5px }
+.beacon.picked rect { scale: 1.5 }
 
 .ripple {
   stroke: #b8f1ff;
@@ -139,6 +140,34 @@ h1 {
   box-shadow: 0 0 0 1px var(--border);
 }
 
+/* The panel keeps to the half of the stage that its beacon isn't in. The figures are outside. */
+.beacon-panel {
+  --gap: 8px;
+  position: absolute;
+  inset: 8px 8px auto auto;
+  width: min(250px, 50cqw - 24px);
+  max-height: calc(100cqh - 16px);
+  overflow: auto;
+  padding: 8px 14px 12px;
+  border: 1px solid var(--border);
+  border-radius: 14px;
+  background: var(--popover);
+}
+
+.beacon-panel.at-start { inset: 8px auto auto 8px }
+.beacon-panel header { display: flex; align-items: center; gap: 4px }
+.beacon-panel h2 { margin: 0 auto 0 0; font-size: 15px; white-space: nowrap }
+.beacon-panel p { margin: 0; font-size: 13px; line-height: 1.3 }
+.beacon-panel p:empty { position: absolute }
+
+@container (orientation: portrait) {
+  .beacon-panel { inset: auto 8px 8px auto; width: min(300px, 100cqw - 16px); max-height: calc(50cqh - 24px) }
+  .beacon-panel.at-start { inset: 8px 8px auto auto }
+
+  /* Down here it grows upward, and a warning below the sliders would move them in mid-drag. */
+  .beacon-panel:not(.at-start) label { order: 1 }
+}
+
 .tuning span { display: flex; justify-content: space-between }
 .tuning output { color: var(--primary-text); padding: 0; font-weight: normal; font-variant-numeric: tabular-nums }
 
@@ -183,8 +212,9 @@ h1 {
 
 @media (hover: none) { .help .keys { display: none } }
 
+@media (max-width: 1140px) { .toolbar .word { display: none } }
+
 @media (max-width: 1040px) {
-  .toolbar .word { display: none }
   .caption { flex-direction: column; height: 2.6em; text-align: center }
 }
 

@@ -15,6 +15,12 @@ pub type Beacons = Map<Int, Timing>
 // The steps are counted from the page's loading, so all beacons keep time with each other.
 pub fn Timing.is_due(self, step: Int) -> Bool { step % @beat == @delay }
 
+pub fn Timing.with_beat(self, beat: Beat) -> Timing {
+  claim result.beat == beat and result.delay == if @delay < beat { @delay } else { beat - 1 }
+
+  Timing { beat, delay: min(@delay, beat - 1) }
+}
+
 // Makes a beacon of each of these cells that isn't one. It's none if that would be too many.
 pub fn placed(beacons: Beacons, cells: [Int]) -> Beacons? {
   claim if result is some(after) {

@@ -87,7 +87,9 @@ pub fn press_key(event: KeyEvent) {
   from = @hover else show.tank.mesh.center()
   if event.key == "Enter" {
     studio.end_stroke()
-    return tap_with_ripple(from, key_stride)
+    tap_with_ripple(from, key_stride)
+    if not studio.picked.is_empty() { Window.focus("beat") }
+    return
   }
 
   arrow = arrow_of(event.key) else return

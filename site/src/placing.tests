@@ -1,33 +1,11 @@
 // Beacons, as a visitor meets them.
-import test_tabs { BrowserTab, becomes_true, css, wait }
+import test_tabs { becomes_true, css, wait }
 import ./visitor {
-  draw_square, figures, open_still_page, remark, saved_text, sight_at, stroke, tap,
+  draw_square, expect_flashes, figures, open_still_page, place_beacon, remark, saved_text, sight_at,
+  stroke, take_steps, tap,
 }
 
 with test_tabs
-
-fn place(tab: BrowserTab, x: F64, y: F64) {
-  tab.click("Beacon")
-  tap(tab, x, y)
-}
-
-fn take_steps(tab: BrowserTab, steps: Int) {
-  for _ in 0..steps { tab.press(".") }
-  wait(200ms)
-}
-
-// Steps on from step `from`, and expects the light to come to each place just in the step that's
-// given for it, and not in the one before.
-fn expect_flashes(tab: BrowserTab, flashes: [(Int, F64, F64)], from: Int = 0) {
-  var now = from
-  for (step, x, y) in flashes {
-    take_steps(tab, step - 1 - now)
-    expect (step - 1, sight_at(tab, x, y)) == (step - 1, :microbe)
-    take_steps(tab, 1)
-    expect (step, sight_at(tab, x, y)) == (step, :light)
-    now = step
-  }
-}
 
 test "a beacon lights its own line on each beat, and the tool paints nothing" {
   set_time_limit(4m)
@@ -50,7 +28,7 @@ test "a tap picks a beacon in reach before a nearer microbe, which is no change 
   set_time_limit(2m)
   tab = open_still_page()
   stroke(tab, [(20.0, 50.0), (80.0, 50.0)])
-  place(tab, 20.0, 50.0)
+  place_beacon(tab, 20.0, 50.0)
   take_steps(tab, 45)
   tap(tab, 22.5, 50.0)
   expect figures(tab) == ["1 beacon"]
@@ -68,7 +46,7 @@ test "a beacon takes over its own loop, and gives it back when it's erased" {
   draw_square(tab, 80.0, 20.0, 20.0)
   take_steps(tab, 20)
   expect figures(tab) == ["2 loops circling"]
-  place(tab, 35.0, 20.0)
+  place_beacon(tab, 35.0, 20.0)
   with_beacon = saved_text(tab)
   for _ in 0..12 {
     expect figures(tab) == ["1 loop circling", "1 beacon"]
@@ -86,14 +64,15 @@ test "a beacon takes over its own loop, and gives it back when it's erased" {
   tab.click("Play")
   expect becomes_true(5s, () => figures(tab) == ["2 loops circling"])
 
-  // The pulse is well clear of the eraser's gap, which would otherwise end it.
+  // This takes the pulse well clear of the eraser's gap, which would otherwise end it.
   wait(1s)
   tab.click("Pause")
   for _ in 0..2 { tab.click("Undo") }
   expect saved_text(tab) == with_beacon and figures(tab) == ["1 loop circling", "1 beacon"]
 
-  // The keeper would count a pulse that was still there as soon as the beacon had gone.
-  for _ in 0..2 { tab.click("Redo") }
+  // The figures would count a pulse that was still there, as soon as the beacon had gone.
+  place_beacon(tab, 35.0, 20.0)
+  tab.click("Remove")
   expect figures(tab) == ["1 of 2 loops circling"]
 }
 
@@ -103,7 +82,7 @@ test "with a symmetry, each copy of a tap places a beacon, or none does if they 
   tab.click("Symmetry")
   tab.click("Snowflake")
   stroke(tab, [(104.0, 36.0), (112.0, 6.0)])
-  place(tab, 112.0, 6.0)
+  place_beacon(tab, 112.0, 6.0)
   expect figures(tab) == ["12 beacons"]
   tab.click("Undo")
   expect figures(tab).is_empty()

@@ -15,9 +15,16 @@ pub const shared = "This drawing came in a link. If you change it, your own is k
 pub const earlier = "This is one of your earlier drawings, with the count of rest that it had."
 pub const missed = "Nothing lives there yet. Drag to paint some microbes."
 
-pub const beacon_tapped = "A beacon taps itself on its beat, and the page starts no pulses in its colony."
-pub const beacon_missed = "There's no microbe there to make a beacon of. Paint a line, and tap on it."
-pub const too_many_beacons = "The tank holds {most_beacons} beacons, and that tap would make more, so it placed none."
+pub const beacon_tapped =
+  "A beacon taps itself on its beat, and the page starts no pulses in its colony."
+
+pub const beacon_missed =
+  "There's no microbe there to make a beacon of. Paint a line, and tap on it."
+
+pub const beacon_removed = "Without a beacon, a colony's loops and patches can be seeded again."
+
+pub const too_many_beacons =
+  "The tank holds {most_beacons} beacons, and that tap would make more, so it placed none."
 
 pub fn on_rest(recovery: Int) -> Text {
   "With its flash, a microbe now takes {recovery} steps to recover. A loop has to take longer."

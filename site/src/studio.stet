@@ -1,6 +1,6 @@
 // The tools, and all that a person can do to the drawing.
 import extra/undo
-import ./beacon { Beacons }
+import ./beacon { Beacons, Timing }
 import ./colony
 import ./drawing { Drawing }
 import ./symmetry { Symmetry }
@@ -44,6 +44,15 @@ pub live can_redo = not @is_showing_link and @history.can_redo()
 // While a stroke is being drawn, this is the drawing as it was before.
 var before_stroke: Version? = none
 
+// And so is this, while one of a beacon's sliders is being dragged.
+var before_retiming: Version? = none
+
+// The cells of the beacons that were tapped last, with the one under the hand first.
+var tapped_beacons: List<Int> = []
+
+// Those that the panel sets. Undo or another tab may have taken some away.
+pub live picked = @tapped_beacons.filter(cell => show.tank.beacons.has(cell))
+
 live scene_drawings = Scene.all.map(scene => scene.drawing(show.tank.mesh.value))
 
 pub fn snapshot() -> Snapshot {
@@ -66,6 +75,7 @@ pub fn take_saved(saved: Snapshot, is_borrowed: Bool) {
     @set_aside = version
   } else {
     @before_stroke = none
+    @before_retiming = none
     put_in_tank(version)
   }
 }
@@ -79,7 +89,7 @@ fn put_in_tank(version: Version) {
 
 // Shows a drawing from a link.
 pub fn open_shared(shared: Snapshot) {
-  end_stroke()
+  end_change()
   @set_aside = own_version()
   show.hush()
   put_in_tank(Version { snapshot: shared, era: @era + 1, is_borrowed: true })
@@ -88,13 +98,16 @@ pub fn open_shared(shared: Snapshot) {
 
 // Brings back the visitor's own drawing, if it was set aside.
 pub fn close_shared() {
-  if @is_showing_link { end_stroke() }
+  if @is_showing_link { end_change() }
   own = @set_aside.take() else return
   put_in_tank(own)
   @remark = remarks.welcome
 }
 
-pub fn choose_brush(brush: Brush) { @brush = brush }
+pub fn choose_brush(brush: Brush) {
+  if brush != :beacon { put_down_beacons() }
+  @brush = brush
+}
 
 // Nobody picks a color in order to go on with a tool that doesn't paint.
 pub fn choose_species(species: Species) {
@@ -105,7 +118,7 @@ pub fn choose_species(species: Species) {
 pub fn choose_symmetry(symmetry: Symmetry) { @symmetry = symmetry }
 
 pub fn set_rest(rest: Rest) {
-  end_stroke()
+  end_change()
   show.set_rest(rest)
   @remark = remarks.on_rest(show.tank.recovery())
   keepsake.save()
@@ -146,6 +159,12 @@ pub fn end_stroke() {
   record_edit(before)
 }
 
+// Ends whatever the hand is in the middle of.
+fn end_change() {
+  end_stroke()
+  end_retiming()
+}
+
 // Records a change to part of the drawing, if there has been one.
 fn record_edit(before: Version) {
   if before.snapshot.drawing == show.tank.drawing() { return }
@@ -170,7 +189,7 @@ pub fn tap(point: Point, reach: F64) {
 
 // Each copy of the tap goes by the beacons that were there before it, so a symmetry stays whole.
 fn tap_beacons(point: Point, reach: F64) {
-  end_stroke()
+  end_change()
   copies = @symmetry.copies(point, show.tank.mesh.center())
   cells = copies.filter_map(place => show.beacon_place_near(place, reach))
   if beacon.placed(show.tank.beacons, cells) is some(beacons) {
@@ -179,6 +198,33 @@ fn tap_beacons(point: Point, reach: F64) {
   } else {
     @remark = remarks.too_many_beacons
   }
+
+  @tapped_beacons = Set.of(cells).into_list().filter(cell => show.tank.beacons.has(cell))
+}
+
+pub fn put_down_beacons() {
+  end_retiming()
+  @tapped_beacons = []
+}
+
+// Call `end_retiming` when the slider is let go.
+pub fn retime_picked(timing: Timing) {
+  if @before_retiming is none { @before_retiming = version_in_tank() }
+  var beacons = copy show.tank.beacons
+  for cell in @picked { beacons[cell] = timing }
+  show.set_beacons(beacons)
+}
+
+pub fn end_retiming() {
+  if @before_retiming.take() is some(before) { record_edit(before) }
+}
+
+pub fn remove_picked() {
+  var beacons = copy show.tank.beacons
+  for cell in @picked { _ = beacons.swap_remove(cell) }
+  put_down_beacons()
+  change_beacons(beacons)
+  @remark = remarks.beacon_removed
 }
 
 fn change_beacons(beacons: Beacons) {
@@ -200,14 +246,14 @@ pub fn open_scene(scene: Scene) {
 }
 
 pub fn open_earlier(earlier: Snapshot) {
-  end_stroke()
+  end_change()
   shelve_own(chosen: copy earlier.drawing)
   replace_with(Version { snapshot: earlier, era: @era + 1 })
   @remark = remarks.earlier
 }
 
 fn replace_drawing(drawing: Drawing) {
-  end_stroke()
+  end_change()
   if drawing == show.tank.drawing() { return show.hush() }
   shelve_own()
   replace_with(Version { snapshot: Snapshot { rest: show.tank.rest, drawing }, era: @era })
@@ -241,14 +287,14 @@ fn record_change(before: Version) {
 }
 
 pub fn undo_change() {
-  end_stroke()
+  end_change()
   if @is_showing_link { return keepsake.leave_link() }
   var version = version_in_tank()
   if @history.undo(edit version) { restore(version) }
 }
 
 pub fn redo_change() {
-  end_stroke()
+  end_change()
   var version = version_in_tank()
   if @can_redo and @history.redo(edit version) { restore(version) }
 }

@@ -1,5 +1,6 @@
 // The canvas, and the loop that draws its frames.
 import browser
+import ./beacon_panel { BeaconPanel }
 import ./hand
 import ./picture { Picture }
 import ./show
@@ -40,6 +41,7 @@ pub view TankView() {
         on.pointercancel={hand.cancel(event)}
         on.pointerleave={hand.leave()}
         on.keydown={hand.press_key(event)}
+        on.keydown.escape={studio.put_down_beacons()}
         on.keyup={hand.release_key(event)}
         on.blur={hand.let_go()}
       ></canvas>
@@ -56,15 +58,20 @@ pub view TankView() {
         }
       </svg>
     </div>
+    if studio.picked.first() is some(cell) { <BeaconPanel cell={cell}/> }
   </div>
 }
 
 // A mark is a hollow diamond with a dark edge. Nothing that shines has corners.
 view BeaconMarks() {
-  live places = show.tank.beacons.keys().map(cell => show.tank.mesh.point(cell))
+  live marks = show.tank.beacons.keys().map(cell => (cell, show.tank.mesh.point(cell)))
 
-  for i, place in @places key i {
-    <g class="beacon" transform="translate({place.x} {place.y}) rotate(45)">
+  for (cell, place) in @marks key cell {
+    <g
+      class="beacon"
+      class.picked={studio.picked.has(cell)}
+      transform="translate({place.x} {place.y}) rotate(45)"
+    >
       <rect class="edge" x="-1.4" y="-1.4" width="2.8" height="2.8"/>
       <rect x="-1.4" y="-1.4" width="2.8" height="2.8"/>
     </g>

@@ -126,3 +126,34 @@ pub fn is_within(box: BoundingBox, width: Int, height: Int) -> Bool {
     and box.y >= 0.0
     and box.y + box.height <= F64(height)
 }
+
+pub fn place_beacon(tab: BrowserTab, x: F64, y: F64) {
+  tab.click("Beacon")
+  tap(tab, x, y)
+}
+
+pub fn take_steps(tab: BrowserTab, steps: Int) {
+  for _ in 0..steps { tab.press(".") }
+  wait(200ms)
+}
+
+// Steps on from step `from`, and expects the light to come to each place just in the step that's
+// given for it, and not in the one before.
+pub fn expect_flashes(tab: BrowserTab, flashes: [(Int, F64, F64)], from: Int = 0) {
+  var now = from
+  for (step, x, y) in flashes {
+    take_steps(tab, step - 1 - now)
+    expect (step - 1, sight_at(tab, x, y)) == (step - 1, :microbe)
+    take_steps(tab, 1)
+    expect (step, sight_at(tab, x, y)) == (step, :light)
+    now = step
+  }
+}
+
+// The Beat and Delay that the panel's sliders are at.
+pub fn timing_of(tab: BrowserTab) -> (Text, Text) { (tab.value("Beat"), tab.value("Delay")) }
+
+pub fn set_timing(tab: BrowserTab, beat: Int, delay: Int) {
+  tab.type("Beat", "{beat}")
+  tab.type("Delay", "{delay}")
+}
