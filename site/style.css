@@ -2,7 +2,7 @@
 
 @palette { color: #2fe0d4; gray: cool }
 
-:root { --radius: 10px; --toasts-inset: 60px 1rem auto auto }
+:root { --radius: 10px; --stage-top: 60px }
 
 /* The widgets take their colors from these, in place of the palette's grays. */
 .dark {
@@ -168,6 +168,14 @@ h1 {
   .beacon-panel:not(.at-start) label { order: 1 }
 }
 
+/* Messages lie over the tank's top left corner, or below a beacon's panel if that's there. */
+body { --messages-top: var(--stage-top) }
+body:has(.beacon-panel.at-start) { --messages-top: calc(var(--stage-top) + 220px) }
+.toasts { --toasts-inset: var(--messages-top) auto auto 1rem }
+
+/* This is where Stet says that a change couldn't be saved. */
+#notices { inset: calc(var(--messages-top) + 72px) auto auto 1rem; margin: 0; max-width: min(356px, 100vw - 2rem) }
+
 .tuning span { display: flex; justify-content: space-between }
 .tuning output { color: var(--primary-text); padding: 0; font-weight: normal; font-variant-numeric: tabular-nums }
 
@@ -231,6 +239,9 @@ h1 {
 
 /* A phone on its side has no height to spare, so the controls go beside the tank. */
 @media (max-height: 480px) and (orientation: landscape) {
+  :root { --stage-top: 14px }
+  .toasts, #notices { max-width: min(356px, 100vw - 230px) }
+  body:has(.beacon-panel) :is(.toasts, #notices) { max-width: min(356px, 50vw - 110px) }
   main { grid-template: auto minmax(0, 1fr) auto / minmax(0, 1fr) 200px }
   .stage { grid-area: 1 / 1 / 4 }
   .masthead { justify-content: center }
