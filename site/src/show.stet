@@ -71,12 +71,13 @@ pub fn advance(seconds: F64) {
 fn step() {
   @tank.step()
   @steps_taken += 1
-  _ = @tank.flash_beacons()
+  flashed = @tank.flash_beacons()
 
   // The keeper stands back while a stroke is being drawn.
   if @is_seeding and @surveyed_edition == @edition { @keeper.tend(edit @tank) }
   if speaker.is_on {
     for note in music.notes_now(@keeper.survey, @tank) { speaker.play(note) }
+    for note in music.beacon_notes(flashed, @tank) { speaker.play(note) }
   }
 }
 
