@@ -31,6 +31,7 @@ test "keys choose a brush and open the help, which gives the count of rest" {
   expect tab.attribute("Patch", "aria-pressed") == "true"
   tab.press("?")
   expect tab.has_text(role(:dialog), "it rests for 8 steps")
+  expect tab.has_text(role(:dialog), "A beacon is a microbe that taps itself")
   tab.click("Close")
   expect tab.count(role(:dialog)) == 0
 }

@@ -71,7 +71,7 @@ test "a scene is listed only once it has been painted on, and an empty tank neve
   draw_square(tab, 20.0, 20.0, 30.0)
   square = saved_text(tab)
   for round in 0..3 {
-    for scene in ["Jellyfish", "Rose window", "Orchard", "Whirlpools"] {
+    for scene in ["Jellyfish", "Rose window", "Orchard", "Whirlpools", "Lighthouses"] {
       choose(tab, scene)
       tap(tab, 98.0, 80.0)
       choose_rest(tab, 9 + round)
@@ -124,7 +124,7 @@ test "two tabs share the list, and forgetting it asks first and leaves the tank 
     for is_reloaded in [false, true] {
       if is_reloaded { tab.reload() }
       tab.click("Scenes")
-      expect tab.texts(role(:menuitem)) == ["Jellyfish", "Rose window", "Orchard", "Whirlpools"]
+      expect tab.texts(role(:menuitem)) == ["Jellyfish", "Rose window", "Orchard", "Whirlpools", "Lighthouses"]
       tab.press("escape")
       expect saved_text(tab) == square and figures(tab).join("").ends_with("1 loop circling")
     }

@@ -36,6 +36,13 @@ pub view Help(on.close) {
           "In a broad patch, a wave with a loose end curls round it and becomes a spiral. "
           "Your heart's muscle can do the same."
         </p>
+        <h3>"Beacons"</h3>
+        <p>
+          "A beacon is a microbe that taps itself, once in every Beat steps. Make one with the Beacon "
+          "tool, and give it a Delay to have it follow another. It skips a beat if it or a neighbor "
+          "is still lit or resting. The page starts no pulses or spirals in its colony, so a patch "
+          "gets spreading rings."
+        </p>
       </section>
       <section class="keys">
         <h3>"Keys"</h3>

@@ -1,5 +1,6 @@
 // Ready-made drawings, which are made with the same brushes that a person has.
 import math { pi, tau }
+import ./beacon { Beacons, Timing }
 import ./brush { Brush }
 import ./drawing { Drawing, Microbes }
 import ./mesh { Mesh }
@@ -11,6 +12,7 @@ pub table Scene | label: Str    | remark: Str {
   rose_window   | "Rose window" | "Every petal is a loop. Try joining two of them."
   orchard       | "Orchard"     | "The loop at each root feeds its tree."
   whirlpools    | "Whirlpools"  | "Cut a wave with the eraser, and paint it over."
+  lighthouses   | "Lighthouses" | "Each letter's beacon has a longer Delay. Tap one with the Beacon tool."
 }
 
 pub fn Scene.drawing(self, mesh: Mesh) -> Drawing {
@@ -19,21 +21,27 @@ pub fn Scene.drawing(self, mesh: Mesh) -> Drawing {
     :rose_window => rose_window()
     :orchard => orchard()
     :whirlpools => whirlpools()
+    :lighthouses => lighthouses()
   }
 
-  var microbes: Microbes = List.filled(mesh.size(), none)
+  var microbes: Microbes = List.filled(mesh.size(), none), beacons = Beacons()
   for stroke in strokes {
     for i in 1..stroke.points.size {
       for cell in stroke.brush.cells_under(mesh, stroke.points[i - 1], stroke.points[i]) {
         microbes[cell] = stroke.species
       }
     }
+
+    if stroke.beacon is some(timing) {
+      beacons[mesh.cell_at(stroke.points[0]) else panic("the stroke begins in the tank")] = timing
+    }
   }
 
-  Drawing { microbes }
+  Drawing { microbes, beacons }
 }
 
-data Stroke { brush: Brush, species: Species, points: List<Point> }
+// A stroke's beacon is where it begins.
+data Stroke { brush: Brush, species: Species, points: List<Point>, beacon: Timing? = none }
 
 fn at(x: F64, y: F64) -> Point { Point { x, y } }
 
@@ -165,5 +173,46 @@ fn whirlpools() -> List<Stroke> {
     }
   }
 
+  strokes
+}
+
+// A smooth line through these points, as a pen would make it. It's a Catmull-Rom spline.
+fn flowing(brush: Brush, species: Species, points: [Point]) -> Stroke {
+  last = points.size - 1
+  curve(brush, species, t => {
+    i = (t * F64(last)).floor().to_int_clamped(0, last - 1)
+    (a, b, c, d) = (points[max(i - 1, 0)], points[i], points[i + 1], points[min(i + 2, last)])
+    share = t * F64(last) - F64(i)
+    bend = (b * 2.0 - a - c).toward(c * 2.0 - b - d, share)
+    b.toward(c, share) + bend * (share * (1.0 - share) / 2.0)
+  })
+}
+
+// The way that a pen goes in each letter, as distances across and up from its foot.
+table Letter | path: List<(Int, Int)> {
+  h          | [(-4, 20), (7, 29), (12, 42), (8, 49), (4, 41), (3, 20), (2, 0), (4, 10), (10, 19), (15, 16), (15, 4), (19, 0)]
+  e          | [(-3, 9), (7, 10), (13, 15), (9, 21), (3, 17), (1, 7), (5, 0), (11, 1), (14, 4)]
+  l          | [(-2, 12), (7, 25), (12, 41), (8, 49), (4, 41), (3, 20), (4, 4), (8, 0), (12, 3)]
+  o          | [(8, 21), (2, 17), (0, 8), (4, 0), (11, 2), (14, 11), (12, 19), (8, 20), (12, 16), (19, 17)]
+}
+
+// The letters don't touch, so each is lit by its own beacon.
+fn lighthouses() -> List<Stroke> {
+  var strokes = List<Stroke>()
+  for i, (letter, x, species) in [
+    (Letter.h, 8.0, Species.coral),
+    (:e, 36.0, :amber),
+    (:l, 57.0, :moss),
+    (:l, 77.0, :lagoon),
+    (:o, 97.0, :orchid),
+  ] {
+    points = letter.path.map(((across, up)) => at(x + F64(across) + 0.2 * F64(up), 80.0 - F64(up)))
+    beacon = Timing { beat: 96, delay: 16 * i }
+    strokes.push(Stroke { ..flowing(:ribbon, species, points), beacon })
+  }
+
+  pond = at(159.0, 56.0)
+  strokes.push(Stroke { ..circle(:patch, :abyss, pond, 0.0), beacon: Timing { beat: 12 } })
+  strokes.push(circle(:patch, :abyss, pond, 20.0))
   strokes
 }

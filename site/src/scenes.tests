@@ -1,17 +1,35 @@
 import ./keeper { Keeper }
 import ./tank { Tank }
 
+fn stock(edit tank: Tank, scene: Scene) {
+  drawing = scene.drawing(tank.mesh.value)
+  for cell, species in drawing.microbes { tank.paint(cell, species) }
+  tank.set_beacons(drawing.beacons)
+}
+
 test "every microbe of a scene is soon part of the show" {
   set_time_limit(2m)
   var tank = Tank(Frozen.of(Mesh.full_size()), 8), keeper = Keeper()
-  scene = each(Scene.jellyfish, Scene.rose_window, Scene.orchard, Scene.whirlpools)
-  for cell, species in scene.drawing(tank.mesh.value).microbes { tank.paint(cell, species) }
+  scene = each(Scene.all)
+  stock(edit tank, scene)
   keeper.look_again(tank)
   for _ in 0..400 {
     tank.step()
+    _ = tank.flash_beacons()
     keeper.tend(edit tank)
   }
 
   expect tank.cells.all(cell => cell.species is none or cell.flashed_at > 250)
   expect (keeper.survey.loops + keeper.survey.patches).all(site => site.has_pulse(tank))
+}
+
+test "the Lighthouses' letters begin to light one after another, from left to right" {
+  var tank = Tank(Frozen.of(Mesh.full_size()), 8)
+  stock(edit tank, :lighthouses)
+  colonies = tank.mesh.groups(tank.cells.map(cell => cell.species is not none))
+    .sorted_by(cells => tank.mesh.point(tank.mesh.middle_of(cells)).x)
+  timings = colonies.map(
+    cells => cells.filter_map(cell => tank.beacons.get(cell).map(it => (it.beat, it.delay)))
+  )
+  expect timings == [[(96, 0)], [(96, 16)], [(96, 32)], [(96, 48)], [(96, 64)], [(12, 0)]]
 }

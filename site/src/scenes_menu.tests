@@ -5,7 +5,7 @@ with test_tabs
 
 // The color of a listed drawing's picture, at a share of its width and of its height.
 fn color_in_picture(tab: BrowserTab, number: Int, x: F64, y: F64) -> TestColor {
-  picture = css("[role=menuitem]:nth-of-type({4 + number}) .thumbnail")
+  picture = css("[role=menuitem]:nth-of-type({5 + number}) .thumbnail")
   box = tab.bounding_box(picture)
   tab.color_at(picture, x * box.width, y * box.height)
 }
@@ -44,7 +44,7 @@ test "every item of a full menu can be reached by the keys and by the pointer, i
   tab = open_still_page()
   tab.resize(width, height)
   tab.store(:local, "earlier", drawings.join("\n"))
-  var items: List<Text> = ["Jellyfish", "Rose window", "Orchard", "Whirlpools"]
+  var items: List<Text> = ["Jellyfish", "Rose window", "Orchard", "Whirlpools", "Lighthouses"]
   for number in 1..=8 { items.push("Earlier drawing {number}") }
   items.push("Forget earlier drawings")
   tab.press_in("Scenes", "enter")
