@@ -3,7 +3,8 @@ import random
 import test_tabs { BrowserTab, becomes_true, role, wait }
 import ./visitor {
   choose_rest, draw_square, figures, shows_loops, tap, open_empty_page, open_page, open_still_page,
-  save_elsewhere, saved_text, settled_figures, sight_at, stroke,
+  save_elsewhere, saved_text, settled_figures, sight_at, stroke, place_beacon, set_timing,
+  timing_of,
 }
 
 with test_tabs
@@ -124,7 +125,8 @@ test "two tabs share the list, and forgetting it asks first and leaves the tank 
     for is_reloaded in [false, true] {
       if is_reloaded { tab.reload() }
       tab.click("Scenes")
-      expect tab.texts(role(:menuitem)) == ["Jellyfish", "Rose window", "Orchard", "Whirlpools", "Lighthouses"]
+      expect tab.texts(role(:menuitem))
+        == ["Jellyfish", "Rose window", "Orchard", "Whirlpools", "Lighthouses"]
       tab.press("escape")
       expect saved_text(tab) == square and figures(tab).join("").ends_with("1 loop circling")
     }
@@ -233,6 +235,49 @@ test "an entry that can't be read is left out, and the others still open" {
   expect count_listed(tab) == 2
   choose(tab, "Earlier drawing 2")
   expect saved_text(tab) == "9-3b16261w"
+}
+
+test "drawings that differ only in a beacon's timing are both listed, and Lighthouses isn't" {
+  set_time_limit(2m)
+  tab = open_still_page()
+  _ = draw_line(tab, 1)
+  place_beacon(tab, 20.0, 80.0)
+  set_timing(tab, 37, 5)
+  at_five = saved_text(tab)
+  tab.click("Clear")
+  choose(tab, "Earlier drawing 1")
+  tap(tab, 20.0, 80.0)
+  expect timing_of(tab) == ("37", "5") and saved_text(tab) == at_five
+  tab.type("Delay", "6")
+  tab.click("Clear")
+  both: List<Text> = [at_five.replace(".37.5-", ".37.6-"), at_five]
+  expect listed(tab) == both and both[0] != both[1]
+  choose(tab, "Lighthouses")
+  expect figures(tab) == ["6 beacons"]
+  tab.click("Clear")
+  expect listed(tab) == both and figures(tab).is_empty()
+}
+
+test "picking a link's beacon isn't a change, and placing, setting or removing one is" {
+  set_time_limit(4m)
+  tab = open_still_page()
+  _ = draw_line(tab, 9)
+  place_beacon(tab, 20.0, 80.0)
+  link = saved_text(tab)
+  for button in ["Undo", "Undo", "Thread"] { tab.click(button) }
+  own = draw_line(tab, 0)
+  tab.visit("/#tank={link}")
+  place_beacon(tab, 20.0, 80.0)
+  expect timing_of(tab) == ("48", "0") and saved_text(tab) == own and listed(tab).is_empty()
+  match each("place", "set", "remove") {
+    "place" => tap(tab, 60.0, 80.0)
+    "set" => tab.type("Delay", "1")
+    else => tab.click("Remove")
+  }
+
+  expect not [own, link].has(saved_text(tab)) and listed(tab) == [own] and tab.address() == "/"
+  tab.click("Undo")
+  expect saved_text(tab) == "+{link}"
 }
 
 // The ways that a visitor can come by a drawing of their own.

@@ -1,7 +1,8 @@
 import test_tabs { BrowserTab, css, open_blank_tab, role, wait }
 import ./visitor {
   choose_rest, draw_square, figures, open_empty_page, open_page, open_still_page, save_elsewhere,
-  saved_text, settled_figures, shows_loops, stroke,
+  saved_text, settled_figures, shows_loops, stroke, expect_flashes, place_beacon, set_timing,
+  timing_of, take_steps,
 }
 
 with test_tabs
@@ -223,4 +224,67 @@ test "a picture is saved as a PNG" {
   expect file.name == "living-lines.png"
     and file.body[1..4] == "PNG".bytes
     and file.body.size > 50_000
+}
+
+fn open_with_beacon() -> BrowserTab {
+  tab = open_still_page()
+  stroke(tab, [(20.0, 50.0), (80.0, 50.0)])
+  place_beacon(tab, 20.0, 50.0)
+  set_timing(tab, 37, 5)
+  tab
+}
+
+test "a beacon outlasts a reload, and counts its steps afresh with no hush" {
+  set_time_limit(2m)
+  tab = open_with_beacon()
+  take_steps(tab, 3)
+  tab.reload()
+  wait(400ms)
+  expect figures(tab) == ["1 beacon"]
+  expect_flashes(tab, [(5, 20.0, 50.0), (42, 20.0, 50.0)])
+}
+
+test "a link carries a beacon to another browser, and is refused whole if any is cut off" {
+  set_time_limit(4m)
+  tab = open_with_beacon()
+  tab.click("Share")
+  tab.click("Copy a link")
+  text = (tab.copied() else "").cut('=').1 else panic("a link was copied")
+  other = open_blank_tab(browser: "other")
+  other.resize(1000, 720)
+  other.set_frame_rate(5)
+  other.set_reduced_motion(true)
+  other.visit("/#tank={text}")
+  place_beacon(other, 20.0, 50.0)
+  expect figures(other) == ["1 beacon"] and timing_of(other) == ("37", "5")
+  expect other.stored(:local, "drawing") is none
+
+  // The cuts are in and after the beacon, and at the end. snapshot.tests tries every length.
+  for length in [6, 9, 11, 12, text.size - 2, text.size - 1] {
+    other.visit("/#tank={text[..length]}")
+    wait(10ms)
+    expect other.has_text(css(".toast"), "couldn't be read")
+    expect figures(other) == ["0 of 7 loops circling", "2 broad patches"]
+    other.click("Dismiss")
+  }
+
+  other.visit("/#tank=40-16264w")
+  other.click("Tune")
+  expect figures(other).is_empty() and other.value("Rest") == "40"
+}
+
+test "a beacon that's placed in one tab takes over its loop in another, which can then set it" {
+  set_time_limit(2m)
+  (first, second) = (open_still_page(), open_still_page())
+  draw_square(first, 20.0, 20.0, 30.0)
+  take_steps(second, 20)
+  expect figures(second) == ["1 loop circling"]
+  place_beacon(first, 35.0, 20.0)
+  place_beacon(second, 35.0, 20.0)
+  set_timing(second, 37, 5)
+  wait(10ms)
+  expect timing_of(first) == ("37", "5") and figures(second) == ["1 beacon"]
+  first.click("Remove")
+  wait(10ms)
+  expect shows_loops(second, 1) and not second.is_visible("Remove")
 }

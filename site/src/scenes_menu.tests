@@ -62,3 +62,15 @@ test "every item of a full menu can be reached by the keys and by the pointer, i
   tab.click("Forget earlier drawings")
   expect tab.is_visible("Forget your earlier drawings?")
 }
+
+// The first cell is in the top left corner.
+test "an earlier drawing's picture shows its beacons" {
+  set_time_limit(2m)
+  tab = open_still_page()
+  tab.store(:local, "earlier", lagoon_above)
+  tab.click("Scenes")
+  expect color_in_picture(tab, 1, 0.012, 0.012) == lagoon
+  tab.store(:local, "earlier", "8-0.48.0-8132a8132w")
+  wait(10ms)
+  expect color_in_picture(tab, 1, 0.012, 0.012) == TestColor { r: 255, g: 255, b: 255, a: 255 }
+}

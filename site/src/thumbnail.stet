@@ -11,7 +11,7 @@ pub view Thumbnail(drawing: Drawing) {
   <canvas
     class="thumbnail"
     aria-hidden="true"
-    key={drawing.microbes}
+    key={(drawing.microbes, drawing.beacons.keys())}
     on.mount={draw(element, drawing)}
   ></canvas>
 }
@@ -34,5 +34,11 @@ fn draw(canvas: HTMLCanvasElement, drawing: Drawing) {
       point = mesh.point(cell)
       pen.fill_rect(point.x.round() - 1.0, point.y.round() - 1.0, 2, 2)
     }
+  }
+
+  pen.fill_style = "white"
+  for cell, _ in drawing.beacons {
+    point = mesh.point(cell)
+    pen.fill_rect(point.x.round() - 3.0, point.y.round() - 3.0, 6, 6)
   }
 }
