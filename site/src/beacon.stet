@@ -23,6 +23,7 @@ pub fn Timing.with_beat(self, beat: Beat) -> Timing {
 
 // Makes a beacon of each of these cells that isn't one. It's none if that would be too many.
 pub fn placed(beacons: Beacons, cells: [Int]) -> Beacons? {
+  claim if beacons.size + cells.count(cell => not beacons.has(cell)) <= 64 { result is not none }
   claim if result is some(after) {
     after.size <= 64 and every cell: Int {
       after.get(cell)
@@ -35,7 +36,10 @@ pub fn placed(beacons: Beacons, cells: [Int]) -> Beacons? {
   }
 
   var after = copy beacons
-  for cell in cells {
+  for i, cell in cells {
+    invariant after.size <= beacons.size + cells[..i].count(it => not beacons.has(it))
+    invariant every it, _ in beacons { after.has(it) }
+
     if not after.has(cell) { after[cell] = Timing {} }
   }
 

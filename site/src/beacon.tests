@@ -1,4 +1,5 @@
-import ./sketch { at, empty_tank, line }
+import ./mesh { Mesh }
+import ./sketch { Bubble, at, bubble_bath, empty_tank, is_dark, line }
 import ./tank { Rest, Tank }
 
 fn line_tank(rest: Rest = 8) -> Tank {
@@ -82,4 +83,84 @@ test "the tank holds 64 beacons, and one that's tapped twice or is already there
   sixty = placed(Beacons(), first_cells(60)) else panic("there's room")
   expect placed(sixty, first_cells(64) + [63])?.size == 64
   expect placed(sixty, first_cells(65)) is none
+}
+
+fn full_tank() -> Tank { Tank(Frozen.of(Mesh.full_size()), 8) }
+
+fn microbe_near(tank: Tank, x: F64, y: F64) -> Int {
+  microbes = tank.mesh.within(at(x, y), 3.0).filter(cell => tank.is_painted(cell))
+  tank.mesh.nearest(microbes, at(x, y)) else panic("there's a line there")
+}
+
+fn square_tank() -> Tank {
+  var tank = full_tank()
+  corners = [at(20.0, 20.0), at(50.0, 20.0), at(50.0, 50.0), at(20.0, 50.0)]
+  for i in 0..4 { line(edit tank, :thread, corners[i], corners[(i + 1) % 4]) }
+  tank
+}
+
+test "a beacon's light reaches the far end of its line 56 steps later, and never the next line" {
+  var tank = full_tank()
+  for y in [50.0, 60.0] { line(edit tank, :thread, at(20.0, y), at(80.0, y)) }
+  tank.set_beacons(Map.of_pairs([(microbe_near(tank, 20.0, 50.0), Timing {})]))
+  expect lit_steps(edit tank, microbe_near(tank, 80.0, 50.0), 210) == [104, 152, 200]
+  for cell in 0..tank.cells.size {
+    if tank.mesh.point(cell).y > 55.0 { expect not tank.cells[cell].has_flashed }
+  }
+}
+
+test "a beacon's flash goes both ways round a loop, and cancels at the far side" {
+  var tank = square_tank()
+  tank.set_beacons(Map.of_pairs([(microbe_near(tank, 35.0, 20.0), Timing { beat: 240 })]))
+  far = microbe_near(tank, 35.0, 50.0)
+  [arrival] = lit_steps(edit tank, far, 400) else panic("it's lit once")
+  for x in [20.0, 50.0] {
+    expect 240 < tank.cells[microbe_near(tank, x, 35.0)].flashed_at < arrival - 20
+  }
+
+  expect is_dark(tank)
+}
+
+test "two beacons that are out of step leave no pulse circling their loop" {
+  var tank = square_tank()
+  (top, side) = (microbe_near(tank, 35.0, 20.0), microbe_near(tank, 50.0, 35.0))
+  tank.set_beacons(Map.of_pairs([(top, Timing {}), (side, Timing { beat: 11 })]))
+  expect lit_steps(edit tank, side, 500).size > 40
+  tank.set_beacons(Beacons())
+  sketch.run(edit tank, 100)
+  expect is_dark(tank)
+}
+
+// The model knows only the step in which each cell last flashed.
+test "beacons flash as the plain rules say, and all light ends once they're gone" (
+  bubbles: [Bubble; 3],
+  rest: Rest,
+  choices: [(u16, u8, u8); 6],
+) {
+  var tank = bubble_bath(bubbles, rest), beacons = Beacons()
+  microbes = first_cells(tank.cells.size).filter(cell => tank.is_painted(cell))
+  for (place, length, offset) in choices {
+    beat = 6 + Int(length) % 30
+    beacons[microbes[Int(place) % microbes.size]] = Timing { beat, delay: Int(offset) % beat }
+  }
+
+  tank.set_beacons(beacons)
+  var last = List.filled(tank.cells.size, -100)
+  for now in 1..=120 {
+    woken = microbes.filter(
+      cell => now - last[cell] >= rest + 2
+        and tank.mesh.neighbors[cell].any(other => last[other] == now - 1)
+    )
+    for cell in woken { last[cell] = now }
+    due = beacons.keys().filter(cell => now % beacons[cell].beat == beacons[cell].delay)
+    free = due.filter(cell => ([cell] + tank.mesh.neighbors[cell]).all(it => now - last[it] > rest))
+    for cell in free { last[cell] = now }
+    tank.step()
+    expect tank.flash_beacons() == free
+    expect microbes.all(cell => tank.is_lit(cell) == (last[cell] == now))
+  }
+
+  tank.set_beacons(Beacons())
+  sketch.run(edit tank, 150)
+  expect is_dark(tank)
 }

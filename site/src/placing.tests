@@ -1,8 +1,8 @@
 // Beacons, as a visitor meets them.
 import test_tabs { becomes_true, css, wait }
 import ./visitor {
-  draw_square, expect_flashes, figures, open_still_page, place_beacon, remark, saved_text, sight_at,
-  stroke, take_steps, tap,
+  draw_square, set_timing, expect_flashes, figures, open_still_page, place_beacon, remark,
+  saved_text, sight_at, stroke, take_steps, tap,
 }
 
 with test_tabs
@@ -91,4 +91,22 @@ test "with a symmetry, each copy of a tap places a beacon, or none does if they 
     expect figures(tab) == ["{count} beacons"]
     expect remark(tab).starts_with("The tank holds 64 beacons") == (i == 5)
   }
+}
+
+test "a beacon waits for Play, goes on with the seeding off, and is held by a hush" {
+  set_time_limit(2m)
+  tab = open_still_page()
+  tab.click("Tune")
+  tab.click("Start pulses and spirals for me")
+  tab.press("escape")
+  stroke(tab, [(20.0, 50.0), (80.0, 50.0)])
+  place_beacon(tab, 20.0, 50.0)
+  set_timing(tab, 12, 0)
+  wait(2s)
+  expect_flashes(tab, [(12, 20.0, 50.0)])
+  take_steps(tab, 10)
+  tab.click("Hush")
+  take_steps(tab, 2)
+  expect sight_at(tab, 20.0, 50.0) == :microbe
+  expect_flashes(tab, [(36, 20.0, 50.0)], from: 24)
 }

@@ -124,3 +124,28 @@ proof fn pulse_has_light(tank: Tank, ring: [Int], links: Int) {
 
   if links > 0 { pulse_has_light(tank, ring, links - 1) }
 }
+
+// A tap just behind a wave can tear it, and leave a pulse circling. A beacon never can, and nor can
+// it end one.
+pub proof fn beacons_change_no_pulse(before: Tank, after: Tank, ring: [Int]) {
+  require are_linked(before, ring) and after.has_flashed_beacons_since(before)
+  claim traps_a_pulse(after, ring) == traps_a_pulse(before, ring)
+
+  if ring.size > 0 { beacon_fronts_cancel(before, after, ring, ring.size) }
+}
+
+// A beacon's flash sends one front each way, so they cancel in any stretch that has both.
+proof fn beacon_fronts_cancel(before: Tank, after: Tank, ring: [Int], links: Int) {
+  require are_linked(before, ring) and after.has_flashed_beacons_since(before)
+  require 1 <= links <= ring.size
+  claim pulses_on_first(after, ring, links) + beats(before, next_on(ring, links - 1))
+    == pulses_on_first(before, ring, links) + beats(before, ring[0])
+
+  if links > 1 { beacon_fronts_cancel(before, after, ring, links - 1) }
+}
+
+spec fn beats(tank: Tank, cell: Int) -> Int {
+  require 0 <= cell < tank.cells.size
+
+  if tank.keeps_beat(cell) { 1 } else { 0 }
+}

@@ -207,11 +207,30 @@ spec fn Tank.is_rested(self, cell: Int) -> Bool {
 pub fn Tank.flash_beacons(edit self) -> List<Int> {
   claim every cell in 0..@cells.size { result.has(cell) == (old self).keeps_beat(cell) }
   claim every cell in result { @is_lit(cell) }
-  claim changed_only(old self, self, result)
+  claim changed_only(old self, self, result) and @has_flashed_beacons_since(old self)
 
   cells = @beacons.keys().filter(cell => @beacons[cell].is_due(@now) and @is_calm(cell))
   for cell in cells { @cells[cell].flash(@now, @rest) }
   cells
+}
+
+pub spec fn Tank.has_flashed_beacons_since(self, before: Tank) -> Bool {
+  @now == before.now
+    and @rest == before.rest
+    and @mesh.neighbors == before.mesh.neighbors
+    and every i in 0..@cells.size {
+      @cells[i]
+        == if before.keeps_beat(i) {
+          Cell {
+            ..before.cells[i],
+            flashed_at: @now,
+            ready_at: @now + @rest + 1,
+            has_flashed: true,
+          }
+        } else {
+          before.cells[i]
+        }
+    }
 }
 
 // Whether a microbe is ready, and so is every one that it touches.

@@ -11,7 +11,7 @@ pub view Thumbnail(drawing: Drawing) {
   <canvas
     class="thumbnail"
     aria-hidden="true"
-    key={(drawing.microbes, drawing.beacons.keys())}
+    key={(copy drawing.microbes, drawing.beacons.keys())}
     on.mount={draw(element, drawing)}
   ></canvas>
 }
