@@ -235,6 +235,7 @@ body:has(.beacon-panel.at-start) { --messages-top: calc(var(--stage-top) + 220px
   .brushes .ghost { width: min(32px, 8.2vw) }
   .swatch { width: min(29px, 6.85vw); height: min(29px, 6.85vw); min-height: 0 }
   .caption { height: 3.8em; font-size: 12.5px }
+  .census:has(:nth-child(4)) { column-gap: 9px; font-size: min(1em, 3vw) }
 }
 
 /* A phone on its side has no height to spare, so the controls go beside the tank. */

@@ -1,6 +1,7 @@
 import test_tabs { css, wait }
 import ./visitor {
-  choose_rest, draw_square, figures, open_empty_page, open_page, remark, sight_at, stroke, tap,
+  choose_rest, draw_square, figures, open_empty_page, is_within, open_page, open_still_page,
+  place_beacon, remark, sight_at, stroke, tap,
 }
 
 with test_tabs
@@ -55,4 +56,21 @@ test "a loop that's too short is left dark, until the rest is short enough for i
   long = tab.texts(css(".length"))[0]
   expect remark(tab)
     .starts_with("That loop takes {long} steps and a microbe recovers in {steps - 1},")
+}
+
+test "all four figures fit a phone, whichever way up it's held" {
+  set_time_limit(2m)
+  tab = open_still_page()
+  for scene in ["Scenes", "Jellyfish"] { tab.click(scene) }
+  choose_rest(tab, 30)
+  stroke(tab, [(70.0, 105.0), (100.0, 105.0)])
+  place_beacon(tab, 70.0, 105.0)
+  expect figures(tab).size == 4
+  for (width, height) in [(390, 800), (360, 640), (844, 390)] {
+    tab.resize(width, height)
+    for figure in tab.bounding_boxes(css(".census li")) {
+      expect is_within(figure, width, height) and figure.height < 20.0
+      expect tab.bounding_boxes(css(".tools, .beacon-panel")).all(box => not box.overlaps(figure))
+    }
+  }
 }
