@@ -141,3 +141,18 @@ test "in any window, every tool can be reached, and the panel is clear of its be
     tab.click("Remove")
   }
 }
+
+test "a tap that picks one beacon and makes its copy changes no timing until a slider is moved" {
+  set_time_limit(2m)
+  tab = open_still_page()
+  stroke(tab, [(20.0, 50.0), (176.0, 50.0)])
+  place_beacon(tab, 20.0, 50.0)
+  set_timing(tab, 37, 5)
+  for button in ["Symmetry", "Butterfly"] { tab.click(button) }
+  tap(tab, 20.0, 50.0)
+  expect timing_of(tab) == ("37", "5") and saved_timings(tab).sorted() == ["37.5", "48.0"]
+  tab.type("Delay", "6")
+  expect saved_timings(tab) == ["37.6", "37.6"]
+  tab.click("Thread")
+  expect tab.count(panel()) == 0
+}
