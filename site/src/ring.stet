@@ -97,6 +97,8 @@ pub proof fn circles_forever(before: Tank, after: Tank, ring: [Int]) {
   claim any cell in ring { after.is_lit(cell) }
 
   fronts_only_move(before, after, ring, ring.size)
+
+  // Only a lit cell counts as a front, so a ring that has one has light.
   pulse_has_light(after, ring, ring.size)
 }
 
