@@ -12,8 +12,8 @@ pub data Timing { beat: Beat = 48, delay: Int = 0 } where 0 <= delay < beat
 // The timing of each beacon, by its cell.
 pub type Beacons = Map<Int, Timing>
 
-// The steps are counted from the page's loading, so all beacons keep time with each other.
-pub fn Timing.is_due(self, step: Int) -> Bool { step % @beat == @delay }
+// The count is from the top of the show, so all beacons keep time with each other.
+pub fn Timing.is_due(self, count: Int) -> Bool { count >= 0 and count % @beat == @delay }
 
 pub fn Timing.with_beat(self, beat: Beat) -> Timing {
   claim result.beat == beat and result.delay == if @delay < beat { @delay } else { beat - 1 }

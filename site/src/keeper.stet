@@ -1,7 +1,9 @@
 // The keeper tends the tank, by planting a pulse in each loop and patch that hasn't got one.
 import ./ring
 import ./survey { Site, Survey }
-import ./tank { Seed, Tank, keeps_drawing, holds_no_longer_than_a_flash, lets_cells_rest }
+import ./tank {
+  Seed, Tank, keeps_drawing, holds_no_longer_than_a_flash, lets_cells_recover, lets_cells_rest,
+}
 
 // A pulse is planted between the waves that come from elsewhere. If they leave no room for this
 // many steps, the keeper hushes the whole colony, so that all its sites can start together.
@@ -27,14 +29,19 @@ pub fn Keeper.look_again(edit self, tank: Tank) {
   @waited = 0
 }
 
+// Call this when the show starts from the top. The keeper forgets the last one, but for its survey.
+pub fn Keeper.start_over(edit self) { self = Keeper { survey: @survey } }
+
 // Call this after each step.
 pub fn Keeper.tend(edit self, edit tank: Tank) {
   // It's lent the page's tank, so it has to keep the rules as the tank's own methods do.
   claim lets_cells_rest(old tank, tank) and keeps_drawing(old tank, tank)
-  claim holds_no_longer_than_a_flash(old tank, tank)
-  claim tank.now == old tank.now and tank.rest == old tank.rest
+  claim lets_cells_recover(old tank, tank) and holds_no_longer_than_a_flash(old tank, tank)
+  claim tank.now == old tank.now and tank.top == old tank.top and tank.rest == old tank.rest
   claim identical(tank.mesh, old tank.mesh) and identical(tank.beacons, old tank.beacons)
 
+  // The first seeds are planted in a show's first step.
+  if tank.count() < 1 { return }
   @notice_losses(tank)
 
   // A gate between two loops gives a pulse to both, so the lower one, whose gate it is, goes first.

@@ -72,6 +72,13 @@ pub fn Survey.rings_with_pulses(self, tank: Tank) -> List<List<Int>> {
   rings.filter(cells => ring.has_pulse_either_way(tank, cells))
 }
 
+// Every cell that a seed is laid on, or has to go round.
+pub fn Survey.seed_cells(self) -> List<Int> {
+  (@patches + @loops).flat_map(
+    site => site.seed.ring + site.seed.front + site.seed.wake.flat_map(layer => layer)
+  )
+}
+
 // How many steps a pulse takes to go round.
 pub fn Site.steps(self) -> Int { @seed.ring.size }
 

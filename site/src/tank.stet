@@ -17,7 +17,8 @@ pub type Rest = Int where shortest_rest <= it <= longest_rest
 pub data Cell {
   species: Species? = none,
   flashed_at: Int = -1000,
-  ready_at: Int = 0,  // The first step at which its rest is over.
+  recovered_at: Int = 0,  // The first step at which the rest that followed that flash is over.
+  ready_at: Int = 0,      // The same for any rest, such as one that a hush or a seed has added.
   // The light belongs to the microbe, so a newcomer doesn't shine with an earlier one's flash.
   has_flashed: Bool = false,
 }
@@ -28,6 +29,8 @@ pub type Tank {
   pub readonly rest: Rest,
   pub readonly now: Int = 0,
   pub readonly beacons: Beacons = Map(),
+  // The step at which the show's count is 0. The clock itself never goes back.
+  pub readonly top: Int = 0,
 }
   claim @cells.size == @mesh.neighbors.size
   // A beacon is always on a microbe.
@@ -35,12 +38,16 @@ pub type Tank {
     and every cell, _ in @beacons { 0 <= cell < @cells.size and @cells[cell].species is not none }
   // Every flash is followed by a whole count of resting steps.
   claim every cell in @cells {
-    cell.flashed_at <= @now and cell.ready_at > cell.flashed_at + @rest
+    cell.flashed_at <= @now and cell.ready_at >= cell.recovered_at > cell.flashed_at + @rest
   }
-  claim every pub method { lets_cells_rest(old self, self) }
+  claim every pub method { lets_cells_recover(old self, self) }
+  // A new show drops the rests that no flash has earned, and nothing else shortens even those.
+  claim every pub method except [start_over] { lets_cells_rest(old self, self) }
   // Rests don't pile up. However a cell is hushed and painted, it never has longer to wait than if
   // it had just flashed at the longest count.
-  claim every cell in @cells { 0 <= cell.ready_at <= @now + longest_rest + 1 }
+  claim every cell in @cells {
+    0 <= cell.recovered_at and cell.ready_at <= @now + longest_rest + 1
+  }
   // Only a newcomer can be given more than the present count, by a neighbor that began its rest
   // before the count was lowered.
   claim every pub method except [paint] { holds_no_longer_than_a_flash(old self, self) }
@@ -50,12 +57,24 @@ pub type Tank {
   claim every pub method except [paint] { keeps_drawing(old self, self) }
   claim every pub method except [paint, set_beacons] { identical(@beacons, old @beacons) }
   claim every pub method except [step] { @now == old @now }
+  claim every pub method except [start_over] { @top == old @top }
   claim every pub method except [set_rest] { @rest == old @rest }
   claim every pub method except [step, spark, plant, flash_beacons] {
     flashed_only(old self, self, [])
   }
 
-// No rest is ever shortened, and no cell flashes until its rest is over.
+// The rest that follows a flash is never shortened, and no cell flashes again until it's over.
+pub spec fn lets_cells_recover(before: Tank, after: Tank) -> Bool {
+  after.cells.size == before.cells.size and every i in 0..before.cells.size {
+    (was, is_now) = (before.cells[i], after.cells[i])
+    is_now.recovered_at >= was.recovered_at
+      and if is_now.flashed_at != was.flashed_at {
+        is_now.flashed_at >= was.recovered_at and is_now.flashed_at - was.flashed_at > after.rest
+      }
+  }
+}
+
+// No rest of any kind is shortened, and no cell flashes until its rest is over.
 pub spec fn lets_cells_rest(before: Tank, after: Tank) -> Bool {
   after.cells.size == before.cells.size and every i in 0..before.cells.size {
     (was, is_now) = (before.cells[i], after.cells[i])
@@ -120,6 +139,9 @@ pub fn Tank.steps_left(self, cell: Int) -> Int { max(@cells[cell].ready_at - @no
 // A microbe takes its flash and then its rest to recover.
 pub fn Tank.recovery(self) -> Int { @rest + 1 }
 
+// How many steps the show is from its top. It's below 0 while the show waits to start.
+pub fn Tank.count(self) -> Int { @now - @top }
+
 pub fn Tank.microbes(self) -> Microbes { @cells.map(cell => cell.species) }
 
 pub fn Tank.drawing(self) -> Drawing { Drawing { microbes: @microbes(), beacons: @beacons } }
@@ -158,6 +180,7 @@ pub spec fn Tank.is_one_step_after(self, before: Tank) -> Bool {
           Cell {
             ..before.cells[i],
             flashed_at: @now,
+            recovered_at: @now + @rest + 1,
             ready_at: @now + @rest + 1,
             has_flashed: true,
           }
@@ -173,7 +196,8 @@ fn Tank.touches_light(self, cell: Int) -> Bool {
 
 fn Cell.flash(edit self, now: Int, rest: Rest) {
   @flashed_at = now
-  @ready_at = now + rest + 1
+  @recovered_at = now + rest + 1
+  @ready_at = @recovered_at
   @has_flashed = true
 }
 
@@ -192,7 +216,8 @@ pub spec fn Tank.keeps_beat(self, cell: Int) -> Bool {
   require 0 <= cell < @cells.size
 
   @beacons.get(cell) is some(timing)
-    and @now % timing.beat == timing.delay
+    and @now >= @top
+    and (@now - @top) % timing.beat == timing.delay
     and @is_rested(cell)
     and every other in @mesh.neighbors[cell] { @cells[other].species is none or @is_rested(other) }
 }
@@ -209,7 +234,7 @@ pub fn Tank.flash_beacons(edit self) -> List<Int> {
   claim every cell in result { @is_lit(cell) }
   claim changed_only(old self, self, result) and @has_flashed_beacons_since(old self)
 
-  cells = @beacons.keys().filter(cell => @beacons[cell].is_due(@now) and @is_calm(cell))
+  cells = @beacons.keys().filter(cell => @beacons[cell].is_due(@count()) and @is_calm(cell))
   for cell in cells { @cells[cell].flash(@now, @rest) }
   cells
 }
@@ -224,6 +249,7 @@ pub spec fn Tank.has_flashed_beacons_since(self, before: Tank) -> Bool {
           Cell {
             ..before.cells[i],
             flashed_at: @now,
+            recovered_at: @now + @rest + 1,
             ready_at: @now + @rest + 1,
             has_flashed: true,
           }
@@ -326,6 +352,33 @@ pub fn Tank.hush(edit self, cells: [Int]) {
   for cell in cells { @cells[cell].hold_until(@now + @rest + 1) }
 }
 
+// Puts out the light, and starts the count again. `needs` has the count by which each microbe must
+// be ready, and the top is put off for as few steps as that allows. Call `flash_beacons` next.
+pub fn Tank.start_over(edit self, needs: [Size]) {
+  require needs.size == @cells.size
+  claim every i, was in old @cells {
+    @cells[i] == Cell { ..was, ready_at: was.recovered_at, has_flashed: false }
+  }
+
+  claim @now <= @top <= @now + 41
+  claim every i in 0..@cells.size {
+    if @is_painted(i) { @cells[i].ready_at <= @top + needs[i] }
+  }
+
+  claim @top == @now
+    or any i in 0..@cells.size { @is_painted(i) and @cells[i].recovered_at == @top + needs[i] }
+
+  @top = @now
+  for i, cell in @cells {
+    if cell.species is not none { @top = max(@top, cell.recovered_at - needs[i]) }
+  }
+
+  for edit cell in @cells {
+    cell.ready_at = cell.recovered_at
+    cell.has_flashed = false
+  }
+}
+
 // Hushes the whole of each colony that has one of these microbes, and nothing else.
 pub fn Tank.hush_colonies(edit self, cells: [Int]) {
   require cells.all(cell => 0 <= cell < @cells.size and @is_painted(cell))
@@ -348,9 +401,13 @@ pub fn Tank.set_rest(edit self, rest: Rest) {
   claim @rest == rest
   claim every i, was in old @cells {
     @cells[i].ready_at == max(was.ready_at, was.flashed_at + rest + 1)
+      and @cells[i].recovered_at == max(was.recovered_at, was.flashed_at + rest + 1)
   }
 
-  for edit cell in @cells { cell.hold_until(cell.flashed_at + rest + 1) }
+  for edit cell in @cells {
+    cell.recovered_at = max(cell.recovered_at, cell.flashed_at + rest + 1)
+    cell.hold_until(cell.recovered_at)
+  }
 
   @rest = rest
 }

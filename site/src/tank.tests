@@ -122,6 +122,7 @@ type Meddling =
   | hush(u8)
   | set_rest(Rest)
   | beacon_now(u8)
+  | start_over
 
 // This keeps its own count of the dark steps that each cell owes.
 test "nothing makes a cell flash before its rest is over" (meddlings: List<Meddling>) {
@@ -138,9 +139,12 @@ test "nothing makes a cell flash before its rest is over" (meddlings: List<Meddl
       :hush(n) => tank.hush([Int(n) % size])
       :set_rest(rest) => tank.set_rest(rest)
       :beacon_now(n) => if tank.is_painted(Int(n) % size) {
-        tank.set_beacons(Map.of_pairs([(Int(n) % size, Timing { beat: 6, delay: tank.now % 6 })]))
+        timing = Timing { beat: 6, delay: tank.count().floor_mod(6) }
+        tank.set_beacons(Map.of_pairs([(Int(n) % size, timing)]))
         _ = tank.flash_beacons()
       }
+      // This asks for no wait at all, so only the tank's own rules hold the cells back.
+      :start_over => tank.start_over(List.filled(size, 100))
     }
 
     for cell in 0..size {
