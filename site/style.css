@@ -220,7 +220,7 @@ body:has(.beacon-panel.at-start) { --messages-top: calc(var(--stage-top) + 220px
 
 @media (hover: none) { .help .keys { display: none } }
 
-@media (max-width: 1140px) { .toolbar .word { display: none } }
+@media (max-width: 1180px) { .toolbar .word { display: none } }
 
 @media (max-width: 1040px) {
   .caption { flex-direction: column; height: 2.6em; text-align: center }

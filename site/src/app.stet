@@ -17,9 +17,9 @@ import ./toolbar { Toolbar }
 claim never uses Tank.new except [show.first_tank]
 
 // The page starts light only where it's tapped, by a seed that the tank has accepted, or at a
-// beacon as a step is taken.
+// beacon as a show starts or takes a step.
 claim never uses Tank.spark except [studio.tap, Tank.plant]
-claim never uses Tank.flash_beacons except [show.step]
+claim never uses Tank.flash_beacons except [show.step, show.start_from_top]
 
 // The earlier drawings are forgotten only when the visitor has agreed to it.
 claim before keepsake.forget_earlier() { dialog.confirm returned true }

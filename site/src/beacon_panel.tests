@@ -1,6 +1,6 @@
 import test_tabs { BrowserTab, css, role, wait }
 import ./visitor {
-  canvas, choose_rest, draw_square, expect_flashes, figures, is_within, open_still_page,
+  canvas, choose_rest, draw_square, draw_staggered_lines, expect_flashes, figures, is_within, open_still_page,
   place_beacon, saved_text, set_timing, stroke, tap, timing_of,
 }
 
@@ -38,12 +38,7 @@ test "a Beat under Rest plus 2 is warned of, and skips beats" {
 test "Delays stagger beacons, a lower Beat pulls one down, and one Undo gives both back" {
   set_time_limit(4m)
   tab = open_still_page()
-  for y in [40.0, 50.0, 60.0] { stroke(tab, [(20.0, y), (80.0, y)]) }
-  for i, y in [40.0, 50.0, 60.0] {
-    place_beacon(tab, 20.0, y)
-    set_timing(tab, 60, 20 * i)
-  }
-
+  draw_staggered_lines(tab)
   expect_flashes(tab, List.filled_by(6, i => (20 + 20 * i, 20.0, [50.0, 60.0, 40.0][i % 3])))
   tab.type("Beat", "30")
   expect timing_of(tab) == ("30", "29") and saved_timings(tab) == ["60.0", "60.20", "30.29"]

@@ -5,7 +5,7 @@ import ./show
 import ./speaker
 import ./studio
 
-pub type Shortcut = choose(Brush) | play | step | hush | sound | undo | redo | help
+pub type Shortcut = choose(Brush) | play | step | hush | from_top | sound | undo | redo | help
 
 pub const commands: List<Command<Shortcut>> = [
   Command { id: :choose(:thread), label: "Thread", keys: "1" },
@@ -16,6 +16,7 @@ pub const commands: List<Command<Shortcut>> = [
   Command { id: :play, label: "Pause or play", keys: "p" },
   Command { id: :step, label: "One step", keys: "." },
   Command { id: :hush, label: "Hush", keys: "h" },
+  Command { id: :from_top, label: "From the top", keys: "r" },
   Command { id: :sound, label: "Sound", keys: "m" },
   Command { id: :undo, label: "Undo", keys: "mod+z" },
   Command { id: :redo, label: "Redo", keys: "mod+shift+z" },
@@ -35,6 +36,7 @@ pub fn press_key(event: KeyEvent) {
     :play => show.toggle_playing()
     :step => show.step_once()
     :hush => show.hush()
+    :from_top => show.start_from_top()
     :sound => speaker.toggle()
     :undo => studio.undo_change()
     :redo => studio.redo_change()

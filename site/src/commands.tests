@@ -1,4 +1,4 @@
-import test_tabs { role, wait }
+import test_tabs { css, role, wait }
 import ./visitor { canvas, figures, open_empty_page, open_page, sight_at }
 
 with test_tabs
@@ -32,6 +32,9 @@ test "keys choose a brush and open the help, which gives the count of rest" {
   tab.press("?")
   expect tab.has_text(role(:dialog), "it rests for 8 steps")
   expect tab.has_text(role(:dialog), "A beacon is a microbe that taps itself")
+  expect tab.has_text(role(:dialog), "plays the show from its beginning")
+  keys = tab.texts(css(".keys dt, .keys dd"))
+  expect keys[(keys.find("From the top") else panic("it's listed")) + 1] == "R"
   tab.click("Close")
   expect tab.count(role(:dialog)) == 0
 }

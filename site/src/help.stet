@@ -43,6 +43,12 @@ pub view Help(on.close) {
           "is still lit or resting. The page starts no pulses or spirals in its colony, so a patch "
           "gets spreading rings."
         </p>
+        <h3>"From the top"</h3>
+        <p>
+          "This button puts out the light and plays the show from its beginning, as choosing a "
+          "scene or opening a link does. Each beacon first flashes after its Delay. If microbes "
+          "that it needs have just flashed, the show waits in the dark until they've rested."
+        </p>
       </section>
       <section class="keys">
         <h3>"Keys"</h3>

@@ -40,6 +40,14 @@ pub view Playback() {
     >
       <Icon name={icons.zap_off}/>
     </button>
+    <button
+      class="ghost icon"
+      aria-label="From the top"
+      data-tip="From the top"
+      on.click={show.start_from_top()}
+    >
+      <Icon name={icons.skip_back}/>
+    </button>
     <menus.Popover
       id="tune"
       class="ghost"

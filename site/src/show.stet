@@ -2,6 +2,7 @@
 import ./beacon { Beacons }
 import ./drawing { Drawing }
 import ./keeper { Keeper }
+import ./lead_in
 import ./mesh { Mesh }
 import ./music
 import ./point { Point }
@@ -35,7 +36,8 @@ pub var steps_a_second: Speed = 24
 pub var is_seeding = true
 pub var shows_lengths = false
 
-// This goes up at each spark, which changes the picture even while the clock is stopped.
+// This goes up at each spark or new start, which change the picture even while the clock is
+// stopped.
 pub var sparks = 0
 
 fn first_tank() -> Tank { Tank(Frozen.of(Mesh.full_size()), 8) }
@@ -71,14 +73,36 @@ pub fn advance(seconds: F64) {
 fn step() {
   @tank.step()
   @steps_taken += 1
-  flashed = @tank.flash_beacons()
+  flash_beacons()
 
   // The keeper stands back while a stroke is being drawn.
   if @is_seeding and @surveyed_edition == @edition { @keeper.tend(edit @tank) }
   if speaker.is_on {
     for note in music.notes_now(@keeper.survey, @tank) { speaker.play(note) }
+  }
+}
+
+fn flash_beacons() {
+  flashed = @tank.flash_beacons()
+  if speaker.is_on {
     for note in music.beacon_notes(flashed, @tank) { speaker.play(note) }
   }
+}
+
+// Puts out the light, and starts the show again as soon as the microbes' rests allow.
+pub fn start_from_top() {
+  // It changes neither the drawing nor what's saved.
+  claim never uses Tank.paint
+  claim never uses Tank.set_beacons
+  claim never uses Tank.set_rest
+  claim never uses Storage
+
+  seeded = if @is_seeding { @keeper.survey.seed_cells() } else { [] }
+  @tank.start_over(lead_in.first_needs(@tank, seeded))
+  @keeper.start_over()
+  @moment = 0.0
+  @sparks += 1
+  flash_beacons()
 }
 
 // Call `survey` when the whole stroke has been painted.

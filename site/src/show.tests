@@ -5,7 +5,7 @@ import ./visitor {
 
 with test_tabs
 
-type Detour = undo_and_redo | clear | scene | earlier_drawing | link | other_tab | eraser
+type Detour = undo_and_redo | clear | scene | earlier_drawing | link | other_tab | eraser | from_top
 
 // Takes away the line that was drawn last, or paints it afresh, and leaves it as it was.
 fn take_detour(tab: BrowserTab, detour: Detour) {
@@ -33,6 +33,7 @@ fn take_detour(tab: BrowserTab, detour: Detour) {
       tab.click("Thread")
       stroke(tab, [(20.0, 80.0), (70.0, 80.0)])
     }
+    :from_top => tab.click("From the top")
   }
 
   wait(400ms)

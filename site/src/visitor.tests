@@ -150,6 +150,15 @@ pub fn expect_flashes(tab: BrowserTab, flashes: [(Int, F64, F64)], from: Int = 0
   }
 }
 
+// Three lines, whose beacons have Beat 60 and Delays of 0, 20 and 40 from the top down.
+pub fn draw_staggered_lines(tab: BrowserTab) {
+  for y in [40.0, 50.0, 60.0] { stroke(tab, [(20.0, y), (80.0, y)]) }
+  for i, y in [40.0, 50.0, 60.0] {
+    place_beacon(tab, 20.0, y)
+    set_timing(tab, 60, 20 * i)
+  }
+}
+
 // The Beat and Delay that the panel's sliders are at.
 pub fn timing_of(tab: BrowserTab) -> (Text, Text) { (tab.value("Beat"), tab.value("Delay")) }
 

@@ -1,0 +1,180 @@
+// Playing the show from the top, as a visitor meets it.
+import test_tabs { BrowserTab, css, wait }
+import ./visitor {
+  Sight, choose_rest, color_near, draw_square, draw_staggered_lines, expect_flashes, figures,
+  is_within, open_still_page, place_beacon, saved_text, set_timing, shows_loops, sight_at, stroke,
+  take_steps, tap,
+}
+
+with test_tabs
+
+fn press_from_top(tab: BrowserTab) {
+  tab.click("From the top")
+  wait(200ms)
+}
+
+fn left_ends(tab: BrowserTab) -> List<Sight> { [40.0, 50.0, 60.0].map(y => sight_at(tab, 20.0, y)) }
+
+// With no steps taken, the beacons' colonies are still hushed from their placing.
+test "a beacon with Delay 0 flashes at the press, the others follow, and the show stays paused" {
+  set_time_limit(4m)
+  tab = open_still_page()
+  draw_staggered_lines(tab)
+  take_steps(tab, each(15, 0))
+  expect left_ends(tab) == [:microbe, :microbe, :microbe]
+  press_from_top(tab)
+  expect left_ends(tab) == [:light, :microbe, :microbe] and tab.is_visible("Play")
+  expect_flashes(tab, [(20, 20.0, 50.0), (40, 20.0, 60.0), (60, 20.0, 40.0)])
+}
+
+test "a beacon that has just flashed rests before the show starts, and the others wait with it" {
+  set_time_limit(4m)
+  tab = open_still_page()
+  draw_staggered_lines(tab)
+  tab.click("Sound")
+  press_from_top(tab)
+  take_steps(tab, 2)
+
+  // Pressing again doesn't add to the wait.
+  for _ in 0..2 { press_from_top(tab) }
+  for _ in 0..8 {
+    expect left_ends(tab) == [:microbe, :microbe, :microbe]
+    take_steps(tab, 1)
+  }
+
+  expect left_ends(tab) == [:light, :microbe, :microbe]
+  expect_flashes(tab, [(20, 20.0, 50.0), (40, 20.0, 60.0)])
+}
+
+// The line has a beacon of Beat 240 and Delay 15.
+fn open_slow_line() -> BrowserTab {
+  tab = open_still_page()
+  stroke(tab, [(20.0, 50.0), (80.0, 50.0)])
+  place_beacon(tab, 20.0, 50.0)
+  set_timing(tab, 240, 15)
+  tab
+}
+
+// The far end's neighbor glows brightly enough to pass for it, so this looks for the flash's core.
+fn expect_crossing(tab: BrowserTab) {
+  expect_flashes(tab, [(15, 20.0, 50.0)])
+  take_steps(tab, 55)
+  expect color_near(tab, 80.0, 50.0).g < 200
+  take_steps(tab, 1)
+  expect color_near(tab, 80.0, 50.0).g == 255
+}
+
+test "R starts the count again, and a beacon that's placed afterwards goes by it too" {
+  set_time_limit(6m)
+  tab = open_slow_line()
+  expect_crossing(tab)
+  take_steps(tab, 29)
+  tab.press("r")
+  expect_crossing(tab)
+  tab.click("Thread")
+  stroke(tab, [(20.0, 60.0), (80.0, 60.0)])
+  place_beacon(tab, 20.0, 60.0)
+  expect_flashes(tab, [(96, 20.0, 60.0), (255, 20.0, 50.0)], from: 71)
+}
+
+test "painting, Undo, Redo, Hush, tuning and setting a beacon leave the count running" {
+  set_time_limit(6m)
+  tab = open_slow_line()
+  take_steps(tab, 100)
+  set_timing(tab, 240, 16)
+  set_timing(tab, 240, 15)
+  tab.click("Thread")
+  stroke(tab, [(20.0, 60.0), (80.0, 60.0)])
+  for button in ["Undo", "Redo", "Hush"] { tab.click(button) }
+  choose_rest(tab, 10)
+  expect_flashes(tab, [(255, 20.0, 50.0)], from: 100)
+}
+
+fn toggle_seeding(tab: BrowserTab) {
+  for control in ["Tune", "Start pulses and spirals for me"] { tab.click(control) }
+  tab.press("escape")
+}
+
+test "a loop is seeded afresh only if the seeding is on, and then just as after a reload" {
+  set_time_limit(6m)
+  tab = open_still_page()
+  toggle_seeding(tab)
+  draw_square(tab, 20.0, 20.0, 30.0)
+  press_from_top(tab)
+  take_steps(tab, 50)
+  expect shows_loops(tab, 1) and sight_at(tab, 50.0, 35.0) == :microbe
+  toggle_seeding(tab)
+  for is_reloaded in [false, true] {
+    if is_reloaded { tab.reload() } else { press_from_top(tab) }
+    expect shows_loops(tab, 1)
+    take_steps(tab, 1)
+    expect figures(tab) == ["1 loop circling"]
+    expect_flashes(tab, [(20, 50.0, 35.0), (119, 50.0, 35.0)], from: 1)
+  }
+}
+
+test "the button puts out the light, and isn't a change to one's own drawing or a link's" {
+  set_time_limit(4m)
+  tab = open_still_page()
+  stroke(tab, [(20.0, 50.0), (80.0, 50.0)])
+  line = saved_text(tab)
+  tap(tab, 20.0, 50.0)
+  take_steps(tab, 20)
+  expect sight_at(tab, 41.0, 50.0) == :light
+  press_from_top(tab)
+  expect sight_at(tab, 41.0, 50.0) == :microbe
+
+  // The far end would be lit at one of these looks, whenever the light came.
+  for _ in 0..25 {
+    take_steps(tab, 4)
+    expect sight_at(tab, 80.0, 50.0) == :microbe
+  }
+
+  tab.click("Undo")
+  press_from_top(tab)
+  expect saved_text(tab) == "8-16264w" and tab.is_disabled("Undo")
+  tab.click("Redo")
+  tab.visit("/#tank=40-16264w")
+  press_from_top(tab)
+  expect saved_text(tab) == line and line.starts_with("8-") and tab.address() == "/#tank=40-16264w"
+  expect tab.stored(:local, "earlier") is none and sight_at(tab, 41.0, 50.0) == :water
+}
+
+test "the button leaves the settings and another tab's show alone, and a playing show plays on" {
+  set_time_limit(2m)
+  (tab, other) = (open_still_page(), open_still_page())
+  draw_square(tab, 20.0, 20.0, 30.0)
+  choose_rest(tab, 12)
+  take_steps(other, 1)
+  tab.click("Tune")
+  tab.type("Speed", "30")
+  tab.press("escape")
+  tab.click("Play")
+  wait(1s)
+  tab.click("From the top")
+  expect shows_loops(tab, 1) and figures(other) == ["1 loop circling"]
+  wait(1s)
+  tab.click("Tune")
+  expect figures(tab) == ["1 loop circling"]
+  expect tab.texts(css("output")) == ["12 steps", "30 steps a second"]
+}
+
+test "the button is beside Hush, and every button is clear of the others and the figures" {
+  set_time_limit(2m)
+  tab = open_still_page()
+  draw_square(tab, 20.0, 20.0, 30.0)
+  for (width, height) in [(1300, 850), (390, 800), (844, 390)] {
+    tab.resize(width, height)
+    (hush, button) = (tab.bounding_box("Hush"), tab.bounding_box("From the top"))
+    expect button.y == hush.y and 0.0 < button.x - hush.x < hush.width + 4.0
+    boxes = tab.bounding_boxes(css("button, .census li"))
+    for box in boxes {
+      expect is_within(box, width, height) and boxes.count(other => other.overlaps(box)) == 1
+    }
+
+    take_steps(tab, 10)
+    expect figures(tab) == ["1 loop circling"]
+    tab.click("From the top")
+    expect shows_loops(tab, 1)
+  }
+}
