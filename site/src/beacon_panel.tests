@@ -1,7 +1,7 @@
 import test_tabs { BrowserTab, css, role, wait }
 import ./visitor {
-  canvas, choose_rest, draw_square, draw_staggered_lines, expect_flashes, figures, is_within, open_still_page,
-  place_beacon, saved_text, set_timing, stroke, tap, timing_of,
+  canvas, choose_rest, draw_square, draw_staggered_lines, expect_flashes, figures, is_within,
+  open_still_page, place_beacon, saved_text, set_timing, stroke, tap, timing_of,
 }
 
 with test_tabs

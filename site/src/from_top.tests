@@ -1,9 +1,9 @@
 // Playing the show from the top, as a visitor meets it.
-import test_tabs { BrowserTab, css, wait }
+import test_tabs { BrowserTab, css, open_blank_tab, wait }
 import ./visitor {
-  Sight, choose_rest, color_near, draw_square, draw_staggered_lines, expect_flashes, figures,
-  is_within, open_still_page, place_beacon, saved_text, set_timing, shows_loops, sight_at, stroke,
-  take_steps, tap,
+  Sight, canvas, choose_rest, color_near, draw_square, draw_staggered_lines, expect_flashes,
+  figures, is_within, open_still_page, place_beacon, save_elsewhere, saved_text, set_timing,
+  shows_loops, sight_at, stroke, take_steps, tap,
 }
 
 with test_tabs
@@ -177,4 +177,119 @@ test "the button is beside Hush, and every button is clear of the others and the
     tab.click("From the top")
     expect shows_loops(tab, 1)
   }
+}
+
+fn open_in_new_browser(address: Str) -> BrowserTab {
+  tab = open_blank_tab(browser: "other")
+  tab.resize(1000, 720)
+  tab.set_frame_rate(5)
+  tab.set_reduced_motion(true)
+  tab.visit(address)
+  tab
+}
+
+type Opening = reload | broken_link | link_elsewhere | own_link_loaded | own_link | earlier_drawing
+
+test "a reload, a link and an earlier drawing each start from the top" {
+  set_time_limit(8m)
+  var tab = open_still_page()
+  draw_staggered_lines(tab)
+  link = "/#tank={saved_text(tab)}"
+  take_steps(tab, 3)
+  opening = each(Opening.all)
+  match opening {
+    :reload => tab.reload()
+    :link_elsewhere => tab = open_in_new_browser(link)
+    :own_link => tab.visit(link)
+    :own_link_loaded | :broken_link => {
+      tab.visit(if opening == :broken_link { "/#tank=8-12" } else { link })
+      tab.reload()
+    }
+    :earlier_drawing => for button in ["Clear", "Undo", "Scenes", "Earlier drawing 1"] {
+      tab.click(button)
+    }
+  }
+
+  wait(400ms)
+  expect left_ends(tab) == [:light, :microbe, :microbe]
+  expect_flashes(tab, [(20, 20.0, 50.0), (40, 20.0, 60.0)])
+}
+
+test "opening the link that's in the address starts it again, and Undo still leads home" {
+  set_time_limit(2m)
+  tab = open_still_page()
+  draw_staggered_lines(tab)
+  link = "/#tank={saved_text(tab)}"
+  tab.click("Clear")
+  for _ in 0..3 {
+    tab.visit(link)
+    wait(400ms)
+    expect left_ends(tab) == [:light, :microbe, :microbe]
+    expect_flashes(tab, [(20, 20.0, 50.0)])
+  }
+
+  tab.click("Undo")
+  expect figures(tab).is_empty() and saved_text(tab) == "8-16264w"
+}
+
+// Where each of Lighthouses' beacons is, in the order h, e, l, l, o and the pond.
+fn lighthouses(tab: BrowserTab) -> List<(F64, F64)> {
+  tank = tab.bounding_box(canvas())
+  scale = 196.0 / tank.width
+  marks = tab.bounding_boxes(css(".beacon")).sorted_by(box => box.x)
+  marks.map(
+    box => ((box.x + box.width / 2.0 - tank.x) * scale, (box.y + box.height / 2.0 - tank.y) * scale)
+  )
+}
+
+// This suits any species.
+fn is_shining(tab: BrowserTab, place: (F64, F64)) -> Bool {
+  color = color_near(tab, place.0, place.1)
+  color.r + color.g + color.b > 550
+}
+
+test "Lighthouses spells hello from its h, when it's chosen, chosen again or reloaded" {
+  set_time_limit(8m)
+  tab = open_still_page()
+  take_steps(tab, 30)
+  for round in 0..3 {
+    if round < 2 {
+      for item in ["Scenes", "Lighthouses"] { tab.click(item) }
+    } else {
+      tab.reload()
+    }
+
+    wait(400ms)
+    places = lighthouses(tab)
+    expect places.map(place => is_shining(tab, place)) == [true, false, false, false, false, true]
+    for letter in places[1..5] {
+      take_steps(tab, 15)
+      expect not is_shining(tab, letter)
+      take_steps(tab, 1)
+      expect is_shining(tab, letter)
+    }
+
+    // The pond's beacon flashed in step 60, and the next show would wait for it.
+    take_steps(tab, 6)
+  }
+}
+
+type Errand = clear | back | broken_link | other_tab
+
+test "Clear, Back from a link, a broken link and another tab's drawing leave the count running" {
+  set_time_limit(6m)
+  tab = open_slow_line()
+  set_timing(tab, 240, 25)
+  line = saved_text(tab)
+  errand = each(Errand.all)
+  if errand == :back { tab.visit("/#tank=8-16264w") }
+  take_steps(tab, 5)
+  match errand {
+    :clear => for button in ["Clear", "Undo"] { tab.click(button) }
+    :back => tab.back()
+    :broken_link => tab.visit("/#tank=8-12")
+    :other_tab => for text in ["8-16264w", line] { save_elsewhere(tab, text) }
+  }
+
+  expect_flashes(tab, [(25, 20.0, 50.0)], from: 5)
 }

@@ -31,7 +31,14 @@ fn decode(text: Str) -> Snapshot? { Snapshot.decode(text, show.tank.cells.size) 
 
 fn encode() -> Text { studio.snapshot().encode() }
 
-task open_saved { take_saved(decode(@saved.value) else first_scene()) }
+task open_saved {
+  take_saved(decode(@saved.value) else first_scene())
+
+  // A link's drawing has its own start, which would have to wait for any beacon that flashed here.
+  if linked_snapshot() is none { show.start_from_top() }
+}
+
+fn linked_snapshot() -> Snapshot? { decode(try router.fragment().strip_prefix(link_prefix)) }
 
 fn take_saved(snapshot: Snapshot) {
   studio.take_saved(snapshot, @saved.value.starts_with(borrowed_mark))
@@ -45,13 +52,19 @@ fn first_scene() -> Snapshot {
 task open_link {
   restart on router.url
 
-  fragment = router.fragment()
-  text = fragment.strip_prefix(link_prefix) else return studio.close_shared()
-  if decode(text) is some(snapshot) {
-    studio.open_shared(snapshot)
-  } else {
-    studio.close_shared()
+  if linked_snapshot() is some(snapshot) { return await show_link(snapshot) }
+  studio.close_shared()
+  if router.fragment().starts_with(link_prefix) {
     toasts.show("That link's drawing couldn't be read. It may have been cut short.", kind: :warning)
+  }
+}
+
+// Opening the link that's already in the address changes nothing there, so the router is silent.
+fn show_link(snapshot: Snapshot) {
+  hash = window.location.hash
+  while window.location.hash == hash {
+    studio.open_shared(snapshot)
+    _ = await window.next_popstate()
   }
 }
 

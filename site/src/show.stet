@@ -124,12 +124,11 @@ pub fn repaint(drawing: Drawing) {
   survey()
 }
 
-// A new beacon hushes its colony, unless it's in the drawing that the page loads with. Call
-// `survey` if any has come or gone.
+// A new beacon hushes its colony. Call `survey` if any has come or gone.
 pub fn set_beacons(beacons: Beacons) {
   newcomers = beacons.keys().filter(cell => not @tank.beacons.has(cell))
   @tank.set_beacons(beacons)
-  if @edition > 0 { @tank.hush_colonies(newcomers) }
+  @tank.hush_colonies(newcomers)
 }
 
 // Puts out all the light.

@@ -91,8 +91,8 @@ fn put_in_tank(version: Version) {
 pub fn open_shared(shared: Snapshot) {
   end_change()
   @set_aside = own_version()
-  show.hush()
   put_in_tank(Version { snapshot: shared, era: @era + 1, is_borrowed: true })
+  show.start_from_top()
   @remark = remarks.shared
 }
 
@@ -242,6 +242,7 @@ pub fn clear() {
 
 pub fn open_scene(scene: Scene) {
   replace_drawing(scene.drawing(show.tank.mesh.value))
+  show.start_from_top()
   @remark = scene.remark
 }
 
@@ -249,6 +250,7 @@ pub fn open_earlier(earlier: Snapshot) {
   end_change()
   shelve_own(chosen: copy earlier.drawing)
   replace_with(Version { snapshot: earlier, era: @era + 1 })
+  show.start_from_top()
   @remark = remarks.earlier
 }
 
