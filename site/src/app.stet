@@ -7,6 +7,7 @@ import ./commands
 import ./header { Header }
 import ./help { Help }
 import ./keepsake
+import ./playback { Playback }
 import ./show
 import ./studio
 import ./tank { Tank }
@@ -20,6 +21,18 @@ claim never uses Tank.new except [show.first_tank]
 // beacon as a show starts or takes a step.
 claim never uses Tank.spark except [studio.tap, Tank.plant]
 claim never uses Tank.flash_beacons except [show.step, show.start_from_top]
+
+// The count starts again only for the button and its key, and when a drawing is loaded or chosen.
+claim never uses Tank.start_over except [show.start_from_top]
+
+claim never uses show.start_from_top except [
+  Playback,
+  commands.press_key,
+  keepsake.open_saved,
+  studio.open_shared,
+  studio.open_scene,
+  studio.open_earlier,
+]
 
 // The earlier drawings are forgotten only when the visitor has agreed to it.
 claim before keepsake.forget_earlier() { dialog.confirm returned true }

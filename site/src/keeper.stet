@@ -41,6 +41,8 @@ pub fn Keeper.tend(edit self, edit tank: Tank) {
   claim identical(tank.mesh, old tank.mesh) and identical(tank.beacons, old tank.beacons)
 
   // The first seeds are planted in a show's first step.
+  claim if old tank.now <= old tank.top { identical(tank, old tank) }
+
   if tank.count() < 1 { return }
   @notice_losses(tank)
 

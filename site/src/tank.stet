@@ -2,6 +2,7 @@
 import ./beacon { Beacons, most_beacons }
 import ./colony
 import ./drawing { Drawing, Microbes }
+import ./lead_in
 import ./mesh { Mesh }
 import ./ring
 import ./species { Species }
@@ -172,7 +173,9 @@ pub fn Tank.step(edit self) {
 
 pub spec fn Tank.is_one_step_after(self, before: Tank) -> Bool {
   @now == before.now + 1
+    and @top == before.top
     and @rest == before.rest
+    and @beacons == before.beacons
     and @mesh.neighbors == before.mesh.neighbors
     and every i in 0..@cells.size {
       @cells[i]
@@ -241,7 +244,9 @@ pub fn Tank.flash_beacons(edit self) -> List<Int> {
 
 pub spec fn Tank.has_flashed_beacons_since(self, before: Tank) -> Bool {
   @now == before.now
+    and @top == before.top
     and @rest == before.rest
+    and @beacons == before.beacons
     and @mesh.neighbors == before.mesh.neighbors
     and every i in 0..@cells.size {
       @cells[i]
@@ -360,6 +365,7 @@ pub fn Tank.start_over(edit self, needs: [Size]) {
     @cells[i] == Cell { ..was, ready_at: was.recovered_at, has_flashed: false }
   }
 
+  claim if lead_in.are_early_enough(old self, needs) { lead_in.is_poised(self, needs) }
   claim @now <= @top <= @now + 41
   claim every i in 0..@cells.size {
     if @is_painted(i) { @cells[i].ready_at <= @top + needs[i] }
