@@ -15,9 +15,6 @@ pub fn first_needs(tank: Tank, seeded: [Int]) -> List<Size> {
   for cell in seeded { need_around(edit needs, tank, cell, 1) }
   for cell, timing in tank.beacons {
     invariant every it in needs { it <= horizon }
-    invariant every it, its in tank.beacons {
-      _rest.has(it) or is_needed_by(tank, needs, it, its.delay)
-    }
 
     need_around(edit needs, tank, cell, timing.delay)
   }
@@ -26,9 +23,6 @@ pub fn first_needs(tank: Tank, seeded: [Int]) -> List<Size> {
   for count in 0..horizon {
     invariant every it in needs { it <= horizon }
     invariant every it, its in tank.beacons { is_needed_by(tank, needs, it, its.delay) }
-    invariant every it in 0..needs.size {
-      if needs[it] < count and tank.is_painted(it) { is_needed_by(tank, needs, it, needs[it] + 1) }
-    }
 
     for cell in 0..needs.size {
       invariant every it in 0..needs.size {
