@@ -82,6 +82,22 @@ test "a loop is seeded in the first step after it has rested, and a lit line isn
   expect play(edit tank, edit keeper, 38) == List.filled(8, List<Int>()) + first
 }
 
+// Some of its loops have no room for a pulse, so the keeper hushes it once in each show.
+test "a tight mesh is hushed at the same count in every show" {
+  var tank = empty_tank(), keeper = Keeper()
+  for i in 0..7 {
+    place = 3.0 + F64(i) * 5.5
+    line(edit tank, :thread, at(place, 3.0), at(place, 36.0))
+    line(edit tank, :thread, at(3.0, place), at(36.0, place))
+  }
+
+  keeper.look_again(tank)
+  first = play(edit tank, edit keeper, 150)
+  expect first[91].is_empty() and not first[90].is_empty()
+  wait = start_over(edit tank, edit keeper)
+  expect play(edit tank, edit keeper, wait + 150)[wait..] == first
+}
+
 type Past = steps(u8) | tap(u16) | hush | set_rest(Rest) | repaint(u16) | start_over
 
 // The model is a tank in which nothing has ever happened, as when the page has just loaded.
