@@ -78,3 +78,69 @@ Each of these was seen, and may be what's wanted.
   enough. At Rest 40 that was 9 places of 253, such as (160, 55). It stays dark, and nothing says why.
 - **A small circle isn't closed for you.** In a window of 390 by 800, one of radius 4 that stopped 2.4 short
   of its start was left open. One of radius 6 that stopped 3.6 short was closed.
+
+## 2027-01-09, a second look, at 24d73e5
+
+The code is the same as above, so that review's bugs still stand, and aren't repeated. Places, the window
+and Rest are as above, and lines and squares are threads.
+
+### What was tried
+
+- **In Chromium:** leaving the page and coming Back after another tab has drawn, storage that's blocked,
+  unsaved strokes followed by a scene, 105 strokes undone and redone, the keys alone, shortcuts from a
+  slider or in mid-stroke, a release outside the tank, and Share's link and picture.
+- **What's seen and heard:** about 60 window sizes, the picture after 25 strokes against a reload's, which
+  loops start notes (counted, not heard), and 607 loops beside a beacon's patch at Speed 60, which ran at
+  about 20 frames a second.
+- **In tests that aren't committed:** 2,500 full-size drawings of joined, nested, crossed and retraced
+  loops and of bent patches, the scenes at seven Rests, and 100 random runs of taps, hushes, cuts and new
+  Rests on two loops and a patch. Every patch grew its spiral, the seeding always came to an end, and all
+  the pulses came back after those runs.
+
+No rule that a claim states was seen to fail, and no new way was found for a scene, Clear or a link to
+lose a drawing by itself.
+
+### Bugs, worst first
+
+**1. Of two loops that only a short line joins, one may never get a pulse from the top.** Unlike bug 2
+above, this needs no patch.
+
+- Input: Clear, and draw squares from (45, 40) to (51, 46) and from (57, 40) to (81, 64). Take a step, and
+  join them with a line from (51, 40) to (57, 40). It's "2 loops circling", and still is 100 steps later.
+  Press From the top, and play.
+- Right answer: "2 loops circling" again. The loops take 19 and 78 steps, and need 10. SPEC.md says that
+  the page starts a pulse in one direction in a loop that's long enough, and README.md excuses only loops
+  that share sides. These share none, and there's room for both pulses, since both were just circling.
+- What it did: "1 of 2 loops circling", for 20 seconds at Speed 60, and the same after Hush and after a
+  reload. The large square only carries the small one's light, both ways round, to cancel at the far side.
+  So the show that was drawn doesn't come back. At Rest 20, squares from (50, 30) to (62, 42) and from
+  (71, 30) to (93, 52), joined from (62, 36) to (71, 36), do the same.
+- How often: at Rest 8, 13 of 400 pairs that had a square of side 4 to 7 and a line of 3 to 6. Of 240
+  larger pairs, with lines of 4 to 12, it was none at Rests 8 and 12, 7 at 20, 10 at 30 and 15 at 40.
+
+**2. In a very low window, the brushes cover Scenes, Sound, Share and How it works.** This is minor. It
+takes a small phone on its side with the browser's bars showing, or a page that's zoomed far in.
+
+- Input: in a touch window of 640 by 260, tap where Scenes is, and then where Share is.
+- Right answer: their menus open, or the page scrolls so that they can be reached. The ticket asks that
+  every button can be reached, though its lowest window is 390 high.
+- What it did: the taps chose Ribbon and then Eraser, and the page doesn't scroll. The middles of all four
+  buttons are covered at heights of 268 or less, at widths of 568, 640 and 740. At 844 by 290, the row with
+  Undo already covers part of a long remark.
+
+### For the owner to decide
+
+Each of these was seen, and may be what's wanted.
+
+- **Some loops never ring,** though README.md says that each does. No more than three loops and spirals
+  sound in a step, which it doesn't mention, and the same ones can lose every time. In Rose window, the loop
+  round (130, 79) started no note in 24 laps. One of Whirlpools' four spirals is silent too.
+- **After Clear in a paused show, a tap does nothing.** That's the first thing that someone whose device asks
+  for less motion may try: Clear, draw a line and tap it. The new line is resting until nine steps have been
+  taken, and the page says only that a rested microbe flashes at a tap.
+- **A click on the tank that closes Tune also uses the tool.** With Eraser, closing it that way cut six
+  microbes out of a line, and saved that. Undo is there for it, if the cut is noticed.
+- **Redo of a Clear can lose a drawing for good.** Draw, Clear, Undo, Forget earlier drawings, Redo and reload.
+  The tank and the list are both empty. It follows from the rule that Redo never changes the list.
+- **If the mouse's release never reaches the page, it goes on painting** with no button down. I sent such
+  events by hand. A context menu in mid-stroke might do the same, but I couldn't open one here.
