@@ -384,3 +384,50 @@ test "whatever two tabs do in turn, the list has just the drawings that they've 
 
   expect model.size == 8 and tabs.all(tab => listed(tab) == model)
 }
+
+fn clear_with_no_room(tab: BrowserTab) {
+  tab.set_storage_full(true)
+  tab.click("Clear")
+  tab.set_storage_full(false)
+}
+
+test "a tab that couldn't list a drawing leaves it where another tab has since listed it" {
+  set_time_limit(2m)
+  first = open_still_page()
+  draw_square(first, 20.0, 20.0, 30.0)
+  a = saved_text(first)
+  clear_with_no_room(first)
+  second = open_still_page()
+  draw_square(second, 100.0, 20.0, 40.0)
+  b = saved_text(second)
+  choose(second, "Orchard")
+  _ = draw_line(first, 1)
+  second.close()
+  first.reload()
+  expect listed(first) == [b, a]
+}
+
+test "a drawing that couldn't be listed goes on top later, and a forgotten one stays away" {
+  set_time_limit(2m)
+  first = open_still_page()
+  draw_square(first, 20.0, 20.0, 30.0)
+  a = saved_text(first)
+  draw_square(first, 100.0, 20.0, 40.0)
+  c = saved_text(first)
+  for _ in 0..2 { first.click("Undo") }
+  x = draw_line(first, 1)
+  first.click("Clear")
+  draw_square(first, 20.0, 20.0, 30.0)
+  first.set_storage_full(true)
+  draw_square(first, 100.0, 20.0, 40.0)
+  clear_with_no_room(first)
+  second = open_page()
+  expect saved_text(second) == a and listed(second) == [x]
+  choose(second, "Forget earlier drawings")
+  for button in ["Forget", "Clear"] { second.click(button) }
+  expect listed(second) == [a]
+  _ = draw_line(first, 2)
+  second.close()
+  first.reload()
+  expect listed(first) == [c, a]
+}
