@@ -431,3 +431,61 @@ test "a drawing that couldn't be listed goes on top later, and a forgotten one s
   first.reload()
   expect listed(first) == [c, a]
 }
+
+type Turn = replace | stroke | forget | list_elsewhere | forget_elsewhere
+
+// Returns the text of the drawing that the line made.
+fn try_line(tab: BrowserTab, number: Int) -> Text {
+  text = draw_line(tab, number)
+  tab.click("Undo")
+  text
+}
+
+// There are only eleven drawings, so the two tabs often list the same one, and can fill the list.
+test "whenever the storage is full, a tab's later saves add just what it couldn't list" {
+  set_time_limit(8m)
+  var dice = random.new(each(1, 2, 3))
+  tab = open_still_page()
+  drawings = List.filled_by(11, number => try_line(tab, number))
+  var model = List.filled_by(6, i => copy drawings[i]), unlisted = List<Text>()
+  tab.store(:local, "earlier", model.join("\n"))
+  for _ in 0..30 {
+    number = dice.below(drawings.size)
+    turn = [Turn.replace, :stroke, :list_elsewhere, Turn.all[dice.below(5)]][dice.below(4)]
+    is_full = turn is :replace | :forget and dice.below(3) > 0
+    if turn == :forget and count_listed(tab) == 0 { continue }
+    tab.set_storage_full(is_full)
+    match turn {
+      :replace => {
+        _ = draw_line(tab, number)
+        tab.click("Clear")
+      }
+      :stroke => _ = try_line(tab, number)
+      :forget => for item in ["Scenes", "Forget earlier drawings", "Forget"] { tab.click(item) }
+      :list_elsewhere | :forget_elsewhere => {}
+    }
+
+    tab.set_storage_full(false)
+    if turn is :replace | :stroke and not is_full {
+      model = unlisted.filter(text => not model.has(text)) + model
+      model.truncate(8)
+      unlisted = []
+    }
+
+    if turn == :forget { unlisted = [] }
+    match turn {
+      :replace if is_full => unlisted = with_on_top(unlisted, drawings[number], "")
+      :replace | :list_elsewhere => model = with_on_top(model, drawings[number], "")
+      :forget | :forget_elsewhere => model = []
+      :stroke => {}
+    }
+
+    // There's nothing left to list once they're all there.
+    if turn == :replace and unlisted.all(text => model.has(text)) { unlisted = [] }
+    if turn is :list_elsewhere | :forget_elsewhere {
+      tab.store(:local, "earlier", model.join("\n"))
+    }
+
+    expect (tab.stored(:local, "earlier") else "") == model.join("\n")
+  }
+}
