@@ -432,6 +432,19 @@ test "a drawing that couldn't be listed goes on top later, and a forgotten one s
   expect listed(first) == [c, a]
 }
 
+test "a drawing that's chosen while there's no room isn't pushed off once there is" {
+  set_time_limit(2m)
+  tab = open_still_page()
+  own = draw_line(tab, 1)
+  older = List.filled_by(8, i => "8-{i + 2}b{16262 - i}w")
+  tab.store(:local, "earlier", older.join("\n"))
+  tab.set_storage_full(true)
+  choose(tab, "Earlier drawing 8")
+  tab.set_storage_full(false)
+  _ = draw_line(tab, 2)
+  expect listed(tab) == [own] + older[..6] + [older[7]]
+}
+
 type Turn = replace | stroke | forget | list_elsewhere | forget_elsewhere
 
 // Returns the text of the drawing that the line made.

@@ -11,6 +11,7 @@ import ./snapshot { Snapshot }
 import ./studio
 
 const link_prefix = "tank="
+const shelf_key = "earlier"
 
 // The saved text begins with this if it's a link's drawing just as it came. It reads as the sign of
 // the count of rest, so a tab that still runs an older build can open it too.
@@ -19,9 +20,14 @@ const borrowed_mark = "+"
 live saved = storage.slot("drawing", "", on.outside_change: follow_other_tab())
 
 // This is kept as plain lines. As JSON, damage to one entry would make them all unreadable.
-live saved_shelf = storage.slot("earlier", "", from_text: read_plain, to_text: write_plain)
+live saved_shelf = storage.slot(shelf_key, "", from_text: read_plain, to_text: write_plain)
 
 pub live shelf = Shelf.decode(@saved_shelf.value, show.tank.mesh.size())
+
+// The drawings that this tab has had no room to list, and the listed one that it chose meanwhile.
+data Backlog { unlisted: Shelf = Shelf(), chosen: Drawing? = none }
+
+var backlog = Backlog {}
 
 fn read_plain(text: Str) -> Text? { text }
 
@@ -84,7 +90,7 @@ pub fn save() {
 
   // While the shelf can't be saved, the saved drawing may be the only lasting copy of its top
   // entry.
-  if @saved_shelf.has_failed { @saved_shelf.set(@saved_shelf.value) }
+  if @saved_shelf.has_failed { save_shelf(newest_shelf()) }
   mark = if studio.is_borrowed { borrowed_mark } else { "" }
   if not @saved_shelf.has_failed { @saved.set("{mark}{encode()}") }
 
@@ -93,15 +99,31 @@ pub fn save() {
 }
 
 pub fn shelve(replaced: Snapshot, chosen: Drawing?) {
-  size = show.tank.mesh.size()
-  @saved_shelf.change(text => {
-    var newest = Shelf.decode(text, size)
-    newest.keep(replaced, chosen: chosen)
-    text = newest.encode()
-  })
+  var newest = newest_shelf()
+  newest.keep(replaced, chosen: chosen)
+  @backlog.unlisted.keep(replaced, chosen: chosen)
+  if chosen is not none { @backlog.chosen = chosen }
+  save_shelf(newest)
 }
 
-pub fn forget_earlier() { @saved_shelf.set("") }
+// After a save has failed, the slot stops following other tabs. So this reads the storage itself.
+fn newest_shelf() -> Shelf {
+  var newest = Shelf.decode(Storage.get(:local, shelf_key) else "", show.tank.mesh.size())
+  newest.add_missing(@backlog.unlisted, @backlog.chosen)
+  newest
+}
+
+fn save_shelf(newest: Shelf) {
+  @saved_shelf.set(newest.encode())
+  if not @saved_shelf.has_failed { @backlog = Backlog {} }
+}
+
+// Removing the list needs no room, so it's never left for a later save to do.
+pub fn forget_earlier() {
+  _ = Storage.set(:local, shelf_key, none)
+  @backlog = Backlog {}
+  save_shelf(Shelf())
+}
 
 pub action copy_link() {
   skip if running

@@ -11,8 +11,12 @@ pub type Shelf { pub readonly entries: List<Snapshot> = [] }
     every earlier in 0..later { @entries[earlier].drawing != @entries[later].drawing }
   }
 
-spec fn Shelf.lists(self, drawing: Drawing) -> Bool {
-  any entry in @entries { entry.drawing == drawing }
+pub fn Shelf.new() -> Shelf { Shelf {} }
+
+fn Shelf.lists(self, drawing: Drawing) -> Bool { @entries.any(entry => entry.drawing == drawing) }
+
+spec fn Shelf.holds(self, entry: Snapshot) -> Bool {
+  any other in @entries { identical(other, entry) }
 }
 
 // Puts a drawing at the top. `chosen` is the listed one that takes its place in the tank, if any.
@@ -37,6 +41,10 @@ pub fn Shelf.keep(edit self, replaced: Snapshot, chosen: Drawing? = none) {
     @lists(entry.drawing) or (before.size == 8 and entry.drawing != chosen)
   }
 
+  claim every entry in before {
+    @holds(entry) or entry.drawing == replaced.drawing or @entries.size == 8
+  }
+
   if @entries.find_where(entry => entry.drawing == replaced.drawing) is some(place) {
     @entries.remove(place)
   } else if @entries.size == capacity {
@@ -45,6 +53,22 @@ pub fn Shelf.keep(edit self, replaced: Snapshot, chosen: Drawing? = none) {
   }
 
   @entries.insert(0, replaced)
+}
+
+// Puts on top those of `unlisted` that aren't here. One that is keeps its place and its count.
+pub fn Shelf.add_missing(edit self, unlisted: Shelf, chosen: Drawing?) {
+  // An entry is lost or changed only if the shelf ends up full.
+  claim every entry in old @entries { @holds(entry) or @entries.size == 8 }
+
+  // Nothing else comes back.
+  claim every entry in @entries { (old @entries).has(entry) or unlisted.entries.has(entry) }
+
+  missing = unlisted.entries.filter(entry => not @lists(entry.drawing))
+  for newcomer in reverse missing {
+    invariant every entry in old @entries { @holds(entry) or @entries.size == 8 }
+
+    @keep(newcomer, chosen: chosen)
+  }
 }
 
 // Each entry has a line to itself, so damage to one can't spoil another.

@@ -37,6 +37,14 @@ test "a drawing that's already listed moves to the top with its newer count, and
     == dots([3, 8, 7, 6, 5, 4, 2, 1]).map(it => if it == dot(3) { dot(3, rest: 12) } else { it })
 }
 
+test "missing drawings go on top in their order, and one that's there is left as it is" {
+  var shelf = shelf_of([1, 2, 3, 4, 5, 6, 7]), unlisted = shelf_of([9, 10])
+  unlisted.keep(dot(4, rest: 12))
+  (chosen, last) = each((none, 2), (some(dot(1).drawing), 1))
+  shelf.add_missing(unlisted, chosen)
+  expect shelf.entries == dots([10, 9, 7, 6, 5, 4, 3, last])
+}
+
 test "the same microbes in another color are another drawing" {
   var shelf = shelf_of([1])
   var recolored = dot(1)
