@@ -1,0 +1,110 @@
+// A loop that's long enough and shares no side gets a pulse of its own, whatever it's joined to.
+import test_tabs { BrowserTab, wait }
+import ./brush { Brush }
+import ./keeper { Keeper }
+import ./lead_in
+import ./mesh { Mesh }
+import ./point { Point }
+import ./remarks
+import ./sketch { at, circle, line }
+import ./tank { Rest, Tank }
+import ./visitor { draw_square, figures, open_still_page, stroke, take_steps }
+
+// A tank and its keeper, which are run as the page runs them.
+type Stage { tank: Tank, keeper: Keeper = Keeper() }
+
+fn full_stage(rest: Rest) -> Stage { Stage { tank: Tank(Frozen.of(Mesh.full_size()), rest) } }
+
+fn Stage.draw(edit self, brush: Brush, from: Point, to: Point) {
+  line(edit @tank, brush, from, to)
+  @keeper.look_again(@tank)
+}
+
+fn Stage.draw_square(edit self, corner: Point, side: F64) {
+  corners = [at(0.0, 0.0), at(side, 0.0), at(side, side), at(0.0, side)].map(it => corner + it)
+  for i in 0..4 { line(edit @tank, :thread, corners[i], corners[(i + 1) % 4]) }
+  @keeper.look_again(@tank)
+}
+
+fn Stage.draw_circle(edit self, brush: Brush, center: Point, radius: F64) {
+  circle(edit @tank, brush, center, radius)
+  @keeper.look_again(@tank)
+}
+
+fn Stage.play(edit self, steps: Int) {
+  for _ in 0..steps {
+    @tank.step()
+    @keeper.tend(edit @tank)
+  }
+}
+
+type Restart = hush | from_top | reload
+
+fn Stage.restart(edit self, restart: Restart) {
+  match restart {
+    :hush => @tank.hush(List.filled_by(@tank.cells.size, cell => cell))
+    :from_top => {
+      @tank.start_over(lead_in.first_needs(@tank, @keeper.survey.seed_cells()))
+      @keeper.start_over()
+    }
+    :reload => {
+      var fresh = Stage { tank: Tank(@tank.mesh, @tank.rest) }
+      for cell, species in @tank.microbes() { fresh.tank.paint(cell, species) }
+      fresh.keeper.look_again(fresh.tank)
+      self = fresh
+    }
+  }
+}
+
+fn Stage.figures(self) -> List<Text> { remarks.census(@keeper.survey, @tank) }
+
+fn Stage.has_spirals(self) -> Bool { @keeper.survey.patches.all(site => site.has_pulse(@tank)) }
+
+test "a square that's dabbed with Patch keeps its pulse, and the dab has its spiral" {
+  set_time_limit(4m)
+  var stage = full_stage(8)
+  stage.draw_square(at(60.0, 30.0), 50.0)
+  stage.play(20)
+  dab = each(at(60.0, 55.0), at(110.0, 55.0), at(85.0, 30.0), at(85.0, 80.0))
+  stage.draw(:patch, dab - at(2.0, 0.0), dab + at(2.0, 0.0))
+  watched = stage.tank.mesh.cell_at(dab + at(4.0, 4.0)) else panic("it's in the tank")
+  for restart in [none, some(Restart.hush), some(:from_top), some(:reload)] {
+    if restart is some(it) { stage.restart(it) }
+    stage.play(200)
+    expect stage.figures() == ["1 loop circling", "1 broad patch"] and stage.has_spirals()
+    for _ in 0..60 {
+      stage.play(1)
+      expect stage.tank.now - stage.tank.cells[watched].flashed_at < 20
+    }
+  }
+}
+
+test "a circle that's drawn with Patch has a pulse and a spiral" {
+  set_time_limit(2m)
+  var stage = full_stage(each(4, 8, 16, 40))
+  stage.draw_circle(:patch, at(98.0, 56.0), 20.0)
+  stage.restart(:from_top)
+  stage.play(200)
+  expect stage.figures() == ["1 loop circling", "1 broad patch"] and stage.has_spirals()
+}
+
+// That's a little under 200 steps.
+fn play_a_while(tab: BrowserTab) {
+  tab.click("Play")
+  wait(8s)
+  tab.click("Pause")
+}
+
+test "the page has a dabbed square circling, as drawn and from the top" with test_tabs {
+  set_time_limit(4m)
+  tab = open_still_page()
+  draw_square(tab, 60.0, 30.0, 50.0)
+  take_steps(tab, 20)
+  tab.click("Patch")
+  stroke(tab, [(58.0, 55.0), (62.0, 55.0)])
+  for _ in 0..2 {
+    play_a_while(tab)
+    expect figures(tab) == ["1 loop circling", "1 broad patch"]
+    tab.click("From the top")
+  }
+}
