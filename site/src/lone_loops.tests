@@ -108,3 +108,36 @@ test "the page has a dabbed square circling, as drawn and from the top" with tes
     tab.click("From the top")
   }
 }
+
+test "two squares that a short line joins both circle again after any restart" {
+  set_time_limit(4m)
+  (rest, small, large, join) = each(
+    (Rest(8), (at(45.0, 40.0), 6.0), (at(57.0, 40.0), 24.0), (at(51.0, 40.0), at(57.0, 40.0))),
+    (Rest(20), (at(50.0, 30.0), 12.0), (at(71.0, 30.0), 22.0), (at(62.0, 36.0), at(71.0, 36.0))),
+  )
+  var stage = full_stage(rest)
+  for (corner, side) in [small, large] { stage.draw_square(corner, side) }
+  stage.play(1)
+  stage.draw(:thread, join.0, join.1)
+  for restart in [Restart.from_top, :hush, :reload] {
+    stage.restart(restart)
+    for steps in [200, 400] {
+      stage.play(steps)
+      expect stage.figures() == ["2 loops circling"]
+    }
+  }
+}
+
+test "the page has two joined squares circling, from the top and after a reload" with test_tabs {
+  set_time_limit(4m)
+  tab = open_still_page()
+  draw_square(tab, 45.0, 40.0, 6.0)
+  draw_square(tab, 57.0, 40.0, 24.0)
+  take_steps(tab, 1)
+  stroke(tab, [(51.0, 40.0), (57.0, 40.0)])
+  for is_reloaded in [false, true] {
+    if is_reloaded { tab.reload() } else { tab.click("From the top") }
+    play_a_while(tab)
+    expect figures(tab) == ["2 loops circling"]
+  }
+}
