@@ -141,3 +141,93 @@ test "the page has two joined squares circling, from the top and after a reload"
     expect figures(tab) == ["2 loops circling"]
   }
 }
+
+type Upset = play(u8) | restart(Restart) | set_rest(Rest) | tap(u16)
+
+// Whatever has happened, each loop has its pulse within 200 steps, and is then left alone.
+fn Stage.expect_pulses(edit self, upsets: [Upset]) {
+  microbes = List.filled_by(@tank.cells.size, cell => cell).filter(cell => @tank.is_painted(cell))
+  for upset in upsets {
+    match upset {
+      :play(steps) => @play(steps)
+      :restart(restart) => @restart(restart)
+      :set_rest(rest) => {
+        @tank.set_rest(rest)
+        @keeper.look_again(@tank)
+      }
+      :tap(place) => @tank.spark(microbes[Int(place) % microbes.size])
+    }
+  }
+
+  @play(200)
+  for _ in 0..10 {
+    expect @keeper.survey.loops.all(site => site.has_pulse(@tank))
+    @play(10)
+  }
+}
+
+fn small_stage(rest: Rest) -> Stage { Stage { tank: Tank(Frozen.of(Mesh(84.0, 48.0)), rest) } }
+
+fn share_of(number: u8) -> F64 { F64(Int(number) * 37 % 256) / 256.0 }
+
+// The loops that crowd each other most are those that are only just long enough.
+fn tight_radius(rest: Rest) -> F64 { F64(rest + 2) / 5.6 + 0.5 }
+
+type Bead { size: u8, gap: u8, turn: u8, is_thick: Bool, wait: u8 }
+
+test "each loop in a row that short lines join has a pulse" (
+  rest: Rest,
+  beads: [Bead; 3],
+  upsets: [Upset; 2],
+) {
+  set_time_limit(4m)
+  var stage = small_stage(rest), end = at(2.0, 24.0), heading = at(1.0, 0.0)
+  for bead in beads {
+    (brush, margin) = if bead.is_thick { (Brush.ribbon, 1.7) } else { (Brush.thread, 0.0) }
+    radius = tight_radius(rest) + margin + 2.0 * share_of(bead.size)
+    start = end + heading * (5.0 + 3.0 * share_of(bead.gap))
+    stage.draw_circle(brush, start + heading * radius, radius)
+    stage.play(bead.wait % 8)
+    stage.draw(brush, end, start)
+    center = start + heading * radius
+    heading = Point.polar(1.0, share_of(bead.turn) - 0.5)
+    end = center + heading * radius
+  }
+
+  stage.expect_pulses(upsets)
+}
+
+test "each of three squares that touch at their corners has a pulse" (
+  rest: Rest,
+  sizes: [u8; 3],
+  upsets: [Upset; 2],
+) {
+  set_time_limit(4m)
+  var stage = small_stage(rest), corner = at(2.0, 2.0)
+  for size in sizes {
+    side = 1.5 * tight_radius(rest) + 2.5 * share_of(size)
+    stage.draw_square(corner, side)
+    corner += at(side, side)
+  }
+
+  stage.expect_pulses(upsets)
+}
+
+test "a loop has a pulse wherever it's dabbed, and at a short Rest the dab has a spiral" (
+  rest: Rest,
+  brush: u8,
+  size: u8,
+  dab: (u8, u8),
+  wait: u8,
+  upsets: [Upset; 2],
+) {
+  set_time_limit(4m)
+  var stage = small_stage(rest)
+  (center, radius) = (at(42.0, 24.0), 14.0 + 6.0 * share_of(size))
+  stage.draw_circle([Brush.thread, :ribbon, :patch][brush % 3], center, radius)
+  stage.play(wait)
+  place = center + Point.polar(radius + 6.0 * share_of(dab.0) - 2.0, 6.3 * share_of(dab.1))
+  stage.draw(:patch, place, place)
+  stage.expect_pulses(upsets)
+  if stage.tank.rest <= 12 and brush % 3 < 2 { expect stage.has_spirals() }
+}
