@@ -13,7 +13,8 @@ pub type Keeper {
   pub readonly survey: Survey = Survey {},
   waited: Int = 0,
   // The rings of the sites that have had their hush. In a tight mesh there may never be room for
-  // them all, and the rest of the show shouldn't keep being stopped for them.
+  // them all, and the rest of the show shouldn't keep being stopped for them. A lone loop does have
+  // room, so it may have another after any change.
   hushed_for: Set<List<Int>> = Set(),
   // The rings that had a pulse when the keeper last left the tank.
   circling: List<List<Int>> = [],
@@ -24,7 +25,9 @@ pub fn Keeper.new() -> Keeper { Keeper {} }
 // Call this whenever the drawing or the count of rest has changed.
 pub fn Keeper.look_again(edit self, tank: Tank) {
   @survey = Survey.of(tank)
-  unseeded = (@survey.patches + @survey.loops).filter(site => not site.has_pulse(tank))
+  unseeded = (@survey.patches + @survey.loops).filter(
+    site => site.kind != :lone_loop and not site.has_pulse(tank)
+  )
   @hushed_for = Set.of(unseeded.map(site => site.seed.ring).filter(it => @hushed_for.has(it)))
   @waited = 0
 }
@@ -47,8 +50,8 @@ pub fn Keeper.tend(edit self, edit tank: Tank) {
   @notice_losses(tank)
 
   // A gate between two loops gives a pulse to both, so the lower one, whose gate it is, goes first.
-  for site in reverse @survey.patches { sow(site, edit tank) }
-  for site in reverse @survey.loops { sow(site, edit tank) }
+  for site in reverse @survey.patches { @sow(site, edit tank) }
+  for site in reverse @survey.loops { @sow(site, edit tank) }
   @waited += 1
   if @waited == patience { @make_room(edit tank) }
   @circling = @survey.rings_with_pulses(tank)
@@ -64,13 +67,32 @@ fn Keeper.notice_losses(edit self, tank: Tank) {
   }
 }
 
-fn sow(site: Site, edit tank: Tank) {
-  if site.is_vacant(tank) and has_room(tank, site.seed) { _ = tank.plant(site.seed) }
+fn Keeper.sow(self, site: Site, edit tank: Tank) {
+  if has_room(tank, site.seed) { @plant(site.seed, edit tank) }
+}
+
+// A seed that lies across a lone loop is tried on a copy, and left out if it ends that loop's
+// pulse.
+fn Keeper.plant(self, seed: Seed, edit tank: Tank) {
+  cells = Set.of(seed.cells())
+  at_risk = @survey.loops.filter(
+    site => site.kind == :lone_loop
+      and site.seed.ring.any(cell => cells.has(cell))
+      and site.has_pulse(tank)
+  )
+  if not at_risk.is_empty() {
+    var trial = copy tank
+    if not trial.plant(seed) or not at_risk.all(site => site.has_pulse(trial)) { return }
+  }
+
+  _ = tank.plant(seed)
 }
 
 // A seed that landed on another wave would tear it, so everything near it has to be rested.
 fn has_room(tank: Tank, seed: Seed) -> Bool {
-  is_calm(tank, seed.front) and seed.wake.all(layer => is_calm(tank, layer))
+  ring.is_vacant(tank, seed.ring)
+    and is_calm(tank, seed.front)
+    and seed.wake.all(layer => is_calm(tank, layer))
 }
 
 fn is_calm(tank: Tank, cells: [Int]) -> Bool { cells.all(cell => tank.is_calm(cell)) }

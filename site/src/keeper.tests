@@ -1,5 +1,6 @@
 import ./beacon { Timing }
 import ./brush { Brush }
+import ./point { Point }
 import ./ring
 import ./sketch { at, circle, empty_tank, is_dark, line, period_of, run }
 import ./tank { Rest }
@@ -74,6 +75,35 @@ test "a crowded loop gets its pulse back when a tap has ended it" {
   expect not site.has_pulse(tank)
   tend(edit keeper, edit tank, 200)
   expect site.has_pulse(tank)
+}
+
+// The keeper stands back during a stroke, and here the spiral gets going again meanwhile.
+test "a lone loop has another hush if a stroke crowds it during its first" {
+  var tank = crowded_loop(), keeper = Keeper()
+  (patch, site) = (Survey.of(tank).patches[0], Survey.of(tank).loops[0])
+  expect tank.plant(patch.seed)
+  run(edit tank, 100)
+  keep(edit keeper, edit tank, 90)
+  expect not site.has_pulse(tank) and not patch.has_pulse(tank)
+  run(edit tank, tank.recovery())
+  expect tank.plant(patch.seed)
+  run(edit tank, 100)
+  keep(edit keeper, edit tank, 200)
+  expect site.has_pulse(tank) and patch.has_pulse(tank)
+}
+
+test "no seed ends a lone loop's pulse, though a spiral's lies across its way" {
+  var tank = empty_tank(), keeper = Keeper()
+  circle(edit tank, :thread, at(30.0, 20.0), 17.0)
+  keep(edit keeper, edit tank, 1)
+  dab = at(30.0, 20.0) + Point.polar(17.0, F64(each(0..12)) * 0.5)
+  line(edit tank, :patch, dab, dab)
+  keeper.look_again(tank)
+  for _ in 1..patience {
+    had_pulse = keeper.survey.loops[0].has_pulse(tank)
+    tend(edit keeper, edit tank, 1)
+    expect keeper.survey.loops[0].has_pulse(tank) or not had_pulse
+  }
 }
 
 type Upset = taps(u8) | hush | hush_then_tap(u8)

@@ -46,15 +46,15 @@ fn depths_of(mesh: Mesh, is_solid: [Bool]) -> List<Int> {
   depths
 }
 
-// Widens the eye until the way round it is long enough. It's none if the patch is too small for
-// that.
-pub fn spiral_seed(tank: Tank, patch: Patch, is_open_water: [Bool]) -> Seed? {
+// Widens the eye until the way round it is long enough, and returns the eye with its seed. It's
+// none if the patch is too small for that.
+pub fn spiral_seed(tank: Tank, patch: Patch, is_open_water: [Bool]) -> (List<Int>, Seed)? {
   center = tank.mesh.point(patch.heart)
   for width in 1..2 * patch.depth {
-    eye = Set.of(tank.mesh.within(center, F64(width) / 2.0))
-    gate = Gate(tank, center, is_open_water, eye: eye)
+    eye = tank.mesh.within(center, F64(width) / 2.0)
+    gate = Gate(tank, center, is_open_water, eye: Set.of(eye))
     ring = try gate.shortest_ring(tank)
-    if ring.size > tank.recovery() { return gate.seed(tank, ring) }
+    if ring.size > tank.recovery() { return (eye, gate.seed(tank, ring)) }
   }
 
   none

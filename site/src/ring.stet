@@ -61,6 +61,12 @@ pub fn has_pulse_either_way(tank: Tank, ring: [Int]) -> Bool {
   pulses_on(tank, ring) > 0 or pulses_on(tank, ring.reversed()) > 0
 }
 
+// Whether it's certain that no pulse is circling. For a few steps after a stroke has disturbed a
+// wave, the count may fall short, and then neither this nor `has_pulse_either_way` is true.
+pub fn is_vacant(tank: Tank, ring: [Int]) -> Bool {
+  pulses_on(tank, ring) == 0 and pulses_on(tank, ring.reversed()) == 0
+}
+
 fn pulses_between(tank: Tank, behind: Int, ahead: Int) -> Int {
   if tank.is_lit(behind) and tank.is_ready(ahead) { return 1 }
   if tank.steps_left(ahead) - tank.steps_left(behind) >= 2 { -1 } else { 0 }

@@ -3,13 +3,18 @@ import ./gate { Gate }
 import ./patches
 import ./point { Point }
 import ./ring
+import ./sides
 import ./tank { Seed, Tank }
 
 // A hole of no more cells than this is only a speck that the brush missed.
 const largest_speck = 3
 
-// A loop or a patch, with a pulse that's ready to be planted in it.
-pub data Site { center: Point, seed: Seed }
+// A lone loop shares no side with another, and is always given a pulse of its own.
+pub type Kind = lone_loop | shared_loop | patch
+
+// A loop or a patch, with a pulse that's ready to be planted in it. The pulse goes round the
+// `hole`, which is a loop's pool or a spiral's eye.
+pub data Site { kind: Kind, center: Point, hole: List<Int>, seed: Seed }
 
 // A loop that light would get round before the first cell had recovered.
 pub data ShortLoop { center: Point, steps: Int }
@@ -36,9 +41,13 @@ pub fn Survey.of(tank: Tank) -> Survey {
   }
 
   for patch in patches.find(tank.mesh.value, is_solid) {
-    seed = patches.spiral_seed(tank, patch, is_open_water) else continue
+    (hole, seed) = patches.spiral_seed(tank, patch, is_open_water) else continue
     if led.has(seed.ring[0]) { continue }
-    survey.patches.push(Site { center: tank.mesh.point(patch.heart), seed })
+    survey.patches.push(Site { kind: :patch, center: tank.mesh.point(patch.heart), hole, seed })
+  }
+
+  for i, is_lone in sides.which_are_lone(tank, survey.loops, is_open_water) {
+    if is_lone { survey.loops[i].kind = :lone_loop }
   }
 
   survey
@@ -63,7 +72,7 @@ fn Survey.add_pool(
     return false
   }
 
-  @loops.push(Site { center, seed: gate.seed(tank, cells) })
+  @loops.push(Site { kind: :shared_loop, center, hole: pool, seed: gate.seed(tank, cells) })
   true
 }
 
@@ -74,9 +83,8 @@ pub fn Survey.rings_with_pulses(self, tank: Tank) -> List<List<Int>> {
 
 // Every cell that a seed is laid on, or has to go round.
 pub fn Survey.seed_cells(self) -> List<Int> {
-  (@patches + @loops).flat_map(
-    site => site.seed.ring + site.seed.front + site.seed.wake.flat_map(layer => layer)
-  )
+  seeds = (@patches + @loops).map(site => site.seed)
+  seeds.flat_map(seed => seed.ring + seed.cells())
 }
 
 // How many steps a pulse takes to go round.
@@ -84,9 +92,3 @@ pub fn Site.steps(self) -> Int { @seed.ring.size }
 
 // Whether a pulse is circling here, in either direction.
 pub fn Site.has_pulse(self, tank: Tank) -> Bool { ring.has_pulse_either_way(tank, @seed.ring) }
-
-// Whether it's certain that none is. For a few steps after a stroke has disturbed a wave, the count
-// may fall short, and then neither this nor `has_pulse` is true.
-pub fn Site.is_vacant(self, tank: Tank) -> Bool {
-  ring.pulses_on(tank, @seed.ring) == 0 and ring.pulses_on(tank, @seed.ring.reversed()) == 0
-}

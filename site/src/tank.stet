@@ -422,6 +422,9 @@ pub fn Tank.set_rest(edit self, rest: Rest) {
 // gone by, so that the light has only one way to go. The wake is in layers, the nearest first.
 pub data Seed { ring: List<Int>, front: List<Int>, wake: List<List<Int>> }
 
+// The cells that it lights or holds back.
+pub fn Seed.cells(self) -> List<Int> { @front + @wake.flat_map(layer => layer) }
+
 // Returns false, and does nothing, unless the ring is long enough, the seed belongs to it, its
 // colony has no beacon, and its pulse would be trapped.
 pub fn Tank.plant(edit self, seed: Seed) -> Bool {
