@@ -1,6 +1,6 @@
 // A pulse is started at a gate, which is a cut across a loop. The cut runs straight up from a point
 // inside the loop, as far as the open water beyond it. A pulse goes through it from left to right,
-// and so circles clockwise.
+// and so circles clockwise. A gate can also be turned or mirrored, to start the pulse elsewhere.
 import ./colony
 import ./mesh { longest_link }
 import ./point { Point }
@@ -9,13 +9,24 @@ import ./tank { Seed, Tank }
 // A link between two cells that the cut passes through, at the height `y`.
 data Crossing { left: Int, right: Int, y: F64 }
 
-// The crossings are those between microbes, from the bottom up. A ring has to go round the cells of
-// the `eye`, as if they were unpainted.
-pub type Gate { origin: Point, crossings: List<Crossing>, eye: Set<Int> }
+// The directions in the tank that a gate takes for right and for up.
+pub data Bearing { right: Point = Point { x: 1.0 }, up: Point = Point { y: -1.0 } }
 
-pub fn Gate.new(tank: Tank, origin: Point, is_open_water: [Bool], eye: Set<Int> = Set()) -> Gate {
-  var gate = Gate { origin, crossings: [], eye }
-  for crossing in links_above(tank, origin) {
+fn Bearing.view(self, point: Point) -> Point { Point { x: point.dot(@right), y: -point.dot(@up) } }
+
+// The crossings are those between microbes, from the bottom up. A ring has to go round the cells of
+// the `eye`, as if they were unpainted. The origin and the heights are as the bearing views them.
+pub type Gate { bearing: Bearing, origin: Point, crossings: List<Crossing>, eye: Set<Int> }
+
+pub fn Gate.new(
+  tank: Tank,
+  origin: Point,
+  is_open_water: [Bool],
+  eye: Set<Int> = Set(),
+  bearing: Bearing = Bearing {},
+) -> Gate {
+  var gate = Gate { bearing, origin: bearing.view(origin), crossings: [], eye }
+  for crossing in gate.links_above(tank) {
     if is_open_water[crossing.left] or is_open_water[crossing.right] { break }
     if gate.is_track(tank, crossing.left) and gate.is_track(tank, crossing.right) {
       gate.crossings.push(crossing)
@@ -25,16 +36,35 @@ pub fn Gate.new(tank: Tank, origin: Point, is_open_water: [Bool], eye: Set<Int> 
   gate
 }
 
+// The gate from the nearest cell of a ring's hole, which passes between the ring's last cell and
+// its first. It's none if the cut comes to open water sooner. The hole itself mustn't count as
+// open.
+pub fn Gate.before(tank: Tank, ring: [Int], hole: [Int], is_open_water: [Bool]) -> Gate? {
+  (left, right) = (ring[ring.size - 1], ring[0])
+  (from, to) = (tank.mesh.point(left), tank.mesh.point(right))
+  middle = from.toward(to, 0.5)
+  origin = tank.mesh.point(try tank.mesh.nearest(hole, middle))
+  up = (middle - origin) / middle.distance(origin)
+  across = Point { x: -up.y, y: up.x }
+  bearing = Bearing { right: if across.dot(to - from) > 0.0 { across } else { across * -1.0 }, up }
+  eye = Set.of(hole.filter(cell => tank.is_painted(cell)))
+  gate = Gate(tank, origin, is_open_water, eye: eye, bearing: bearing)
+  if gate.crossings.any(it => it.left == left and it.right == right) { gate } else { none }
+}
+
+fn Gate.place_of(self, tank: Tank, cell: Int) -> Point { @bearing.view(tank.mesh.point(cell)) }
+
 fn Gate.is_track(self, tank: Tank, cell: Int) -> Bool {
   tank.is_painted(cell) and not @eye.has(cell)
 }
 
-fn links_above(tank: Tank, origin: Point) -> List<Crossing> {
+fn Gate.links_above(self, tank: Tank) -> List<Crossing> {
   var crossings = List<Crossing>()
   for left, neighbors in tank.mesh.neighbors {
-    if not origin.x - longest_link < tank.mesh.point(left).x < origin.x { continue }
+    from = @place_of(tank, left)
+    if not @origin.x - longest_link < from.x < @origin.x { continue }
     for right in neighbors {
-      y = crossing_height(origin, tank.mesh.point(left), tank.mesh.point(right)) else continue
+      y = crossing_height(@origin, from, @place_of(tank, right)) else continue
       crossings.push(Crossing { left, right, y })
     }
   }
@@ -74,7 +104,7 @@ fn Gate.ring_through(self, tank: Tank, crossing: Crossing, shorter_than: Int) ->
     for cell in layer {
       for other in tank.mesh.neighbors[cell] {
         if not @is_track(tank, other) or came_from.has(other) { continue }
-        (from, to) = (tank.mesh.point(cell), tank.mesh.point(other))
+        (from, to) = (@place_of(tank, cell), @place_of(tank, other))
         if crossing_height(@origin, from, to) is not none { continue }
         came_from[other] = cell
         next.push(other)

@@ -1,5 +1,6 @@
 import ./brush { Brush }
 import ./sketch { at, circle, empty_tank, is_dark, line, period_of, run }
+import ./survey { Survey }
 
 fn gate_in(tank: Tank) -> Gate {
   Gate(tank, at(30.0, 20.0), List.filled(tank.cells.size, false))
@@ -19,6 +20,37 @@ test "a seed goes one way, and comes round in as many steps as its ring has cell
   }
 
   expect period_of(edit tank, ring[3]) == ring.size
+}
+
+// At one kink in the thread, the cut from the nearest water comes out through another link.
+test "a gate can be put before nearly any cell of a ring, and send the pulse either way" {
+  (brush, kinks) = each((Brush.thread, 1), (:ribbon, 0))
+  var dark = empty_tank()
+  circle(edit dark, brush, at(30.0, 20.0), 7.0)
+  [site] = Survey.of(dark).loops else panic("a circle is one loop")
+  is_outside =
+    List.filled_by(dark.cells.size, it => not dark.is_painted(it) and not site.hole.has(it))
+  for cells in [site.seed.ring, site.seed.ring.reversed()] {
+    var gates = 0
+    for start in 0..cells.size {
+      ring = cells[start..] + cells[..start]
+      gate = Gate.before(dark, ring, site.hole, is_outside) else continue
+      gates += 1
+      var tank = copy dark
+      expect tank.plant(gate.seed(tank, ring))
+
+      // A slanting front may get a cell ahead as it sets out, so it's judged from the second lap.
+      run(edit tank, ring.size)
+      lead = ring.find_where(cell => tank.is_lit(cell)) else panic("it's circling")
+      expect lead <= 1
+      for step in 0..2 * ring.size {
+        expect ring.filter(cell => tank.is_lit(cell)) == [ring[(lead + step) % ring.size]]
+        tank.step()
+      }
+    }
+
+    expect gates == cells.size - kinks
+  }
 }
 
 test "there's no ring round a circle with a gap in it" {
