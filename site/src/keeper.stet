@@ -49,6 +49,9 @@ pub fn Keeper.tend(edit self, edit tank: Tank) {
   if tank.count() < 1 { return }
   @notice_losses(tank)
 
+  // An opening's seeds may lie over one another, so they're all judged before any is planted.
+  for seed in @survey.opening.filter(seed => has_room(tank, seed)) { @plant(seed, edit tank) }
+
   // A gate between two loops gives a pulse to both, so the lower one, whose gate it is, goes first.
   for site in reverse @survey.patches { @sow(site, edit tank) }
   for site in reverse @survey.loops { @sow(site, edit tank) }

@@ -1,4 +1,5 @@
 import ./keeper { Keeper }
+import ./remarks
 import ./tank { Tank }
 
 fn stock(edit tank: Tank, scene: Scene) {
@@ -21,6 +22,27 @@ test "every microbe of a scene is soon part of the show" {
 
   expect tank.cells.all(cell => cell.species is none or cell.flashed_at > 250)
   expect (keeper.survey.loops + keeper.survey.patches).all(site => site.has_pulse(tank))
+}
+
+test "each scene has its figures after 200 steps" {
+  set_time_limit(2m)
+  (scene, figures) = each(
+    (Scene.jellyfish, "7 loops circling, 2 broad patches"),
+    (:rose_window, "16 loops circling, 1 broad patch"),
+    (:orchard, "5 loops circling, 1 broad patch"),
+    (:whirlpools, "4 broad patches"),
+    (:lighthouses, "6 beacons"),
+  )
+  var tank = Tank(Frozen.of(Mesh.full_size()), 8), keeper = Keeper()
+  stock(edit tank, scene)
+  keeper.look_again(tank)
+  for _ in 0..200 {
+    tank.step()
+    _ = tank.flash_beacons()
+    keeper.tend(edit tank)
+  }
+
+  expect remarks.census(keeper.survey, tank).join(", ") == figures
 }
 
 test "the Lighthouses' letters begin to light one after another, from left to right" {

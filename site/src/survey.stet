@@ -1,5 +1,6 @@
 // Finds the places in a drawing where a pulse could circle: its loops, and its broad patches.
 import ./gate { Gate }
+import ./opening
 import ./patches
 import ./point { Point }
 import ./ring
@@ -24,6 +25,8 @@ pub data Survey {
   loops: List<Site> = [],
   short_loops: List<ShortLoop> = [],
   patches: List<Site> = [],
+  // Seeds to plant first and together, in the colonies where the sites' own don't fit.
+  opening: List<Seed> = [],
 }
 
 // Each pool of unpainted water is either enclosed by a loop, or reaches a side of the tank. They're
@@ -50,6 +53,7 @@ pub fn Survey.of(tank: Tank) -> Survey {
     if is_lone { survey.loops[i].kind = :lone_loop }
   }
 
+  survey.opening = opening.plan(tank, survey, is_open_water)
   survey
 }
 
@@ -83,7 +87,7 @@ pub fn Survey.rings_with_pulses(self, tank: Tank) -> List<List<Int>> {
 
 // Every cell that a seed is laid on, or has to go round.
 pub fn Survey.seed_cells(self) -> List<Int> {
-  seeds = (@patches + @loops).map(site => site.seed)
+  seeds = (@patches + @loops).map(site => site.seed) + @opening
   seeds.flat_map(seed => seed.ring + seed.cells())
 }
 
