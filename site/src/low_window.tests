@@ -1,6 +1,8 @@
 // The page in a window that's too low for all of its controls.
 import test_tabs { BrowserTab, css, open_blank_tab, role, wait }
-import ./visitor { canvas, draw_square, is_within, saved_text }
+import ./visitor {
+  canvas, choose_rest, draw_square, figures, is_within, place_beacon, remark, saved_text,
+}
 
 with test_tabs
 
@@ -47,4 +49,53 @@ test "on a small phone on its side, each button can be tapped, and a drag still 
   expect is_within(tab.bounding_box("Clear"), width, height)
   tab.tap("Clear")
   expect saved_text(tab) == "8-16264w"
+}
+
+// The remark about a short loop is the longest, and there are never more than four figures.
+test "in any window from 560 by 220, nothing is covered, and all can be scrolled to" {
+  set_time_limit(8m)
+  tab = open_touch_page()
+  for item in ["Scenes", "Jellyfish"] { tab.click(item) }
+  choose_rest(tab, 30)
+  place_beacon(tab, 30.0, 11.0)
+  tab.click("Thread")
+  draw_square(tab, 70.0, 100.0, 6.0)
+  expect figures(tab).size == 4 and remark(tab).starts_with("That loop takes only")
+  width = each(560, 721, 1041)
+  for height in [220, 250, 280, 310, 330, 350, 351, 390, 480, 481, 600] {
+    tab.resize(width, height)
+    var seen = Set<Int>(), count = 0
+    for distance in [-500.0, 500.0] {
+      tab.scroll_by(css(".remark"), 0.0, distance)
+      wait(200ms)
+      expect_nothing_covered(tab)
+      expect is_within(tab.bounding_box(canvas()), width, height)
+      boxes = tab.bounding_boxes(css("button, .remark, .census li"))
+      count = boxes.size
+      for i, box in boxes {
+        if is_within(box, width, height) { seen.add(i) }
+      }
+    }
+
+    expect (height, seen.size) == (height, count)
+  }
+}
+
+// A message doesn't scroll with the page, so it has to fit.
+test "in a low window, a message can be dismissed and covers no button, beside a beacon's panel" {
+  set_time_limit(4m)
+  (width, height) = each((560, 220), (844, 290))
+  tab = open_touch_page()
+  draw_square(tab, 140.0, 20.0, 30.0)
+  tab.resize(width, height)
+  tab.set_storage_full(true)
+  place_beacon(tab, each(20.0, 140.0), 30.0)
+  tab.visit("/#tank=8-12")
+  wait(400ms)
+  expect_nothing_covered(tab)
+  buttons = tab.bounding_boxes("Dismiss")
+  expect buttons.size == 2 and buttons.all(box => is_within(box, width, height))
+  for message in tab.bounding_boxes(css(".toast, #notices")) {
+    expect tab.bounding_boxes(css("button, input")).count(box => box.overlaps(message)) == 1
+  }
 }
