@@ -155,7 +155,7 @@ h1 {
 }
 
 .beacon-panel.at-start { inset: 8px auto auto 8px }
-.beacon-panel header { display: flex; align-items: center; gap: 4px }
+.beacon-panel header { display: flex; flex-wrap: wrap; align-items: center; gap: 4px }
 .beacon-panel h2 { margin: 0 auto 0 0; font-size: 15px; white-space: nowrap }
 .beacon-panel p { margin: 0; font-size: 13px; line-height: 1.3 }
 .beacon-panel p:empty { position: absolute }
@@ -169,9 +169,9 @@ h1 {
 }
 
 /* Messages lie over the tank's top left corner, or below a beacon's panel if that's there. */
-body { --messages-top: var(--stage-top) }
+body { --messages-top: var(--stage-top); --messages-left: 1rem }
 body:has(.beacon-panel.at-start) { --messages-top: calc(var(--stage-top) + 220px) }
-.toasts { --toasts-inset: var(--messages-top) auto auto 1rem }
+.toasts { --toasts-inset: var(--messages-top) auto auto var(--messages-left) }
 
 /* This is where Stet says that a change couldn't be saved. */
 #notices { inset: calc(var(--messages-top) + 72px) auto auto 1rem; margin: 0; max-width: min(356px, 100vw - 2rem) }
@@ -251,4 +251,16 @@ body:has(.beacon-panel.at-start) { --messages-top: calc(var(--stage-top) + 220px
   .census { flex-wrap: wrap; justify-content: center; gap: 0 14px }
   .tuning-panel { --popover-width: min(19rem, 100vw - 220px) }
   h1 { display: none }
+}
+
+/* Lower still, the controls no longer fit. So the page scrolls, and the tank stays where it is. */
+@media (max-height: 350px) and (orientation: landscape) {
+  main { height: auto; min-height: 100dvh; grid-template-rows: auto 1fr auto }
+  .stage { position: sticky; top: 6px; height: calc(100dvh - 14px) }
+  .caption { height: auto; min-height: 6.4em }
+
+  /* There's no room for a message below a beacon's panel, so it goes beside it. */
+  body:has(.beacon-panel.at-start) { --messages-top: var(--stage-top); --messages-left: calc(50vw - 104px) }
+  #notices { inset: auto auto 8px var(--messages-left) }
+  .toast, #notices { font-size: 12px; line-height: 1.25 }
 }
