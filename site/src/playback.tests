@@ -1,7 +1,7 @@
 import test_tabs { css, open_blank_tab, role, wait }
 import ./visitor {
   choose_rest, draw_square, figures, is_within, open_empty_page, open_still_page, sight_at, stroke,
-  tap, watch,
+  tap, watch, saved_text, shows_loops,
 }
 
 with test_tabs
@@ -100,4 +100,16 @@ test "the Tune panel leaves the figures in view, in a window of any shape" {
 
     tab.press("escape")
   }
+}
+
+test "the click that closes Tune doesn't erase, and the next one does" {
+  set_time_limit(2m)
+  tab = open_still_page()
+  draw_square(tab, 20.0, 20.0, 30.0)
+  square = saved_text(tab)
+  for button in ["Eraser", "Tune"] { tab.click(button) }
+  tap(tab, 35.0, 20.0)
+  expect not tab.is_visible("Rest") and saved_text(tab) == square and shows_loops(tab, 1)
+  tap(tab, 35.0, 20.0)
+  expect saved_text(tab) != square and figures(tab).is_empty()
 }
