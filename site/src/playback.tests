@@ -1,7 +1,8 @@
 import test_tabs { css, open_blank_tab, role, wait }
+import ./brush { Brush }
 import ./visitor {
   choose_rest, draw_square, figures, is_within, open_empty_page, open_still_page, sight_at, stroke,
-  tap, watch, saved_text, shows_loops,
+  tap, watch, saved_text, shows_loops, canvas, remark,
 }
 
 with test_tabs
@@ -112,4 +113,42 @@ test "the click that closes Tune doesn't erase, and the next one does" {
   expect not tab.is_visible("Rest") and saved_text(tab) == square and shows_loops(tab, 1)
   tap(tab, 35.0, 20.0)
   expect saved_text(tab) != square and figures(tab).is_empty()
+}
+
+type Press = click | drag | touch | touch_drag
+
+// It begins on the top side of the square, and a drag leads away from there.
+fn press_tank(tab: test_tabs.BrowserTab, press: Press) {
+  scale = tab.bounding_box(canvas()).width / 196.0
+  match press {
+    :click => tap(tab, 35.0, 20.0)
+    :drag => stroke(tab, [(35.0, 20.0), (35.0, 10.0), (60.0, 10.0)])
+    :touch | :touch_drag => {
+      tab.finger_down(canvas(), 35.0 * scale, 20.0 * scale)
+      if press == :touch_drag { tab.finger_move(canvas(), 35.0 * scale, 5.0 * scale) }
+      tab.finger_up()
+      wait(200ms)
+    }
+  }
+}
+
+// Using any tool would change the remark, the saved drawing or the light.
+test "a press on the tank only closes Tune, with any tool, and the next one works" {
+  set_time_limit(8m)
+  brush = each(Brush.all)
+  tab = open_still_page()
+  draw_square(tab, 20.0, 20.0, 30.0)
+  tab.click("From the top")
+  tab.click(brush.label)
+  before = (saved_text(tab), remark(tab))
+  for press in Press.all {
+    tab.click("Tune")
+    expect tab.attribute("Tune", "aria-expanded") == "true"
+    press_tank(tab, press)
+    expect tab.attribute("Tune", "aria-expanded") == "false"
+    expect (saved_text(tab), remark(tab)) == before and sight_at(tab, 35.0, 20.0) == :microbe
+  }
+
+  press_tank(tab, :click)
+  expect remark(tab) != before.1
 }
