@@ -19,6 +19,9 @@ data Grip { id: Int, start: Point, point: Point, farthest: F64 = 0.0 }
 var grip: Grip? = none
 var pointers = gestures.Pointers.new()
 
+// Whether Tune was open as the latest press began.
+var was_tuning = false
+
 // Where to outline the brush.
 pub var hover: Point? = none
 
@@ -39,8 +42,18 @@ fn kept_inside(point: Point) -> Point {
   Point { x: point.x.clamp(0.5, mesh.width - 0.5), y: point.y.clamp(0.5, mesh.height - 0.5) }
 }
 
+// Tune has closed by the time that a press comes to the tank, so this hears it first, at the window.
+pub fn watch_tune() {
+  window.on_pointerdown(_ => @was_tuning = is_tune_open(), capture: true)
+}
+
+fn is_tune_open() -> Bool {
+  document.element("button#tune").get_attribute("aria-expanded") == "true"
+}
+
+// A press that closes Tune takes no grip, so it neither taps nor goes on into a stroke.
 pub fn press(event: PointerEvent) {
-  if event.button != 0 or (@grip is some(held) and held.id != event.id) { return }
+  if @was_tuning or event.button != 0 or (@grip is some(held) and held.id != event.id) { return }
   @grip = Grip { id: event.id, start: point_of(event), point: point_of(event) }
   @pointers.press(event)
 }

@@ -28,7 +28,7 @@ fn animate(canvas: HTMLCanvasElement) {
 
 pub view TankView() {
   <div class="stage">
-    <div class="tank">
+    <div class="tank" on.mount={hand.watch_tune()}>
       <canvas
         id="tank"
         role="application"
