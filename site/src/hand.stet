@@ -42,7 +42,8 @@ fn kept_inside(point: Point) -> Point {
   Point { x: point.x.clamp(0.5, mesh.width - 0.5), y: point.y.clamp(0.5, mesh.height - 0.5) }
 }
 
-// Tune has closed by the time that a press comes to the tank, so this hears it first, at the window.
+// Tune has closed by the time that a press comes to the tank, so this hears it first, at the
+// window.
 pub fn watch_tune() {
   window.on_pointerdown(_ => @was_tuning = is_tune_open(), capture: true)
 }

@@ -53,6 +53,7 @@ pub fn Keeper.tend(edit self, edit tank: Tank) {
   for seed in @survey.opening.filter(seed => has_room(tank, seed)) { @plant(seed, edit tank) }
 
   // A gate between two loops gives a pulse to both, so the lower one, whose gate it is, goes first.
+  // `opening.plan` foresees what this order does in a rested tank, so the two have to agree.
   for site in reverse @survey.patches { @sow(site, edit tank) }
   for site in reverse @survey.loops { @sow(site, edit tank) }
   @waited += 1
@@ -91,7 +92,8 @@ fn Keeper.plant(self, seed: Seed, edit tank: Tank) {
   _ = tank.plant(seed)
 }
 
-// A seed that landed on another wave would tear it, so everything near it has to be rested.
+// A ring gets no second pulse. And a seed that landed on another wave would tear it, so everything
+// near it has to be rested.
 fn has_room(tank: Tank, seed: Seed) -> Bool {
   ring.is_vacant(tank, seed.ring)
     and is_calm(tank, seed.front)

@@ -49,7 +49,7 @@ fn plan_colony(tank: Tank, colony: [Int], sites: [Site], is_open_water: [Bool]) 
 fn outward(loops: [Site], colony: [Int]) -> List<Site> {
   var places = Map<Int, Int>()
   for place, cell in colony { places[cell] = place }
-  loops.sorted_by(site => site.seed.ring.map(cell => places[cell]).min() else 0)
+  loops.sorted_by(site => site.seed.ring.map(cell => places[cell]).min() else panic("it has cells"))
 }
 
 type Opening { forecast: Forecast, plots: Plots, seeds: List<Seed> = [] }

@@ -41,6 +41,7 @@ pub fn Shelf.keep(edit self, replaced: Snapshot, chosen: Drawing? = none) {
     @lists(entry.drawing) or (before.size == 8 and entry.drawing != chosen)
   }
 
+  // Until it's full, every other entry stays just as it was, with its count of rest.
   claim every entry in before {
     @holds(entry) or entry.drawing == replaced.drawing or @entries.size == 8
   }

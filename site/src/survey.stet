@@ -10,7 +10,7 @@ import ./tank { Seed, Tank }
 // A hole of no more cells than this is only a speck that the brush missed.
 const largest_speck = 3
 
-// A lone loop shares no side with another, and is always given a pulse of its own.
+// A lone loop shares no side with another, and its pulse comes before any other site's.
 pub type Kind = lone_loop | shared_loop | patch
 
 // A loop or a patch, with a pulse that's ready to be planted in it. The pulse goes round the
@@ -76,6 +76,7 @@ fn Survey.add_pool(
     return false
   }
 
+  // Which loops are lone is settled once they've all been found.
   @loops.push(Site { kind: :shared_loop, center, hole: pool, seed: gate.seed(tank, cells) })
   true
 }
