@@ -13,7 +13,9 @@ pub type Shelf { pub readonly entries: List<Snapshot> = [] }
 
 pub fn Shelf.new() -> Shelf { Shelf {} }
 
-fn Shelf.lists(self, drawing: Drawing) -> Bool { @entries.any(entry => entry.drawing == drawing) }
+spec fn Shelf.lists(self, drawing: Drawing) -> Bool {
+  any entry in @entries { entry.drawing == drawing }
+}
 
 spec fn Shelf.holds(self, entry: Snapshot) -> Bool {
   any other in @entries { identical(other, entry) }
@@ -64,7 +66,7 @@ pub fn Shelf.add_missing(edit self, unlisted: Shelf, chosen: Drawing?) {
   // Nothing else comes back.
   claim every entry in @entries { (old @entries).has(entry) or unlisted.entries.has(entry) }
 
-  missing = unlisted.entries.filter(entry => not @lists(entry.drawing))
+  missing = unlisted.entries.filter(entry => @entries.all(it => it.drawing != entry.drawing))
   for newcomer in reverse missing {
     invariant every entry in old @entries { @holds(entry) or @entries.size == 8 }
 
