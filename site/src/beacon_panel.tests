@@ -76,6 +76,22 @@ test "a drag of a slider is one change, or none if it ends where it began, and s
   expect figures(tab).is_empty() and tab.count(panel()) == 0
 }
 
+// A finger that lifts from the tank would end a stroke.
+test "a held key is still one change if a finger is dragged over the tank meanwhile" {
+  set_time_limit(2m)
+  tab = open_with_beacon()
+  tab.focus("Beat")
+  tab.key_down("right")
+  tab.finger_down(canvas(), 100.0, 400.0)
+  tab.finger_move(canvas(), 200.0, 400.0)
+  tab.finger_up()
+  tab.key_repeat("right")
+  tab.key_up("right")
+  expect saved_timings(tab) == ["50.0"]
+  tab.click("Undo")
+  expect saved_timings(tab) == ["48.0"]
+}
+
 test "the panel sets or removes all the copies of a tap together, as one change" {
   set_time_limit(2m)
   tab = open_still_page()

@@ -58,6 +58,24 @@ test "a loop that's too short is left dark, until the rest is short enough for i
     .starts_with("That loop takes {long} steps and a microbe recovers in {steps - 1},")
 }
 
+test "the remark follows a tap, a new Rest, a beacon, an earlier drawing and a link" {
+  set_time_limit(2m)
+  tab = open_still_page()
+  stroke(tab, [(20.0, 50.0), (80.0, 50.0)])
+  tap(tab, 50.0, 50.0)
+  expect remark(tab).starts_with("A rested microbe flashes at a tap.")
+  choose_rest(tab, 12)
+  expect remark(tab).starts_with("With its flash, a microbe now takes 13 steps to recover.")
+  place_beacon(tab, 20.0, 50.0)
+  expect remark(tab).starts_with("A beacon taps itself on its beat")
+  tab.click("Remove")
+  expect remark(tab) == "Without a beacon, a colony's loops and patches can be seeded again."
+  for button in ["Clear", "Scenes", "Earlier drawing 1"] { tab.click(button) }
+  expect remark(tab).starts_with("This is one of your earlier drawings")
+  tab.visit("/#tank=40-16264w")
+  expect remark(tab).starts_with("This drawing came in a link.")
+}
+
 test "all four figures fit a phone, whichever way up it's held" {
   set_time_limit(2m)
   tab = open_still_page()

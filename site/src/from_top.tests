@@ -113,6 +113,45 @@ test "a loop is seeded afresh only if the seeding is on, and then just as after 
   }
 }
 
+// The show waits for 8 steps, and the light then takes its usual 20.
+test "a loop that's circling is left to rest before it's seeded afresh" {
+  set_time_limit(2m)
+  tab = open_still_page()
+  draw_square(tab, 20.0, 20.0, 30.0)
+  take_steps(tab, 40)
+  tab.press("r")
+  expect_flashes(tab, [(28, 50.0, 35.0)])
+}
+
+// Takes this many steps, and returns those after which no loop is circling.
+fn steps_with_no_pulse(tab: BrowserTab, steps: Int) -> List<Int> {
+  var found = List<Int>()
+  for step in 1..=steps {
+    tab.press(".")
+    if figures(tab)[0].starts_with("0 of") { found.push(step) }
+  }
+
+  found
+}
+
+fn from_to(first: Int, last: Int) -> List<Int> { List.filled_by(last - first + 1, i => first + i) }
+
+test "a tight mesh has its one hush at the same count, after a reload and from the top" {
+  set_time_limit(4m)
+  tab = open_still_page()
+  for i in 0..7 {
+    place = 20.0 + 6.0 * F64(i)
+    stroke(tab, [(place, 20.0), (place, 56.0)])
+    stroke(tab, [(20.0, place), (56.0, place)])
+  }
+
+  tab.reload()
+  expect steps_with_no_pulse(tab, 120) == from_to(90, 98)
+  expect figures(tab) == ["19 of 36 loops circling"]
+  tab.press("r")
+  expect steps_with_no_pulse(tab, 130) == from_to(1, 8) + from_to(98, 106)
+}
+
 test "the button puts out the light, and isn't a change to one's own drawing or a link's" {
   set_time_limit(4m)
   tab = open_still_page()

@@ -2,7 +2,7 @@ import test_tabs { BrowserTab, css, open_blank_tab, role, wait }
 import ./visitor {
   choose_rest, draw_square, figures, open_empty_page, open_page, open_still_page, save_elsewhere,
   saved_text, settled_figures, shows_loops, stroke, expect_flashes, place_beacon, set_timing,
-  timing_of, take_steps,
+  timing_of, take_steps, point_at, sight_at,
 }
 
 with test_tabs
@@ -155,6 +155,23 @@ test "two tabs show one drawing, and neither can undo the other's work" {
   draw_square(first, 20.0, 20.0, 30.0)
   draw_square(second, 70.0, 20.0, 30.0)
   expect settled_figures(first) == ["2 loops circling"] and first.is_disabled("Undo")
+}
+
+test "another tab's drawing takes the place of a half-drawn stroke, and the rest is one change" {
+  set_time_limit(2m)
+  (first, second) = (open_still_page(), open_still_page())
+  point_at(first, 20.0, 80.0)
+  first.pointer_down()
+  point_at(first, 50.0, 80.0)
+  draw_square(second, 20.0, 20.0, 30.0)
+  square = saved_text(second)
+  point_at(first, 80.0, 80.0)
+  first.pointer_up()
+  wait(200ms)
+  expect shows_loops(first, 1)
+  expect sight_at(first, 35.0, 80.0) == :water and sight_at(first, 65.0, 80.0) == :microbe
+  first.click("Undo")
+  expect saved_text(first) == square and shows_loops(first, 1) and first.is_disabled("Undo")
 }
 
 test "Undo in a tab that shows a link keeps what has since been drawn in another" {

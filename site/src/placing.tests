@@ -110,3 +110,20 @@ test "a beacon waits for Play, goes on with the seeding off, and is held by a hu
   expect sight_at(tab, 20.0, 50.0) == :microbe
   expect_flashes(tab, [(36, 20.0, 50.0)], from: 24)
 }
+
+test "a new beacon puts out a wave that's already running along its line" {
+  set_time_limit(4m)
+  has_beacon = each(true, false)
+  tab = open_still_page()
+  stroke(tab, [(20.0, 50.0), (80.0, 50.0)])
+  tap(tab, 50.0, 50.0)
+  take_steps(tab, 5)
+  if has_beacon { place_beacon(tab, 20.0, 50.0) }
+  var is_reached = false
+  for _ in 0..32 {
+    take_steps(tab, 1)
+    if sight_at(tab, 78.0, 50.0) == :light { is_reached = true }
+  }
+
+  expect is_reached == not has_beacon
+}

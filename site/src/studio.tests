@@ -1,5 +1,8 @@
 import test_tabs { wait }
-import ./visitor { draw_square, figures, open_empty_page, sight_at, stroke }
+import ./visitor {
+  draw_square, figures, open_empty_page, open_still_page, saved_text, sight_at, stroke, take_steps,
+  point_at,
+}
 
 with test_tabs
 
@@ -31,4 +34,67 @@ test "a scene replaces the drawing, and Undo brings that back" {
   tab.click("Undo")
   wait(1s)
   expect figures(tab) == ["1 loop circling"]
+}
+
+test "Clear hushes the tank, even if it's empty, and then there's nothing to undo" {
+  set_time_limit(2m)
+  has_square = each(false, true)
+  tab = open_still_page()
+  if has_square { draw_square(tab, 100.0, 20.0, 30.0) }
+  tab.click("Clear")
+  expect tab.is_enabled("Undo") == has_square
+  stroke(tab, [(20.0, 50.0), (80.0, 50.0)])
+  take_steps(tab, 8)
+  visitor.tap(tab, 50.0, 50.0)
+  expect sight_at(tab, 50.0, 50.0) == :microbe
+  take_steps(tab, 1)
+  visitor.tap(tab, 50.0, 50.0)
+  expect sight_at(tab, 50.0, 50.0) == :light
+}
+
+test "choosing the scene that's in the tank starts it from the top, and isn't a change" {
+  set_time_limit(2m)
+  tab = open_still_page()
+  for item in ["Scenes", "Orchard"] { tab.click(item) }
+  tab.reload()
+  take_steps(tab, 30)
+  expect figures(tab) == ["5 loops circling", "1 broad patch"]
+  for item in ["Scenes", "Orchard"] { tab.click(item) }
+  expect figures(tab) == ["0 of 5 loops circling", "1 broad patch"] and tab.is_disabled("Undo")
+}
+
+test "Undo goes back just 100 changes" {
+  set_time_limit(8m)
+  tab = open_still_page()
+  var first_line = ""
+  for i in 0..101 {
+    (x, y) = (10.0 + 15.0 * F64(i % 12), 10.0 + 10.0 * F64(i / 12))
+    stroke(tab, [(x, y), (x + 6.0, y)])
+    if i == 0 { first_line = saved_text(tab) }
+  }
+
+  for _ in 0..100 {
+    expect tab.is_enabled("Undo")
+    tab.click("Undo")
+  }
+
+  expect tab.is_disabled("Undo") and saved_text(tab) == first_line
+  wait(200ms)
+  expect sight_at(tab, 13.0, 10.0) == :microbe and sight_at(tab, 28.0, 10.0) == :water
+}
+
+// The keys choose a brush and close a beacon's panel, which both end a slider's drag.
+test "a stroke is still one change if a key is pressed in the middle of it" {
+  set_time_limit(2m)
+  tab = open_still_page()
+  point_at(tab, 20.0, 50.0)
+  tab.pointer_down()
+  point_at(tab, 50.0, 50.0)
+  tab.press(each("2", "escape"))
+  point_at(tab, 80.0, 50.0)
+  tab.pointer_up()
+  wait(200ms)
+  expect sight_at(tab, 35.0, 50.0) == :microbe and sight_at(tab, 65.0, 50.0) == :microbe
+  tab.click("Undo")
+  expect saved_text(tab) == "8-16264w" and tab.is_disabled("Undo")
 }
