@@ -1,5 +1,7 @@
-import ./mesh { Mesh }
-import ./sketch { Bubble, at, bubble_bath, empty_tank, is_dark, line }
+import ./sketch {
+  Bubble, at, bubble_bath, cell_at, empty_tank, full_size_tank, is_dark, line, microbe_near, square,
+}
+import ./stage { Stage }
 import ./tank { Rest, Tank }
 
 fn line_tank(rest: Rest = 8) -> Tank {
@@ -8,19 +10,15 @@ fn line_tank(rest: Rest = 8) -> Tank {
   tank
 }
 
-fn cell_at(tank: Tank, x: F64, y: F64) -> Int {
-  tank.mesh.cell_at(at(x, y)) else panic("it's in the tank")
-}
-
-// Runs as the page does, and returns the steps in which a cell was lit.
+// Plays with the seeding off, and returns the steps in which a cell was lit.
 fn lit_steps(edit tank: Tank, cell: Int, steps: Int) -> List<Int> {
-  var lit = List<Int>()
+  var stage = Stage { tank, is_seeding: false }, lit = List<Int>()
   for _ in 0..steps {
-    tank.step()
-    _ = tank.flash_beacons()
-    if tank.is_lit(cell) { lit.push(tank.now) }
+    stage.play(1)
+    if stage.tank.is_lit(cell) { lit.push(stage.tank.now) }
   }
 
+  tank = stage.tank
   lit
 }
 
@@ -57,10 +55,9 @@ test "two beacons that touch both flash if they're due together, and otherwise t
   second = tank.mesh.neighbors[first].first_where(it => tank.is_painted(it)) else panic("a line")
   delay = each(5, 6, 7)
   tank.set_beacons(Map.of_pairs([(first, Timing { delay: 5 }), (second, Timing { delay })]))
-  var flashed = List<(Int, Int)>()
+  var stage = Stage.of(tank), flashed = List<(Int, Int)>()
   for _ in 0..48 {
-    tank.step()
-    for cell in tank.flash_beacons() { flashed.push((tank.now, cell)) }
+    for cell in stage.step() { flashed.push((stage.tank.now, cell)) }
   }
 
   expect flashed == if delay == 5 { [(5, first), (5, second)] } else { [(5, first)] }
@@ -85,22 +82,14 @@ test "the tank holds 64 beacons, and one that's tapped twice or is already there
   expect placed(sixty, first_cells(65)) is none
 }
 
-fn full_tank() -> Tank { Tank(Frozen.of(Mesh.full_size()), 8) }
-
-fn microbe_near(tank: Tank, x: F64, y: F64) -> Int {
-  microbes = tank.mesh.within(at(x, y), 3.0).filter(cell => tank.is_painted(cell))
-  tank.mesh.nearest(microbes, at(x, y)) else panic("there's a line there")
-}
-
 fn square_tank() -> Tank {
-  var tank = full_tank()
-  corners = [at(20.0, 20.0), at(50.0, 20.0), at(50.0, 50.0), at(20.0, 50.0)]
-  for i in 0..4 { line(edit tank, :thread, corners[i], corners[(i + 1) % 4]) }
+  var tank = full_size_tank()
+  square(edit tank, at(20.0, 20.0), 30.0)
   tank
 }
 
 test "a beacon's light reaches the far end of its line 56 steps later, and never the next line" {
-  var tank = full_tank()
+  var tank = full_size_tank()
   for y in [50.0, 60.0] { line(edit tank, :thread, at(20.0, y), at(80.0, y)) }
   tank.set_beacons(Map.of_pairs([(microbe_near(tank, 20.0, 50.0), Timing {})]))
   expect lit_steps(edit tank, microbe_near(tank, 80.0, 50.0), 210) == [104, 152, 200]

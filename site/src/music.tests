@@ -1,5 +1,6 @@
 import ./beacon { Beat, Timing }
 import ./sketch { at, circle, empty_tank, line }
+import ./stage { Stage }
 
 test "each loop rings once a lap, and the longer one rings lower" {
   var tank = empty_tank(), left = List<Note>(), right = List<Note>()
@@ -31,10 +32,10 @@ fn beacon_tune(beats: [Beat], steps: Int) -> Map<Int, List<Note>> {
   tank.set_beacons(
     Map.of_pairs(List.filled_by(beats.size, i => (cells[i], Timing { beat: beats[i] })))
   )
+  var stage = Stage.of(tank)
   for _ in 0..steps {
-    tank.step()
-    flashed = tank.flash_beacons()
-    if not flashed.is_empty() { tune[tank.now] = beacon_notes(flashed, tank) }
+    flashed = stage.step()
+    if not flashed.is_empty() { tune[stage.tank.now] = beacon_notes(flashed, stage.tank) }
   }
 
   tune
@@ -52,11 +53,11 @@ test "a beacon is silent when it skips a beat, or only passes on another's light
   [some(leader), some(follower)] =
     [10.0, 30.0].map(x => tank.mesh.cell_at(at(x, 20.0))) else panic("they're in the tank")
   tank.set_beacons(Map.of_pairs([(leader, Timing { beat: 9 }), (follower, Timing { beat: 240 })]))
+  var stage = Stage.of(tank)
   for _ in 0..50 {
-    tank.step()
-    flashed = tank.flash_beacons()
-    for _ in beacon_notes(flashed, tank) { rung_at.push(tank.now) }
+    flashed = stage.step()
+    for _ in beacon_notes(flashed, stage.tank) { rung_at.push(stage.tank.now) }
   }
 
-  expect rung_at == [9, 27, 45] and tank.cells[follower].has_flashed
+  expect rung_at == [9, 27, 45] and stage.tank.cells[follower].has_flashed
 }

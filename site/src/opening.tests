@@ -1,10 +1,9 @@
 import ./brush { Brush }
-import ./keeper { Keeper }
-import ./lead_in
 import ./mesh { longest_link }
 import ./point { Point }
 import ./ring
 import ./sketch { Bubble, at, bubble_bath, circle, empty_tank, line }
+import ./stage { Stage }
 import ./tank { Rest }
 
 // Two loops that are only just long enough, joined by a short line.
@@ -27,18 +26,6 @@ fn dabbed_loop(angle: F64, rest: Rest) -> Tank {
   tank
 }
 
-// Returns the cells that are lit after each step.
-fn play(edit tank: Tank, edit keeper: Keeper, steps: Int) -> List<List<Int>> {
-  var show = List<List<Int>>()
-  for _ in 0..steps {
-    tank.step()
-    keeper.tend(edit tank)
-    show.push(List.filled_by(tank.cells.size, cell => cell).filter(cell => tank.is_lit(cell)))
-  }
-
-  show
-}
-
 test "only a colony whose seeds don't fit has an opening" {
   expect Survey.of(tight_pair(:thread, 8)).opening.is_empty()
   expect Survey.of(tight_pair(:thread, 40)).opening.size == 2
@@ -46,15 +33,14 @@ test "only a colony whose seeds don't fit has an opening" {
 
 // A trimmed wake that tore a wave would leave a spiral in the ribbon, which turns faster.
 test "an opening gives each loop one pulse in the first step, and starts nothing else" {
-  var tank = tight_pair(each(Brush.thread, Brush.ribbon), each(24, 32, 40)), keeper = Keeper()
-  keeper.look_again(tank)
-  seeds = copy keeper.survey.opening
-  _ = play(edit tank, edit keeper, 1)
-  expect seeds.map(seed => ring.pulses_on(tank, seed.ring)) == [1, 1]
+  var stage = Stage.of(tight_pair(each(Brush.thread, Brush.ribbon), each(24, 32, 40)))
+  seeds = copy stage.keeper.survey.opening
+  stage.play(1)
+  expect seeds.map(seed => ring.pulses_on(stage.tank, seed.ring)) == [1, 1]
   quickest = min(seeds[0].ring.size, seeds[1].ring.size)
-  show = play(edit tank, edit keeper, 10 * quickest)
-  expect seeds.map(seed => ring.pulses_on(tank, seed.ring)) == [1, 1]
-  for seed in seeds { expect show.count(lit => lit.has(seed.ring[0])) <= 11 }
+  show = stage.record(10 * quickest)
+  expect seeds.map(seed => ring.pulses_on(stage.tank, seed.ring)) == [1, 1]
+  for seed in seeds { expect show[1..].count(lit => lit.has(seed.ring[0])) <= 11 }
 }
 
 // Whether they're all within a link of the straight line between the two that are farthest apart.
@@ -91,18 +77,15 @@ test "a rested tank does just what's forecast, and each seed of an opening light
 
 test "a drawing that has an opening plays the same show from the top" {
   set_time_limit(2m)
-  var keeper = Keeper()
-  var tank = match each(0..3) {
+  tank = match each(0..3) {
     0 => tight_pair(:ribbon, 30)
     1 => dabbed_loop(0.0, 16)
     else => dabbed_loop(3.0, 30)
   }
 
-  keeper.look_again(tank)
-  expect not keeper.survey.opening.is_empty()
-  first = play(edit tank, edit keeper, 110)
-  keeper.start_over()
-  tank.start_over(lead_in.first_needs(tank, keeper.survey.seed_cells()))
-  wait = -tank.count()
-  expect play(edit tank, edit keeper, wait + 110) == List.filled(wait, List<Int>()) + first
+  var stage = Stage.of(tank)
+  expect not stage.keeper.survey.opening.is_empty()
+  first = stage.record(110)
+  wait = stage.start_from_top()
+  expect stage.record(wait + 110) == List.filled(wait, List<Int>()) + first
 }

@@ -1,27 +1,19 @@
-import ./keeper { Keeper }
-import ./remarks
+import ./sketch { full_size_tank, stock }
+import ./stage { Stage }
 import ./tank { Tank }
 
-fn stock(edit tank: Tank, scene: Scene) {
-  drawing = scene.drawing(tank.mesh.value)
-  for cell, species in drawing.microbes { tank.paint(cell, species) }
-  tank.set_beacons(drawing.beacons)
+fn tank_with(scene: Scene) -> Tank {
+  var tank = full_size_tank()
+  stock(edit tank, scene.drawing(tank.mesh.value))
+  tank
 }
 
 test "every microbe of a scene is soon part of the show" {
   set_time_limit(2m)
-  var tank = Tank(Frozen.of(Mesh.full_size()), 8), keeper = Keeper()
-  scene = each(Scene.all)
-  stock(edit tank, scene)
-  keeper.look_again(tank)
-  for _ in 0..400 {
-    tank.step()
-    _ = tank.flash_beacons()
-    keeper.tend(edit tank)
-  }
-
-  expect tank.cells.all(cell => cell.species is none or cell.flashed_at > 250)
-  expect (keeper.survey.loops + keeper.survey.patches).all(site => site.has_pulse(tank))
+  var stage = Stage.of(tank_with(each(Scene.all)))
+  stage.play(400)
+  expect stage.tank.cells.all(cell => cell.species is none or cell.flashed_at > 250)
+  expect stage.is_all_circling()
 }
 
 test "each scene has its figures after 200 steps" {
@@ -33,21 +25,13 @@ test "each scene has its figures after 200 steps" {
     (:whirlpools, "4 broad patches"),
     (:lighthouses, "6 beacons"),
   )
-  var tank = Tank(Frozen.of(Mesh.full_size()), 8), keeper = Keeper()
-  stock(edit tank, scene)
-  keeper.look_again(tank)
-  for _ in 0..200 {
-    tank.step()
-    _ = tank.flash_beacons()
-    keeper.tend(edit tank)
-  }
-
-  expect remarks.census(keeper.survey, tank).join(", ") == figures
+  var stage = Stage.of(tank_with(scene))
+  stage.play(200)
+  expect stage.figures().join(", ") == figures
 }
 
 test "the Lighthouses' letters begin to light one after another, from left to right" {
-  var tank = Tank(Frozen.of(Mesh.full_size()), 8)
-  stock(edit tank, :lighthouses)
+  tank = tank_with(:lighthouses)
   colonies = tank.mesh.groups(tank.cells.map(cell => cell.species is not none))
     .sorted_by(cells => tank.mesh.point(tank.mesh.middle_of(cells)).x)
   timings = colonies.map(

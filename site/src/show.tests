@@ -1,6 +1,10 @@
 import test_tabs { BrowserTab, wait }
+import ./sketch { full_size_tank, microbe_near, stock }
+import ./snapshot { Snapshot }
+import ./stage { Stage }
 import ./visitor {
-  choose_rest, open_empty_page, open_still_page, saved_text, sight_at, stroke, tap,
+  choose_rest, draw_square, expect_flashes, figures, open_empty_page, open_still_page, place_beacon,
+  saved_text, set_timing, sight_at, stroke, take_steps, tap,
 }
 
 with test_tabs
@@ -89,4 +93,35 @@ test "a long rest is served in full when an earlier drawing brings a shorter cou
   tab.click("One step")
   tap(tab, 40.0, 80.0)
   expect sight_at(tab, 40.0, 80.0) == :light
+}
+
+test "the tests' Stage lights a loop and a beacon in the same steps as the page" {
+  set_time_limit(4m)
+  tab = open_still_page()
+  draw_square(tab, 20.0, 20.0, 30.0)
+  stroke(tab, [(20.0, 80.0), (80.0, 80.0)])
+  place_beacon(tab, 20.0, 80.0)
+  set_timing(tab, 24, 5)
+  tab.reload()
+  var stage = Stage { tank: full_size_tank() }
+  saved = Snapshot.decode(saved_text(tab), stage.tank.cells.size) else panic("it was saved")
+  stock(edit stage.tank, saved.drawing)
+  stage.survey()
+
+  // The second show has to wait for the first one's rests.
+  for lead_in_steps in [0, 8] {
+    expect stage.start_from_top() == lead_in_steps
+    var flashes = List<(Int, F64, F64)>()
+    for count, lit in stage.record(40) {
+      for (x, y) in [(50.0, 35.0), (20.0, 80.0)] {
+        if lit.has(microbe_near(stage.tank, x, y)) { flashes.push((count, x, y)) }
+      }
+    }
+
+    expect flashes.size == 3
+    expect_flashes(tab, flashes)
+    take_steps(tab, 40 - flashes[2].0)
+    expect figures(tab) == stage.figures()
+    tab.press("r")
+  }
 }
