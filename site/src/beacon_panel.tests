@@ -1,20 +1,12 @@
 import test_tabs { BrowserTab, css, role, wait }
 import ./visitor {
-  canvas, choose_rest, draw_square, draw_staggered_lines, expect_flashes, figures, is_within,
-  open_still_page, place_beacon, saved_text, set_timing, stroke, tap, timing_of,
+  canvas, draw_staggered_lines, expect_flashes, figures, is_within, open_still_page,
+  open_with_beacon, place_beacon, saved_text, set_timing, stroke, tap, timing_of,
 }
 
 with test_tabs
 
 fn panel() -> Text { role(:dialog, "Beacon's timing") }
-
-fn open_with_beacon(rest: Int = 8) -> BrowserTab {
-  tab = open_still_page()
-  stroke(tab, [(20.0, 50.0), (80.0, 50.0)])
-  if rest != 8 { choose_rest(tab, rest) }
-  place_beacon(tab, 20.0, 50.0)
-  tab
-}
 
 // The "beat.delay" of each beacon that's saved, from the top of the tank down.
 fn saved_timings(tab: BrowserTab) -> List<Text> {

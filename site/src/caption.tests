@@ -1,6 +1,6 @@
 import test_tabs { css, wait }
 import ./visitor {
-  choose_rest, draw_square, figures, open_empty_page, is_within, open_page, open_still_page,
+  choose, choose_rest, draw_square, figures, is_within, open_empty_page, open_page, open_still_page,
   place_beacon, remark, sight_at, stroke, tap,
 }
 
@@ -70,7 +70,8 @@ test "the remark follows a tap, a new Rest, a beacon, an earlier drawing and a l
   expect remark(tab).starts_with("A beacon taps itself on its beat")
   tab.click("Remove")
   expect remark(tab) == "Without a beacon, a colony's loops and patches can be seeded again."
-  for button in ["Clear", "Scenes", "Earlier drawing 1"] { tab.click(button) }
+  tab.click("Clear")
+  choose(tab, "Earlier drawing 1")
   expect remark(tab).starts_with("This is one of your earlier drawings")
   tab.visit("/#tank=40-16264w")
   expect remark(tab).starts_with("This drawing came in a link.")
@@ -79,7 +80,7 @@ test "the remark follows a tap, a new Rest, a beacon, an earlier drawing and a l
 test "all four figures fit a phone, whichever way up it's held" {
   set_time_limit(2m)
   tab = open_still_page()
-  for scene in ["Scenes", "Jellyfish"] { tab.click(scene) }
+  choose(tab, "Jellyfish")
   choose_rest(tab, 30)
   stroke(tab, [(70.0, 105.0), (100.0, 105.0)])
   place_beacon(tab, 70.0, 105.0)

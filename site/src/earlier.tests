@@ -2,17 +2,12 @@
 import random
 import test_tabs { BrowserTab, becomes_true, role, wait }
 import ./visitor {
-  choose_rest, draw_square, figures, shows_loops, tap, open_empty_page, open_page, open_still_page,
-  save_elsewhere, saved_text, settled_figures, sight_at, stroke, place_beacon, set_timing,
-  timing_of,
+  choose, choose_rest, draw_square, figures, open_empty_page, open_page, open_still_page,
+  place_beacon, save_elsewhere, saved_text, set_timing, settled_figures, shows_loops, sight_at,
+  stroke, tap, timing_of,
 }
 
 with test_tabs
-
-fn choose(tab: BrowserTab, item: Str) {
-  tab.click("Scenes")
-  tab.click(item)
-}
 
 // How many drawings are listed under Scenes.
 fn count_listed(tab: BrowserTab) -> Int {
@@ -336,7 +331,7 @@ type Move = stroke | scene | clear | link | earlier | tune | undo | redo | reloa
 // The microbes and colors of a saved text, without its count of rest.
 fn runs_of(text: Str) -> Text { text.cut('-').1 else panic("it has a hyphen") }
 
-// The ticket's rules for the list, on saved texts.
+// A slow model of README.md's rules for listing a drawing, on saved texts.
 fn with_on_top(list: [Text], replaced: Str, chosen: Str) -> List<Text> {
   var texts: List<Text> = [replaced]
   texts.extend(list.filter(text => runs_of(text) != runs_of(replaced)))
@@ -474,7 +469,10 @@ test "whenever the storage is full, a tab's later saves add just what it couldn'
         tab.click("Clear")
       }
       :stroke => _ = try_line(tab, number)
-      :forget => for item in ["Scenes", "Forget earlier drawings", "Forget"] { tab.click(item) }
+      :forget => {
+        choose(tab, "Forget earlier drawings")
+        tab.click("Forget")
+      }
       :list_elsewhere | :forget_elsewhere => {}
     }
 

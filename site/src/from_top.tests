@@ -1,9 +1,9 @@
 // Playing the show from the top, as a visitor meets it.
-import test_tabs { BrowserTab, css, open_blank_tab, wait }
+import test_tabs { BrowserTab, css, wait }
 import ./visitor {
-  Sight, canvas, choose_rest, color_near, draw_square, draw_staggered_lines, expect_flashes,
-  figures, is_within, open_still_page, place_beacon, save_elsewhere, saved_text, set_timing,
-  shows_loops, sight_at, stroke, take_steps, tap,
+  Sight, canvas, choose, choose_rest, color_near, draw_square, draw_staggered_lines, expect_flashes,
+  figures, is_within, open_page, open_still_page, open_with_beacon, place_beacon, save_elsewhere,
+  saved_text, scale_of, set_timing, shows_loops, sight_at, stroke, take_steps, tap, toggle_seeding,
 }
 
 with test_tabs
@@ -46,16 +46,8 @@ test "a beacon that has just flashed rests before the show starts, and the other
   expect_flashes(tab, [(20, 20.0, 50.0), (40, 20.0, 60.0)])
 }
 
-// The line has a beacon of Beat 240 and Delay 15.
-fn open_slow_line() -> BrowserTab {
-  tab = open_still_page()
-  stroke(tab, [(20.0, 50.0), (80.0, 50.0)])
-  place_beacon(tab, 20.0, 50.0)
-  set_timing(tab, 240, 15)
-  tab
-}
-
-// The far end's neighbor glows brightly enough to pass for it, so this looks for the flash's core.
+// The beacon has Delay 15. The far end's neighbor glows brightly enough to pass for it, so this
+// looks for the flash's core.
 fn expect_crossing(tab: BrowserTab) {
   expect_flashes(tab, [(15, 20.0, 50.0)])
   take_steps(tab, 55)
@@ -66,7 +58,7 @@ fn expect_crossing(tab: BrowserTab) {
 
 test "R starts the count again, and a beacon that's placed afterwards goes by it too" {
   set_time_limit(6m)
-  tab = open_slow_line()
+  tab = open_with_beacon(timing: (240, 15))
   expect_crossing(tab)
   take_steps(tab, 29)
   tab.press("r")
@@ -79,7 +71,7 @@ test "R starts the count again, and a beacon that's placed afterwards goes by it
 
 test "painting, Undo, Redo, Hush, tuning and setting a beacon leave the count running" {
   set_time_limit(6m)
-  tab = open_slow_line()
+  tab = open_with_beacon(timing: (240, 15))
   take_steps(tab, 100)
   set_timing(tab, 240, 16)
   set_timing(tab, 240, 15)
@@ -88,11 +80,6 @@ test "painting, Undo, Redo, Hush, tuning and setting a beacon leave the count ru
   for button in ["Undo", "Redo", "Hush"] { tab.click(button) }
   choose_rest(tab, 10)
   expect_flashes(tab, [(255, 20.0, 50.0)], from: 100)
-}
-
-fn toggle_seeding(tab: BrowserTab) {
-  for control in ["Tune", "Start pulses and spirals for me"] { tab.click(control) }
-  tab.press("escape")
 }
 
 test "a loop is seeded afresh only if the seeding is on, and then just as after a reload" {
@@ -218,15 +205,6 @@ test "the button is beside Hush, and every button is clear of the others and the
   }
 }
 
-fn open_in_new_browser(address: Str) -> BrowserTab {
-  tab = open_blank_tab(browser: "other")
-  tab.resize(1000, 720)
-  tab.set_frame_rate(5)
-  tab.set_reduced_motion(true)
-  tab.visit(address)
-  tab
-}
-
 type Opening = reload | broken_link | link_elsewhere | own_link_loaded | own_link | earlier_drawing
 
 test "a reload, a link and an earlier drawing each start from the top" {
@@ -238,14 +216,15 @@ test "a reload, a link and an earlier drawing each start from the top" {
   opening = each(Opening.all)
   match opening {
     :reload => tab.reload()
-    :link_elsewhere => tab = open_in_new_browser(link)
+    :link_elsewhere => tab = open_page(address: link, browser: "other", is_paused: true)
     :own_link => tab.visit(link)
     :own_link_loaded | :broken_link => {
       tab.visit(if opening == :broken_link { "/#tank=8-12" } else { link })
       tab.reload()
     }
-    :earlier_drawing => for button in ["Clear", "Undo", "Scenes", "Earlier drawing 1"] {
-      tab.click(button)
+    :earlier_drawing => {
+      for button in ["Clear", "Undo"] { tab.click(button) }
+      choose(tab, "Earlier drawing 1")
     }
   }
 
@@ -274,10 +253,10 @@ test "opening the link that's in the address starts it again, and Undo still lea
 // Where each of Lighthouses' beacons is, in the order h, e, l, l, o and the pond.
 fn lighthouses(tab: BrowserTab) -> List<(F64, F64)> {
   tank = tab.bounding_box(canvas())
-  scale = 196.0 / tank.width
+  scale = scale_of(tab)
   marks = tab.bounding_boxes(css(".beacon")).sorted_by(box => box.x)
   marks.map(
-    box => ((box.x + box.width / 2.0 - tank.x) * scale, (box.y + box.height / 2.0 - tank.y) * scale)
+    box => ((box.x + box.width / 2.0 - tank.x) / scale, (box.y + box.height / 2.0 - tank.y) / scale)
   )
 }
 
@@ -292,12 +271,7 @@ test "Lighthouses spells hello from its h, when it's chosen, chosen again or rel
   tab = open_still_page()
   take_steps(tab, 30)
   for round in 0..3 {
-    if round < 2 {
-      for item in ["Scenes", "Lighthouses"] { tab.click(item) }
-    } else {
-      tab.reload()
-    }
-
+    if round < 2 { choose(tab, "Lighthouses") } else { tab.reload() }
     wait(400ms)
     places = lighthouses(tab)
     expect places.map(place => is_shining(tab, place)) == [true, false, false, false, false, true]
@@ -317,8 +291,7 @@ type Errand = clear | back | broken_link | other_tab
 
 test "Clear, Back from a link, a broken link and another tab's drawing leave the count running" {
   set_time_limit(6m)
-  tab = open_slow_line()
-  set_timing(tab, 240, 25)
+  tab = open_with_beacon(timing: (240, 25))
   line = saved_text(tab)
   errand = each(Errand.all)
   if errand == :back { tab.visit("/#tank=8-16264w") }

@@ -1,7 +1,8 @@
-import ./visitor {
-  canvas, color_near, draw_square, figures, open_empty_page, point_at, sight_at, stroke, tap, watch,
-}
 import test_tabs { wait }
+import ./visitor {
+  canvas, color_near, draw_square, figures, open_empty_page, point_at, scale_of, sight_at, stroke,
+  tap, watch,
+}
 import ./symmetry { Symmetry }
 
 with test_tabs
@@ -69,7 +70,7 @@ test "Undo and Redo take a stroke or a Clear at a time, and a tap isn't a change
 test "a second finger is ignored, and an interrupted stroke is kept" {
   set_time_limit(2m)
   tab = open_empty_page()
-  scale = tab.bounding_box(canvas()).width / 196.0
+  scale = scale_of(tab)
   tab.finger_down(canvas(), 20.0 * scale, 80.0 * scale)
   tab.finger_down(canvas(), 20.0 * scale, 100.0 * scale, finger: 2)
   tab.finger_move(canvas(), 70.0 * scale, 100.0 * scale, finger: 2)

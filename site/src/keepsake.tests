@@ -1,8 +1,8 @@
-import test_tabs { BrowserTab, css, open_blank_tab, role, wait }
+import test_tabs { BrowserTab, css, wait }
 import ./visitor {
-  choose_rest, draw_square, figures, open_empty_page, open_page, open_still_page, save_elsewhere,
-  saved_text, settled_figures, shows_loops, stroke, expect_flashes, place_beacon, set_timing,
-  timing_of, take_steps, point_at, sight_at,
+  choose_rest, draw_square, expect_flashes, figures, open_empty_page, open_page, open_still_page,
+  open_with_beacon, place_beacon, point_at, save_elsewhere, saved_text, set_timing, settled_figures,
+  shows_loops, sight_at, stroke, take_steps, timing_of,
 }
 
 with test_tabs
@@ -243,17 +243,9 @@ test "a picture is saved as a PNG" {
     and file.body.size > 50_000
 }
 
-fn open_with_beacon() -> BrowserTab {
-  tab = open_still_page()
-  stroke(tab, [(20.0, 50.0), (80.0, 50.0)])
-  place_beacon(tab, 20.0, 50.0)
-  set_timing(tab, 37, 5)
-  tab
-}
-
 test "a beacon outlasts a reload, and counts its steps afresh with no hush" {
   set_time_limit(2m)
-  tab = open_with_beacon()
+  tab = open_with_beacon(timing: (37, 5))
   take_steps(tab, 3)
   tab.reload()
   wait(400ms)
@@ -263,15 +255,11 @@ test "a beacon outlasts a reload, and counts its steps afresh with no hush" {
 
 test "a link carries a beacon to another browser, and is refused whole if any is cut off" {
   set_time_limit(4m)
-  tab = open_with_beacon()
+  tab = open_with_beacon(timing: (37, 5))
   tab.click("Share")
   tab.click("Copy a link")
   text = (tab.copied() else "").cut('=').1 else panic("a link was copied")
-  other = open_blank_tab(browser: "other")
-  other.resize(1000, 720)
-  other.set_frame_rate(5)
-  other.set_reduced_motion(true)
-  other.visit("/#tank={text}")
+  other = open_page(address: "/#tank={text}", browser: "other", is_paused: true)
   place_beacon(other, 20.0, 50.0)
   expect figures(other) == ["1 beacon"] and timing_of(other) == ("37", "5")
   expect other.stored(:local, "drawing") is none

@@ -1,19 +1,15 @@
 // The page in a window that's too low for all of its controls.
-import test_tabs { BrowserTab, css, open_blank_tab, role, wait }
+import test_tabs { BrowserTab, css, role, wait }
 import ./visitor {
-  canvas, choose_rest, draw_square, figures, is_within, place_beacon, remark, saved_text,
+  canvas, choose, choose_rest, draw_square, figures, is_within, open_page, place_beacon, remark,
+  saved_text,
 }
 
 with test_tabs
 
 // The square makes the remark a long one.
-fn open_touch_page() -> BrowserTab {
-  tab = open_blank_tab()
-  tab.add_touch_screen()
-  tab.resize(1000, 720)
-  tab.set_frame_rate(5)
-  tab.set_reduced_motion(true)
-  tab.visit("/")
+fn open_square_on_phone() -> BrowserTab {
+  tab = open_page(is_paused: true, has_touch_screen: true)
   tab.click("Clear")
   draw_square(tab, 20.0, 20.0, 30.0)
   tab
@@ -27,7 +23,7 @@ fn expect_nothing_covered(tab: BrowserTab) {
 test "on a small phone on its side, each button can be tapped, and a drag still paints" {
   set_time_limit(4m)
   (width, height) = each((640, 260), (568, 230), (844, 290))
-  tab = open_touch_page()
+  tab = open_square_on_phone()
   square = saved_text(tab)
   tab.resize(width, height)
   expect_nothing_covered(tab)
@@ -54,8 +50,8 @@ test "on a small phone on its side, each button can be tapped, and a drag still 
 // The remark about a short loop is the longest, and there are never more than four figures.
 test "in any window from 560 by 220, nothing is covered, and all can be scrolled to" {
   set_time_limit(8m)
-  tab = open_touch_page()
-  for item in ["Scenes", "Jellyfish"] { tab.click(item) }
+  tab = open_square_on_phone()
+  choose(tab, "Jellyfish")
   choose_rest(tab, 30)
   place_beacon(tab, 30.0, 11.0)
   tab.click("Thread")
@@ -85,7 +81,7 @@ test "in any window from 560 by 220, nothing is covered, and all can be scrolled
 test "in a low window, a message can be dismissed and covers no button, beside a beacon's panel" {
   set_time_limit(4m)
   (width, height) = each((560, 220), (844, 290))
-  tab = open_touch_page()
+  tab = open_square_on_phone()
   draw_square(tab, 140.0, 20.0, 30.0)
   tab.resize(width, height)
   tab.set_storage_full(true)

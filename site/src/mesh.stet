@@ -4,6 +4,10 @@
 import ./point { Point }
 import ./scatter { Scatter }
 
+// The size of the page's tank, in its own units.
+pub const full_width = 196.0
+pub const full_height = 112.0
+
 // The points of two neighbors are always nearer than this.
 pub const longest_link = 2.8
 
@@ -125,7 +129,7 @@ fn Wall.cut(edit self, through: Point, outward: Point) {
 }
 
 // The page's own tank, which has room for about 16,000 microbes.
-pub fn Mesh.full_size() -> Mesh { Mesh(196.0, 112.0) }
+pub fn Mesh.full_size() -> Mesh { Mesh(full_width, full_height) }
 
 // Sorts the cells that are `included` into groups that hang together, from the top of the tank
 // down.

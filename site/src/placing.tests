@@ -1,8 +1,8 @@
 // Beacons, as a visitor meets them.
 import test_tabs { becomes_true, css, wait }
 import ./visitor {
-  draw_square, set_timing, expect_flashes, figures, open_still_page, place_beacon, remark,
-  saved_text, sight_at, stroke, take_steps, tap,
+  draw_square, expect_flashes, figures, open_still_page, place_beacon, remark, saved_text,
+  set_timing, sight_at, stroke, take_steps, tap, toggle_seeding,
 }
 
 with test_tabs
@@ -96,9 +96,7 @@ test "with a symmetry, each copy of a tap places a beacon, or none does if they 
 test "a beacon waits for Play, goes on with the seeding off, and is held by a hush" {
   set_time_limit(2m)
   tab = open_still_page()
-  tab.click("Tune")
-  tab.click("Start pulses and spirals for me")
-  tab.press("escape")
+  toggle_seeding(tab)
   stroke(tab, [(20.0, 50.0), (80.0, 50.0)])
   place_beacon(tab, 20.0, 50.0)
   set_timing(tab, 12, 0)

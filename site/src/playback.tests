@@ -1,16 +1,12 @@
-import test_tabs { css, open_blank_tab, role, wait }
+import test_tabs { css, role, wait }
 import ./brush { Brush }
 import ./visitor {
-  choose_rest, draw_square, figures, is_within, open_empty_page, open_still_page, sight_at, stroke,
-  tap, watch, saved_text, shows_loops, canvas, remark,
+  canvas, choose_rest, draw_square, figures, is_within, open_empty_page, open_page, open_still_page,
+  remark, saved_text, scale_of, shows_loops, sight_at, stroke, take_steps, tap, toggle_seeding,
+  watch,
 }
 
 with test_tabs
-
-fn step(tab: test_tabs.BrowserTab, steps: Int) {
-  for _ in 0..steps { tab.click("One step") }
-  wait(200ms)
-}
 
 test "a tap does nothing until a microbe has rested for as many steps as the slider says" {
   set_time_limit(2m)
@@ -24,10 +20,10 @@ test "a tap does nothing until a microbe has rested for as many steps as the sli
   tab.click("Pause")
   tap(tab, 40.0, 80.0)
   expect sight_at(tab, 40.0, 80.0) == :light
-  step(tab, 12)
+  take_steps(tab, 12)
   tap(tab, 40.0, 80.0)
   expect sight_at(tab, 40.0, 80.0) == :microbe
-  step(tab, 1)
+  take_steps(tab, 1)
   tap(tab, 40.0, 80.0)
   expect sight_at(tab, 40.0, 80.0) == :light
   wait(3s)
@@ -52,9 +48,7 @@ test "with seeding off, a hushed loop stays dark, and a tap's two waves cancel" 
   set_time_limit(2m)
   tab = open_empty_page()
   draw_square(tab, 30.0, 70.0, 15.0)
-  tab.click("Tune")
-  tab.click("Start pulses and spirals for me")
-  tab.press("escape")
+  toggle_seeding(tab)
   expect watch(tab, 38.0, 85.0, 3).has(:light)
   tab.click("Hush")
   wait(600ms)
@@ -64,10 +58,8 @@ test "with seeding off, a hushed loop stays dark, and a tap's two waves cancel" 
 }
 
 test "the show waits for Play on a device that asks for less motion" {
-  tab = open_blank_tab()
-  tab.set_reduced_motion(true)
-  tab.visit("/")
-  expect tab.is_visible("Play")
+  set_time_limit(2m)
+  expect open_page(is_paused: true).is_visible("Play")
 }
 
 // A broad patch and two loops, of which one is too short at this count, give all three figures.
@@ -119,7 +111,7 @@ type Press = click | drag | touch | touch_drag
 
 // It begins on the top side of the square, and a drag leads away from there.
 fn press_tank(tab: test_tabs.BrowserTab, press: Press) {
-  scale = tab.bounding_box(canvas()).width / 196.0
+  scale = scale_of(tab)
   match press {
     :click => tap(tab, 35.0, 20.0)
     :drag => stroke(tab, [(35.0, 20.0), (35.0, 10.0), (60.0, 10.0)])

@@ -3,8 +3,8 @@ import ./sketch { full_size_tank, microbe_near, stock }
 import ./snapshot { Snapshot }
 import ./stage { Stage }
 import ./visitor {
-  choose_rest, draw_square, expect_flashes, figures, open_empty_page, open_still_page, place_beacon,
-  saved_text, set_timing, sight_at, stroke, take_steps, tap,
+  choose, choose_rest, draw_square, expect_flashes, figures, open_empty_page, open_still_page,
+  place_beacon, saved_text, set_timing, sight_at, stroke, take_steps, tap,
 }
 
 with test_tabs
@@ -17,8 +17,14 @@ fn take_detour(tab: BrowserTab, detour: Detour) {
   match detour {
     :undo_and_redo => for button in ["Undo", "Redo"] { tab.click(button) }
     :clear => for button in ["Clear", "Undo"] { tab.click(button) }
-    :scene => for button in ["Scenes", "Rose window", "Undo"] { tab.click(button) }
-    :earlier_drawing => for button in ["Clear", "Scenes", "Earlier drawing 1"] { tab.click(button) }
+    :scene => {
+      choose(tab, "Rose window")
+      tab.click("Undo")
+    }
+    :earlier_drawing => {
+      tab.click("Clear")
+      choose(tab, "Earlier drawing 1")
+    }
     :link => {
       tab.visit("/#tank=4-16264w")
       wait(200ms)
@@ -85,7 +91,7 @@ test "a long rest is served in full when an earlier drawing brings a shorter cou
   stroke(tab, [(20.0, 80.0), (70.0, 80.0)])
   tap(tab, 40.0, 80.0)
   expect sight_at(tab, 40.0, 80.0) == :light
-  for button in ["Scenes", "Earlier drawing 1"] { tab.click(button) }
+  choose(tab, "Earlier drawing 1")
   expect saved_text(tab).starts_with("4-")
   for _ in 0..20 { tab.click("One step") }
   tap(tab, 40.0, 80.0)

@@ -1,7 +1,7 @@
 import test_tabs { wait }
 import ./visitor {
-  draw_square, figures, open_empty_page, open_still_page, saved_text, sight_at, stroke, take_steps,
-  point_at,
+  choose, draw_square, figures, open_empty_page, open_still_page, point_at, saved_text, sight_at,
+  stroke, take_steps,
 }
 
 with test_tabs
@@ -25,8 +25,7 @@ test "a scene replaces the drawing, and Undo brings that back" {
   set_time_limit(2m)
   tab = open_empty_page()
   draw_square(tab, 20.0, 20.0, 30.0)
-  tab.click("Scenes")
-  tab.click("Rose window")
+  choose(tab, "Rose window")
   wait(1s)
 
   // It has ten petals, and three rings on each side.
@@ -55,11 +54,11 @@ test "Clear hushes the tank, even if it's empty, and then there's nothing to und
 test "choosing the scene that's in the tank starts it from the top, and isn't a change" {
   set_time_limit(2m)
   tab = open_still_page()
-  for item in ["Scenes", "Orchard"] { tab.click(item) }
+  choose(tab, "Orchard")
   tab.reload()
   take_steps(tab, 30)
   expect figures(tab) == ["5 loops circling", "1 broad patch"]
-  for item in ["Scenes", "Orchard"] { tab.click(item) }
+  choose(tab, "Orchard")
   expect figures(tab) == ["0 of 5 loops circling", "1 broad patch"] and tab.is_disabled("Undo")
 }
 

@@ -2,6 +2,7 @@
 import browser
 import ./beacon_panel { BeaconPanel }
 import ./hand
+import ./mesh { full_height, full_width }
 import ./picture { Picture }
 import ./show
 import ./studio
@@ -45,7 +46,7 @@ pub view TankView() {
         on.keyup={hand.release_key(event)}
         on.blur={hand.let_go()}
       ></canvas>
-      <svg class="marks" viewBox="0 0 196 112" aria-hidden="true">
+      <svg class="marks" viewBox="0 0 {full_width} {full_height}" aria-hidden="true">
         if show.shows_lengths { <Lengths/> }
         <BeaconMarks/>
         if hand.ripple is some(ripple) {

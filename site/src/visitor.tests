@@ -1,20 +1,56 @@
-// Helpers that use the page as a person does. Places are in the tank's units, of 196 across and
-// 112 down.
+// Helpers that use the page as a person does. Places are in the tank's units.
 import test_tabs { BoundingBox, BrowserTab, TestColor, css, open_blank_tab, wait }
+import ./mesh { full_width }
 
 pub fn canvas() -> Text { css("#tank") }
 
 // Frames are slow to draw in a test, so there are only a few, with several steps in each.
-pub fn open_page(address: Str = "/") -> BrowserTab {
-  tab = open_blank_tab()
+pub fn open_page(
+  address: Str = "/",
+  browser: Str = "tab",
+  is_paused: Bool = false,
+  has_touch_screen: Bool = false,
+) -> BrowserTab {
+  tab = open_blank_tab(browser: browser)
+  if has_touch_screen { tab.add_touch_screen() }
   tab.resize(1000, 720)
   tab.set_frame_rate(5)
+  tab.set_reduced_motion(is_paused)
   tab.visit(address)
   wait(600ms)
   tab
 }
 
-fn scale_of(tab: BrowserTab) -> F64 { tab.bounding_box(canvas()).width / 196.0 }
+pub fn open_empty_page() -> BrowserTab {
+  tab = open_page()
+  tab.click("Clear")
+  wait(600ms)
+  tab
+}
+
+// The tank is empty and rested. The show is paused, so that there are few frames to draw, and no
+// loop is seeded.
+pub fn open_still_page() -> BrowserTab {
+  tab = open_empty_page()
+  tab.set_reduced_motion(true)
+  tab.reload()
+  wait(400ms)
+  tab
+}
+
+// A still page with a line, and a beacon at its left end whose panel is open. `timing` is a Beat
+// and a Delay.
+pub fn open_with_beacon(rest: Int? = none, timing: (Int, Int)? = none) -> BrowserTab {
+  tab = open_still_page()
+  stroke(tab, [(20.0, 50.0), (80.0, 50.0)])
+  if rest is some(steps) { choose_rest(tab, steps) }
+  place_beacon(tab, 20.0, 50.0)
+  if timing is some((beat, delay)) { set_timing(tab, beat, delay) }
+  tab
+}
+
+// The number of pixels in one of the tank's units.
+pub fn scale_of(tab: BrowserTab) -> F64 { tab.bounding_box(canvas()).width / full_width }
 
 fn brightness(color: TestColor) -> Int { color.r + color.g + color.b }
 
@@ -53,13 +89,6 @@ pub fn watch(tab: BrowserTab, x: F64, y: F64, seconds: Int) -> Set<Sight> {
   seen
 }
 
-pub fn open_empty_page() -> BrowserTab {
-  tab = open_page()
-  tab.click("Clear")
-  wait(600ms)
-  tab
-}
-
 pub fn point_at(tab: BrowserTab, x: F64, y: F64) {
   tab.point_at(canvas(), x * scale_of(tab), y * scale_of(tab))
 }
@@ -86,6 +115,17 @@ pub fn figures(tab: BrowserTab) -> List<Text> { tab.texts(css(".census li")) }
 
 pub fn remark(tab: BrowserTab) -> Text { tab.texts(css(".remark")).join("") }
 
+// Chooses an item of the Scenes menu.
+pub fn choose(tab: BrowserTab, item: Str) {
+  tab.click("Scenes")
+  tab.click(item)
+}
+
+pub fn toggle_seeding(tab: BrowserTab) {
+  for control in ["Tune", "Start pulses and spirals for me"] { tab.click(control) }
+  tab.press("escape")
+}
+
 pub fn choose_rest(tab: BrowserTab, rest: Int) {
   tab.click("Tune")
   tab.type("Rest", "{rest}")
@@ -105,15 +145,6 @@ pub fn saved_text(tab: BrowserTab) -> Text {
 pub fn save_elsewhere(tab: BrowserTab, text: Str) {
   tab.store(:local, "drawing", "\"{text}\"")
   wait(10ms)
-}
-
-// The show is paused, so that there are few frames to draw, and no loop is seeded.
-pub fn open_still_page() -> BrowserTab {
-  tab = open_empty_page()
-  tab.set_reduced_motion(true)
-  tab.reload()
-  wait(400ms)
-  tab
 }
 
 pub fn shows_loops(tab: BrowserTab, loops: Int) -> Bool {
