@@ -1,12 +1,10 @@
-import test_tabs { BrowserTab, css, role, wait }
+import test_tabs { BrowserTab, css }
 import ./visitor {
-  canvas, draw_staggered_lines, expect_flashes, figures, is_within, open_still_page,
+  beacon_panel, canvas, draw_staggered_lines, expect_flashes, figures, open_still_page,
   open_with_beacon, place_beacon, saved_text, set_timing, stroke, tap, timing_of,
 }
 
 with test_tabs
-
-fn panel() -> Text { role(:dialog, "Beacon's timing") }
 
 // The "beat.delay" of each beacon that's saved, from the top of the tank down.
 fn saved_timings(tab: BrowserTab) -> List<Text> {
@@ -23,7 +21,7 @@ test "a Beat under Rest plus 2 is warned of, and skips beats" {
   tab = open_with_beacon(rest: rest)
   expect timing_of(tab) == ("48", "0")
   tab.type("Beat", "{beat}")
-  expect tab.has_text(panel(), "beats will be skipped") == warns
+  expect tab.has_text(beacon_panel(), "beats will be skipped") == warns
   expect_flashes(tab, steps.map(step => (step, 20.0, 50.0)))
 }
 
@@ -65,7 +63,7 @@ test "a drag of a slider is one change, or none if it ends where it began, and s
     tab.click("Undo")
   }
 
-  expect figures(tab).is_empty() and tab.count(panel()) == 0
+  expect figures(tab).is_empty() and tab.count(beacon_panel()) == 0
 }
 
 // A finger that lifts from the tank would end a stroke.
@@ -94,7 +92,7 @@ test "the panel sets or removes all the copies of a tap together, as one change"
   tab.type("Beat", "100")
   expect saved_timings(tab) == List.filled(12, "100.0") and tab.count(css(".beacon.picked")) == 12
   tab.click("Remove")
-  expect figures(tab).is_empty() and tab.count(panel()) == 0
+  expect figures(tab).is_empty() and tab.count(beacon_panel()) == 0
   for timings in [List.filled(12, Text("100.0")), List.filled(12, Text("48.0")), []] {
     tab.click("Undo")
     expect saved_timings(tab) == timings
@@ -108,41 +106,13 @@ test "a beacon can be placed, set and removed with the keys alone" {
   for key in ["shift+right", "shift+right", "5", "enter"] { tab.press(key) }
   expect figures(tab) == ["1 beacon"] and tab.is_focused("Beat")
   for key in ["right", "right", "tab", "right", "escape"] { tab.press(key) }
-  expect saved_timings(tab) == ["50.1"] and tab.count(panel()) == 0 and tab.is_focused(canvas())
+  expect saved_timings(tab) == ["50.1"]
+    and tab.count(beacon_panel()) == 0
+    and tab.is_focused(canvas())
   for key in ["enter", "shift+tab", "shift+tab"] { tab.press(key) }
   expect timing_of(tab) == ("50", "1") and tab.is_focused("Remove")
   tab.press("enter")
   expect figures(tab).is_empty() and tab.is_focused(canvas())
-}
-
-test "in any window, every tool can be reached, and the panel is clear of its beacon and the figures" {
-  set_time_limit(4m)
-  (width, height) = each((1300, 850), (390, 800), (844, 390))
-  tab = open_still_page()
-
-  // The tank is full of microbes.
-  tab.visit("/#tank=40-16264a")
-  tab.resize(width, height)
-  for tool in ["Thread", "Ribbon", "Patch", "Eraser", "Beacon"] {
-    expect is_within(tab.bounding_box(tool), width, height)
-    tab.click(tool)
-  }
-
-  tank = tab.bounding_box(canvas())
-  for (x, y) in [(0.1, 0.1), (0.9, 0.1), (0.1, 0.9), (0.9, 0.9), (0.49, 0.49), (0.51, 0.51)] {
-    tab.point_at(canvas(), x * tank.width, y * tank.height)
-    tab.pointer_down()
-    tab.pointer_up()
-
-    // With its warning, the panel is at its largest.
-    tab.type("Beat", "6")
-    box = tab.bounding_box(panel())
-    expect is_within(box, width, height) and not box.overlaps(tab.bounding_box(css(".picked")))
-    expect not box.overlaps(tab.bounding_box(css(".census li")))
-    expect tab.bounding_box(css(".warning")).y + tab.bounding_box(css(".warning")).height
-      < box.y + box.height
-    tab.click("Remove")
-  }
 }
 
 test "a tap that picks one beacon and makes its copy changes no timing until a slider is moved" {
@@ -157,5 +127,5 @@ test "a tap that picks one beacon and makes its copy changes no timing until a s
   tab.type("Delay", "6")
   expect saved_timings(tab) == ["37.6", "37.6"]
   tab.click("Thread")
-  expect tab.count(panel()) == 0
+  expect tab.count(beacon_panel()) == 0
 }

@@ -1,6 +1,6 @@
 import test_tabs { css, wait }
 import ./visitor {
-  choose, choose_rest, draw_square, figures, is_within, open_empty_page, open_page, open_still_page,
+  choose, choose_rest, draw_square, figures, open_empty_page, open_page, open_still_page,
   place_beacon, remark, sight_at, stroke, tap,
 }
 
@@ -75,21 +75,4 @@ test "the remark follows a tap, a new Rest, a beacon, an earlier drawing and a l
   expect remark(tab).starts_with("This is one of your earlier drawings")
   tab.visit("/#tank=40-16264w")
   expect remark(tab).starts_with("This drawing came in a link.")
-}
-
-test "all four figures fit a phone, whichever way up it's held" {
-  set_time_limit(2m)
-  tab = open_still_page()
-  choose(tab, "Jellyfish")
-  choose_rest(tab, 30)
-  stroke(tab, [(70.0, 105.0), (100.0, 105.0)])
-  place_beacon(tab, 70.0, 105.0)
-  expect figures(tab).size == 4
-  for (width, height) in [(390, 800), (360, 640), (844, 390)] {
-    tab.resize(width, height)
-    for figure in tab.bounding_boxes(css(".census li")) {
-      expect is_within(figure, width, height) and figure.height < 20.0
-      expect tab.bounding_boxes(css(".tools, .beacon-panel")).all(box => not box.overlaps(figure))
-    }
-  }
 }

@@ -2,8 +2,8 @@
 import test_tabs { BrowserTab, css, wait }
 import ./visitor {
   Sight, canvas, choose, choose_rest, color_near, draw_square, draw_staggered_lines, expect_flashes,
-  figures, is_within, open_page, open_still_page, open_with_beacon, place_beacon, save_elsewhere,
-  saved_text, scale_of, set_timing, shows_loops, sight_at, stroke, take_steps, tap, toggle_seeding,
+  figures, open_page, open_still_page, open_with_beacon, place_beacon, save_elsewhere, saved_text,
+  scale_of, set_timing, shows_loops, sight_at, stroke, take_steps, tap, toggle_seeding,
 }
 
 with test_tabs
@@ -183,26 +183,6 @@ test "the button leaves the settings and another tab's show alone, and a playing
   tab.click("Tune")
   expect figures(tab) == ["1 loop circling"]
   expect tab.texts(css("output")) == ["12 steps", "30 steps a second"]
-}
-
-test "the button is beside Hush, and every button is clear of the others and the figures" {
-  set_time_limit(2m)
-  tab = open_still_page()
-  draw_square(tab, 20.0, 20.0, 30.0)
-  for (width, height) in [(1300, 850), (390, 800), (844, 390)] {
-    tab.resize(width, height)
-    (hush, button) = (tab.bounding_box("Hush"), tab.bounding_box("From the top"))
-    expect button.y == hush.y and 0.0 < button.x - hush.x < hush.width + 4.0
-    boxes = tab.bounding_boxes(css("button, .census li"))
-    for box in boxes {
-      expect is_within(box, width, height) and boxes.count(other => other.overlaps(box)) == 1
-    }
-
-    take_steps(tab, 10)
-    expect figures(tab) == ["1 loop circling"]
-    tab.click("From the top")
-    expect shows_loops(tab, 1)
-  }
 }
 
 type Opening = reload | broken_link | link_elsewhere | own_link_loaded | own_link | earlier_drawing

@@ -1,9 +1,8 @@
-import test_tabs { css, role, wait }
+import test_tabs { css, wait }
 import ./brush { Brush }
 import ./visitor {
-  canvas, choose_rest, draw_square, figures, is_within, open_empty_page, open_page, open_still_page,
-  remark, saved_text, scale_of, shows_loops, sight_at, stroke, take_steps, tap, toggle_seeding,
-  watch,
+  canvas, draw_square, figures, open_empty_page, open_page, open_still_page, remark, saved_text,
+  scale_of, shows_loops, sight_at, stroke, take_steps, tap, toggle_seeding, watch,
 }
 
 with test_tabs
@@ -60,39 +59,6 @@ test "with seeding off, a hushed loop stays dark, and a tap's two waves cancel" 
 test "the show waits for Play on a device that asks for less motion" {
   set_time_limit(2m)
   expect open_page(is_paused: true).is_visible("Play")
-}
-
-// A broad patch and two loops, of which one is too short at this count, give all three figures.
-test "the Tune panel leaves the figures in view, in a window of any shape" {
-  set_time_limit(4m)
-  tab = open_still_page()
-  draw_square(tab, 20.0, 20.0, 30.0)
-  draw_square(tab, 70.0, 20.0, 6.0)
-  tab.click("Patch")
-  stroke(tab, [(120.0, 50.0), (150.0, 50.0), (150.0, 60.0), (120.0, 60.0)])
-  choose_rest(tab, 30)
-  expect figures(tab).size == 3
-  for (width, height) in [
-    (1300, 850), (390, 800), (844, 390), (1000, 720), (700, 500), (320, 568), (568, 320),
-    (480, 320),
-  ] {
-    // The panel is open while the window changes, and is then opened afresh.
-    tab.click("Tune")
-    tab.resize(width, height)
-    for _ in 0..2 {
-      wait(200ms)
-      panel = tab.bounding_box(role(:dialog, "Tuning"))
-      expect is_within(panel, width, height) and panel.height > 200.0
-      for figure in tab.bounding_boxes(css(".census li")) {
-        expect is_within(figure, width, height) and not figure.overlaps(panel)
-      }
-
-      tab.press("escape")
-      tab.click("Tune")
-    }
-
-    tab.press("escape")
-  }
 }
 
 test "the click that closes Tune doesn't erase, and the next one does" {

@@ -1,8 +1,10 @@
 // Helpers that use the page as a person does. Places are in the tank's units.
-import test_tabs { BoundingBox, BrowserTab, TestColor, css, open_blank_tab, wait }
+import test_tabs { BoundingBox, BrowserTab, TestColor, css, open_blank_tab, role, wait }
 import ./mesh { full_width }
 
 pub fn canvas() -> Text { css("#tank") }
+
+pub fn beacon_panel() -> Text { role(:dialog, "Beacon's timing") }
 
 // Frames are slow to draw in a test, so there are only a few, with several steps in each.
 pub fn open_page(
