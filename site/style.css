@@ -241,8 +241,9 @@ body:has(.beacon-panel.at-start) { --messages-top: calc(var(--stage-top) + 220px
 /* A phone on its side has no height to spare, so the controls go beside the tank. */
 @media (max-height: 480px) and (orientation: landscape) {
   :root { --stage-top: 14px }
-  .toasts, #notices { max-width: min(356px, 100vw - 230px) }
-  body:has(.beacon-panel) :is(.toasts, #notices) { max-width: min(356px, 50vw - 110px) }
+  body { --messages-width: min(356px, 100vw - 230px) }
+  body:has(.beacon-panel) { --messages-width: min(356px, 50vw - 110px) }
+  .toasts, #notices { max-width: var(--messages-width) }
   main { grid-template: auto minmax(0, 1fr) auto / minmax(0, 1fr) 200px }
   .stage { grid-area: 1 / 1 / 4 }
   .masthead { justify-content: center }
