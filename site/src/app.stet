@@ -23,7 +23,7 @@ claim never uses Tank.spark except [studio.tap, Tank.plant]
 claim never uses Tank.flash_beacons except [show.step, show.start_from_top]
 
 // The count starts again only for the button and its key, and when a drawing is loaded or chosen.
-claim never uses Tank.start_over except [show.start_from_top]
+claim never uses Tank.start_from_top except [show.start_from_top]
 
 claim never uses show.start_from_top except [
   Playback,

@@ -33,7 +33,7 @@ pub fn Keeper.look_again(edit self, tank: Tank) {
 }
 
 // Call this when the show starts from the top. The keeper forgets the last one, but for its survey.
-pub fn Keeper.start_over(edit self) { self = Keeper { survey: @survey } }
+pub fn Keeper.start_from_top(edit self) { self = Keeper { survey: @survey } }
 
 // Call this after each step.
 pub fn Keeper.tend(edit self, edit tank: Tank) {

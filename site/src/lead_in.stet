@@ -66,8 +66,8 @@ spec fn is_needed_by(tank: Tank, needs: [Size], cell: Int, count: Int) -> Bool {
   needs[cell] <= count and every other in tank.mesh.neighbors[cell] { needs[other] <= count }
 }
 
-// Whether a tank is dark, and each microbe will be ready when it's needed, as `start_over` leaves
-// it.
+// Whether a tank is dark, and each microbe will be ready when it's needed, as `start_from_top`
+// leaves it.
 pub spec fn is_poised(tank: Tank, needs: [Size]) -> Bool {
   needs.size == tank.cells.size and are_early_enough(tank, needs) and every i in 0..needs.size {
     if tank.is_painted(i) {

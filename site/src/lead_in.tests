@@ -68,7 +68,7 @@ test "a tight mesh is hushed at the same count in every show" {
   expect stage.record(wait + 150)[wait..] == first
 }
 
-type Past = steps(u8) | tap(u16) | hush | set_rest(Rest) | repaint(u16) | start_over
+type Past = steps(u8) | tap(u16) | hush | set_rest(Rest) | repaint(u16) | start_from_top
 
 // The model is a tank in which nothing has ever happened, as when the page has just loaded.
 test "whatever came before, a show from the top is a rested tank's, after a wait in the dark" (
@@ -100,7 +100,7 @@ test "whatever came before, a show from the top is a rested tank's, after a wait
 
         stage.tank.set_beacons(beacons)
       }
-      :start_over => _ = stage.start_from_top()
+      :start_from_top => _ = stage.start_from_top()
     }
 
     stage.play(1)

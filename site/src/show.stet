@@ -24,7 +24,7 @@ var steps_taken = 0
 tested claim @tank.now == @steps_taken
 
 // This goes up whenever a cell is painted or erased.
-pub var edition = 0
+pub var drawing_edition = 0
 var surveyed_edition = 0
 
 // How far the clock has gone toward the next step, from 0 to 1.
@@ -36,9 +36,9 @@ pub var steps_a_second: Speed = 24
 pub var is_seeding = true
 pub var shows_lengths = false
 
-// This goes up at each spark or new start, which change the picture even while the clock is
-// stopped.
-pub var sparks = 0
+// This goes up at each tap and each start from the top, which change the light even while the clock
+// is stopped.
+pub var light_edition = 0
 
 fn first_tank() -> Tank { Tank(Frozen.of(Mesh.full_size()), 8) }
 
@@ -76,7 +76,7 @@ fn step() {
   flash_beacons()
 
   // The keeper stands back while a stroke is being drawn.
-  if @is_seeding and @surveyed_edition == @edition { @keeper.tend(edit @tank) }
+  if @is_seeding and @surveyed_edition == @drawing_edition { @keeper.tend(edit @tank) }
   if speaker.is_on {
     for note in music.notes_now(@keeper.survey, @tank) { speaker.play(note) }
   }
@@ -98,29 +98,29 @@ pub fn start_from_top() {
   claim never uses Storage
 
   seeded = if @is_seeding { @keeper.survey.seed_cells() } else { [] }
-  @tank.start_over(lead_in.first_needs(@tank, seeded))
-  @keeper.start_over()
+  @tank.start_from_top(lead_in.first_needs(@tank, seeded))
+  @keeper.start_from_top()
   @moment = 0.0
-  @sparks += 1
+  @light_edition += 1
   flash_beacons()
 }
 
 // Call `survey` when the whole stroke has been painted.
 pub fn paint(cells: Set<Int>, species: Species?) {
   for cell in cells { @tank.paint(cell, species) }
-  @edition += 1
+  @drawing_edition += 1
 }
 
 pub fn survey() {
   @keeper.look_again(@tank)
-  @surveyed_edition = @edition
+  @surveyed_edition = @drawing_edition
 }
 
 // Changes the whole drawing. The light goes on wherever its microbes are still there.
 pub fn repaint(drawing: Drawing) {
   for cell, species in drawing.microbes { @tank.paint(cell, species) }
   set_beacons(drawing.beacons)
-  @edition += 1
+  @drawing_edition += 1
   survey()
 }
 
@@ -138,7 +138,7 @@ pub fn hush() { @tank.hush(List.filled_by(@tank.cells.size, cell => cell)) }
 pub fn spark_near(point: Point, reach: F64) -> Bool {
   cell = @tank.mesh.nearest(microbes_within(point, reach), point) else return false
   @tank.spark(cell)
-  @sparks += 1
+  @light_edition += 1
   true
 }
 

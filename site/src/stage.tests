@@ -29,8 +29,8 @@ pub fn Stage.step(edit self) -> List<Int> {
 // Returns how many steps the show has to wait.
 pub fn Stage.start_from_top(edit self) -> Int {
   seeded = if @is_seeding { @keeper.survey.seed_cells() } else { [] }
-  @tank.start_over(lead_in.first_needs(@tank, seeded))
-  @keeper.start_over()
+  @tank.start_from_top(lead_in.first_needs(@tank, seeded))
+  @keeper.start_from_top()
   _ = @tank.flash_beacons()
   -@tank.count()
 }

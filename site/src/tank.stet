@@ -43,7 +43,7 @@ pub type Tank {
   }
   claim every pub method { lets_cells_recover(old self, self) }
   // A new show drops the rests that no flash has earned, and nothing else shortens even those.
-  claim every pub method except [start_over] { lets_cells_rest(old self, self) }
+  claim every pub method except [start_from_top] { lets_cells_rest(old self, self) }
   // Rests don't pile up. However a cell is hushed and painted, it never has longer to wait than if
   // it had just flashed at the longest count.
   claim every cell in @cells {
@@ -58,7 +58,7 @@ pub type Tank {
   claim every pub method except [paint] { keeps_drawing(old self, self) }
   claim every pub method except [paint, set_beacons] { identical(@beacons, old @beacons) }
   claim every pub method except [step] { @now == old @now }
-  claim every pub method except [start_over] { @top == old @top }
+  claim every pub method except [start_from_top] { @top == old @top }
   claim every pub method except [set_rest] { @rest == old @rest }
   claim every pub method except [step, spark, plant, flash_beacons] {
     flashed_only(old self, self, [])
@@ -359,7 +359,7 @@ pub fn Tank.hush(edit self, cells: [Int]) {
 
 // Puts out the light, and starts the count again. `needs` has the count by which each microbe must
 // be ready, and the top is put off for as few steps as that allows. Call `flash_beacons` next.
-pub fn Tank.start_over(edit self, needs: [Size]) {
+pub fn Tank.start_from_top(edit self, needs: [Size]) {
   require needs.size == @cells.size
   claim every i, was in old @cells {
     @cells[i] == Cell { ..was, ready_at: was.recovered_at, has_flashed: false }

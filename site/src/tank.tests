@@ -122,7 +122,7 @@ type Meddling =
   | hush(u8)
   | set_rest(Rest)
   | beacon_now(u8)
-  | start_over
+  | start_from_top
 
 // This keeps its own count of the dark steps that each cell owes.
 test "nothing makes a cell flash before its rest is over" (meddlings: List<Meddling>) {
@@ -144,7 +144,7 @@ test "nothing makes a cell flash before its rest is over" (meddlings: List<Meddl
         _ = tank.flash_beacons()
       }
       // This asks for no wait at all, so only the tank's own rules hold the cells back.
-      :start_over => tank.start_over(List.filled(size, 100))
+      :start_from_top => tank.start_from_top(List.filled(size, 100))
     }
 
     for cell in 0..size {

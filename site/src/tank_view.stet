@@ -8,16 +8,16 @@ import ./show
 import ./studio
 
 // All that the light depends on. While this stays the same, there's no need to draw a frame.
-live light = (show.tank.now, show.moment, show.sparks, show.tank.recovery())
+live light = (show.tank.now, show.moment, show.light_edition, show.tank.recovery())
 
 fn animate(canvas: HTMLCanvasElement) {
   var picture = Picture(canvas), drawn_edition = -1, drawn_light = @light
   var last_frame = await Window.next_frame()
   loop {
-    is_stale = picture.fit() or drawn_edition != show.edition
+    is_stale = picture.fit() or drawn_edition != show.drawing_edition
     if is_stale { picture.update_bodies(show.tank) }
     if is_stale or drawn_light != @light { picture.draw(show.tank, show.moment) }
-    drawn_edition = show.edition
+    drawn_edition = show.drawing_edition
     drawn_light = @light
     now = await Window.next_frame()
 
