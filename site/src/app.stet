@@ -4,6 +4,7 @@ import widgets/toasts
 import widgets/tooltips
 import ./caption { Caption }
 import ./commands
+import ./earlier
 import ./header { Header }
 import ./help { Help }
 import ./keepsake
@@ -35,10 +36,10 @@ claim never uses show.start_from_top except [
 ]
 
 // The earlier drawings are forgotten only when the visitor has agreed to it.
-claim before keepsake.forget_earlier() { dialog.confirm returned true }
+claim before earlier.forget() { dialog.confirm returned true }
 
 // Nothing else writes to the browser's storage.
-claim never uses Storage.set except [keepsake.save, keepsake.shelve, keepsake.forget_earlier]
+claim never uses Storage.set except [keepsake.save, earlier.keep, earlier.forget]
 
 view Page() {
   <main class="dark" on.keydown={commands.press_key(event)}>

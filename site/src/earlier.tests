@@ -1,4 +1,4 @@
-// The list of earlier drawings, as a visitor meets it.
+// The earlier drawings, as a visitor meets them.
 import random
 import test_tabs { BrowserTab, becomes_true, role, wait }
 import ./visitor {
@@ -9,8 +9,8 @@ import ./visitor {
 
 with test_tabs
 
-// How many drawings are listed under Scenes.
-fn count_listed(tab: BrowserTab) -> Int {
+// How many earlier drawings there are under Scenes.
+fn count_earlier(tab: BrowserTab) -> Int {
   tab.click("Scenes")
   names = tab.texts(role(:menuitem)).filter(name => name.starts_with("Earlier drawing"))
   tab.press("escape")
@@ -31,9 +31,9 @@ test "a drawing outlasts a look at a scene and a reload" {
   draw_square(tab, 80.0, 20.0, 20.0)
   choose(tab, "Orchard")
   tab.reload()
-  expect settled_figures(tab) == ["5 loops circling", "1 broad patch"] and count_listed(tab) == 1
+  expect settled_figures(tab) == ["5 loops circling", "1 broad patch"] and count_earlier(tab) == 1
   choose(tab, "Earlier drawing 1")
-  expect settled_figures(tab) == ["2 loops circling"] and count_listed(tab) == 1
+  expect settled_figures(tab) == ["2 loops circling"] and count_earlier(tab) == 1
   tab.reload()
   expect settled_figures(tab) == ["2 loops circling"]
 }
@@ -45,23 +45,23 @@ test "a drawing outlasts a stroke on a link's and a reload" {
   square = saved_text(tab)
   tab.visit("/#tank=40-16264w")
   choose_rest(tab, 30)
-  expect count_listed(tab) == 0
+  expect count_earlier(tab) == 0
   stroke(tab, [(20.0, 80.0), (70.0, 80.0)])
   tab.reload()
-  expect settled_figures(tab).is_empty() and rest_of(tab) == "30" and count_listed(tab) == 1
+  expect settled_figures(tab).is_empty() and rest_of(tab) == "30" and count_earlier(tab) == 1
   expect sight_at(tab, 40.0, 80.0) == :microbe and sight_at(tab, 35.0, 20.0) == :water
   choose(tab, "Earlier drawing 1")
   expect saved_text(tab) == square and rest_of(tab) == "8"
 }
 
-// The saved text of each listed drawing, from the top down.
-fn listed(tab: BrowserTab) -> List<Text> {
+// The saved text of each earlier drawing, from the top down.
+fn earlier_texts(tab: BrowserTab) -> List<Text> {
   texts = (tab.stored(:local, "earlier") else "").lines().map(line => Text(line))
-  expect count_listed(tab) == texts.size
+  expect count_earlier(tab) == texts.size
   texts
 }
 
-test "a scene is listed only once it has been painted on, and an empty tank never is" {
+test "a scene is kept only once it has been painted on, and an empty tank never is" {
   set_time_limit(4m)
   tab = open_still_page()
   draw_square(tab, 20.0, 20.0, 30.0)
@@ -75,15 +75,15 @@ test "a scene is listed only once it has been painted on, and an empty tank neve
   }
 
   for _ in 0..2 { tab.click("Clear") }
-  expect listed(tab) == [square] and square.starts_with("8-")
+  expect earlier_texts(tab) == [square] and square.starts_with("8-")
   choose(tab, "Orchard")
   stroke(tab, [(5.0, 5.0), (25.0, 5.0)])
   changed = saved_text(tab)
   tab.click("Clear")
-  expect listed(tab) == [changed, square]
+  expect earlier_texts(tab) == [changed, square]
 }
 
-test "a link's drawing that Undo has gone back to isn't listed, until it's changed again" {
+test "a link's drawing that Undo has gone back to isn't kept, until it's changed again" {
   set_time_limit(2m)
   tab = open_still_page()
   own = draw_line(tab, 1)
@@ -94,26 +94,26 @@ test "a link's drawing that Undo has gone back to isn't listed, until it's chang
   if each(false, true) { tab.reload() }
   expect rest_of(tab) == "30"
   tab.click("Clear")
-  expect listed(tab) == [own]
+  expect earlier_texts(tab) == [own]
   tab.click("Undo")
   changed = draw_line(tab, 3)
   tab.click("Clear")
-  expect listed(tab) == [changed, own] and changed.starts_with("30-5e")
+  expect earlier_texts(tab) == [changed, own] and changed.starts_with("30-5e")
 }
 
-test "two tabs share the list, and forgetting it asks first and leaves the tank alone" {
+test "two tabs share the earlier drawings, and forgetting them asks first and leaves the tank alone" {
   set_time_limit(2m)
   (first, second) = (open_still_page(), open_page())
   older = draw_line(first, 1)
   first.click("Clear")
   newer = draw_line(second, 2)
   second.click("Clear")
-  expect listed(first) == [newer, older] and listed(second) == [newer, older]
+  expect earlier_texts(first) == [newer, older] and earlier_texts(second) == [newer, older]
   draw_square(first, 20.0, 20.0, 30.0)
   square = saved_text(first)
   choose(first, "Forget earlier drawings")
   first.click("Cancel")
-  expect listed(first) == [newer, older] and listed(second) == [newer, older]
+  expect earlier_texts(first) == [newer, older] and earlier_texts(second) == [newer, older]
   choose(first, "Forget earlier drawings")
   first.click("Forget")
   for tab in [first, second] {
@@ -138,10 +138,10 @@ test "a tab that has missed another's work loses none of it by replacing the dra
   tab.store(:local, "earlier", "9-3b16261w", is_heard: false)
   tab.store(:local, "drawing", `"12-3c16261w"`, is_heard: false)
   replace_by(tab, replacement)
-  expect listed(tab) == ["12-3c16261w", "9-3b16261w"]
+  expect earlier_texts(tab) == ["12-3c16261w", "9-3b16261w"]
 }
 
-test "nothing is saved over a drawing until the list that has it has been saved" {
+test "nothing is saved over a drawing until it has been saved as an earlier one" {
   set_time_limit(2m)
   tab = open_still_page()
   own = draw_line(tab, 1)
@@ -151,10 +151,10 @@ test "nothing is saved over a drawing until the list that has it has been saved"
   tab.set_storage_full(false)
   tab.click("Clear")
   tab.reload()
-  expect saved_text(tab) == "8-16264w" and listed(tab) == [own]
+  expect saved_text(tab) == "8-16264w" and earlier_texts(tab) == [own]
 }
 
-test "an earlier drawing brings its count of rest, and Undo and Redo carry it and leave the list" {
+test "an earlier drawing brings its count of rest, and Undo and Redo carry it and leave the others" {
   set_time_limit(2m)
   tab = open_empty_page()
   draw_square(tab, 20.0, 20.0, 8.0)
@@ -164,12 +164,12 @@ test "an earlier drawing brings its count of rest, and Undo and Redo carry it an
   draw_square(tab, 80.0, 20.0, 30.0)
   large = saved_text(tab)
   choose(tab, "Earlier drawing 1")
-  expect saved_text(tab) == small and rest_of(tab) == "8" and listed(tab) == [large, small]
+  expect saved_text(tab) == small and rest_of(tab) == "8" and earlier_texts(tab) == [large, small]
   expect becomes_true(3s, () => figures(tab) == ["1 loop circling"])
   tab.click("Undo")
-  expect saved_text(tab) == large and rest_of(tab) == "40" and listed(tab) == [large, small]
+  expect saved_text(tab) == large and rest_of(tab) == "40" and earlier_texts(tab) == [large, small]
   tab.click("Redo")
-  expect saved_text(tab) == small and rest_of(tab) == "8" and listed(tab) == [large, small]
+  expect saved_text(tab) == small and rest_of(tab) == "8" and earlier_texts(tab) == [large, small]
 }
 
 // Draws a line of a length that goes by the number, and returns the text of the whole drawing.
@@ -178,22 +178,22 @@ fn draw_line(tab: BrowserTab, number: Int) -> Text {
   saved_text(tab)
 }
 
-test "the list holds eight, and a ninth never pushes off the one that's being chosen" {
+test "eight are kept, and a ninth never pushes off the one that's being chosen" {
   set_time_limit(2m)
   tab = open_still_page()
-  var drawings = List<Text>()
+  var lines = List<Text>()
   for number in 1..=9 {
-    drawings.push(draw_line(tab, number))
+    lines.push(draw_line(tab, number))
     tab.click("Clear")
   }
 
-  expect listed(tab) == drawings[1..].reversed()
-  drawings.push(draw_line(tab, 10))
+  expect earlier_texts(tab) == lines[1..].reversed()
+  lines.push(draw_line(tab, 10))
   choose(tab, "Earlier drawing 8")
-  expect saved_text(tab) == drawings[1] and listed(tab) == drawings[3..].reversed() + [drawings[1]]
+  expect saved_text(tab) == lines[1] and earlier_texts(tab) == lines[3..].reversed() + [lines[1]]
 }
 
-test "a drawing that's cleared twice is listed once, at its newer count of rest" {
+test "a drawing that's cleared twice is kept once, at its newer count of rest" {
   set_time_limit(2m)
   tab = open_still_page()
   draw_square(tab, 20.0, 20.0, 30.0)
@@ -201,7 +201,7 @@ test "a drawing that's cleared twice is listed once, at its newer count of rest"
   choose_rest(tab, 12)
   tab.click("Clear")
   choose_rest(tab, 20)
-  expect count_listed(tab) == 1
+  expect count_earlier(tab) == 1
   choose(tab, "Earlier drawing 1")
   expect shows_loops(tab, 1) and rest_of(tab) == "12"
 }
@@ -216,7 +216,7 @@ test "choosing the drawing that's in the tank starts its light afresh, and loses
   at_twelve = saved_text(tab)
   expect settled_figures(tab) == ["1 loop circling"]
   choose(tab, "Earlier drawing 1")
-  expect shows_loops(tab, 1) and saved_text(tab) == at_eight and listed(tab) == [at_twelve]
+  expect shows_loops(tab, 1) and saved_text(tab) == at_eight and earlier_texts(tab) == [at_twelve]
   expect settled_figures(tab) == ["1 loop circling"]
   tab.click("Undo")
   expect saved_text(tab) == at_twelve
@@ -227,12 +227,12 @@ test "an entry that can't be read is left out, and the others still open" {
   tab = open_still_page()
   tab.store(:local, "earlier", "8-3a16261w\n[\"8-12\n9-3b16261w")
   tab.reload()
-  expect count_listed(tab) == 2
+  expect count_earlier(tab) == 2
   choose(tab, "Earlier drawing 2")
   expect saved_text(tab) == "9-3b16261w"
 }
 
-test "drawings that differ only in a beacon's timing are both listed, and Lighthouses isn't" {
+test "drawings that differ only in a beacon's timing are both kept, and Lighthouses isn't" {
   set_time_limit(2m)
   tab = open_still_page()
   _ = draw_line(tab, 1)
@@ -246,11 +246,11 @@ test "drawings that differ only in a beacon's timing are both listed, and Lighth
   tab.type("Delay", "6")
   tab.click("Clear")
   both: List<Text> = [at_five.replace(".37.5-", ".37.6-"), at_five]
-  expect listed(tab) == both and both[0] != both[1]
+  expect earlier_texts(tab) == both and both[0] != both[1]
   choose(tab, "Lighthouses")
   expect figures(tab) == ["6 beacons"]
   tab.click("Clear")
-  expect listed(tab) == both and figures(tab).is_empty()
+  expect earlier_texts(tab) == both and figures(tab).is_empty()
 }
 
 test "picking a link's beacon isn't a change, and placing, setting or removing one is" {
@@ -263,14 +263,16 @@ test "picking a link's beacon isn't a change, and placing, setting or removing o
   own = draw_line(tab, 0)
   tab.visit("/#tank={link}")
   place_beacon(tab, 20.0, 80.0)
-  expect timing_of(tab) == ("48", "0") and saved_text(tab) == own and listed(tab).is_empty()
+  expect timing_of(tab) == ("48", "0") and saved_text(tab) == own and earlier_texts(tab).is_empty()
   match each("place", "set", "remove") {
     "place" => tap(tab, 60.0, 80.0)
     "set" => tab.type("Delay", "1")
     else => tab.click("Remove")
   }
 
-  expect not [own, link].has(saved_text(tab)) and listed(tab) == [own] and tab.address() == "/"
+  expect not [own, link].has(saved_text(tab))
+    and earlier_texts(tab) == [own]
+    and tab.address() == "/"
   tab.click("Undo")
   expect saved_text(tab) == "+{link}"
 }
@@ -320,7 +322,7 @@ test "however a drawing was made and replaced, it comes back exactly after a rel
     if is_on_link { tab.visit("/#tank=40-5e16259w") }
     replace_by(tab, replacement)
     tab.reload()
-    expect saved_text(tab) != own and count_listed(tab) > 0
+    expect saved_text(tab) != own and count_earlier(tab) > 0
     choose(tab, "Earlier drawing 1")
     expect saved_text(tab) == own
   }
@@ -331,10 +333,10 @@ type Move = stroke | scene | clear | link | earlier | tune | undo | redo | reloa
 // The microbes and colors of a saved text, without its count of rest.
 fn runs_of(text: Str) -> Text { text.cut('-').1 else panic("it has a hyphen") }
 
-// A slow model of README.md's rules for listing a drawing, on saved texts.
-fn with_on_top(list: [Text], replaced: Str, chosen: Str) -> List<Text> {
+// A slow model of README.md's rules for keeping an earlier drawing, on saved texts.
+fn with_on_top(older: [Text], replaced: Str, chosen: Str) -> List<Text> {
   var texts: List<Text> = [replaced]
-  texts.extend(list.filter(text => runs_of(text) != runs_of(replaced)))
+  texts.extend(older.filter(text => runs_of(text) != runs_of(replaced)))
   if texts.size == 9 {
     texts.remove(if texts[8] == chosen { 7 } else { 8 })
   }
@@ -342,7 +344,7 @@ fn with_on_top(list: [Text], replaced: Str, chosen: Str) -> List<Text> {
   texts
 }
 
-test "whatever two tabs do in turn, the list has just the drawings that they've replaced" {
+test "whatever two tabs do in turn, the earlier drawings are just those that they've replaced" {
   set_time_limit(8m)
   var dice = random.new(each(1, 2, 3))
   tabs = [open_still_page(), open_still_page()]
@@ -377,7 +379,7 @@ test "whatever two tabs do in turn, the list has just the drawings that they've 
     expect (tab.stored(:local, "earlier") else "") == model.join("\n")
   }
 
-  expect model.size == 8 and tabs.all(tab => listed(tab) == model)
+  expect model.size == 8 and tabs.all(tab => earlier_texts(tab) == model)
 }
 
 fn clear_with_no_room(tab: BrowserTab) {
@@ -386,7 +388,7 @@ fn clear_with_no_room(tab: BrowserTab) {
   tab.set_storage_full(false)
 }
 
-test "a tab that couldn't list a drawing leaves it where another tab has since listed it" {
+test "a tab that couldn't keep a drawing leaves it where another tab has since kept it" {
   set_time_limit(2m)
   first = open_still_page()
   draw_square(first, 20.0, 20.0, 30.0)
@@ -399,10 +401,10 @@ test "a tab that couldn't list a drawing leaves it where another tab has since l
   _ = draw_line(first, 1)
   second.close()
   first.reload()
-  expect listed(first) == [b, a]
+  expect earlier_texts(first) == [b, a]
 }
 
-test "a drawing that couldn't be listed goes on top later, and a forgotten one stays away" {
+test "a drawing that couldn't be kept goes on top later, and a forgotten one stays away" {
   set_time_limit(2m)
   first = open_still_page()
   draw_square(first, 20.0, 20.0, 30.0)
@@ -417,14 +419,14 @@ test "a drawing that couldn't be listed goes on top later, and a forgotten one s
   draw_square(first, 100.0, 20.0, 40.0)
   clear_with_no_room(first)
   second = open_page()
-  expect saved_text(second) == a and listed(second) == [x]
+  expect saved_text(second) == a and earlier_texts(second) == [x]
   choose(second, "Forget earlier drawings")
   for button in ["Forget", "Clear"] { second.click(button) }
-  expect listed(second) == [a]
+  expect earlier_texts(second) == [a]
   _ = draw_line(first, 2)
   second.close()
   first.reload()
-  expect listed(first) == [c, a]
+  expect earlier_texts(first) == [c, a]
 }
 
 test "a drawing that's chosen while there's no room isn't pushed off once there is" {
@@ -437,10 +439,10 @@ test "a drawing that's chosen while there's no room isn't pushed off once there 
   choose(tab, "Earlier drawing 8")
   tab.set_storage_full(false)
   _ = draw_line(tab, 2)
-  expect listed(tab) == [own] + older[..6] + [older[7]]
+  expect earlier_texts(tab) == [own] + older[..6] + [older[7]]
 }
 
-type Turn = replace | stroke | forget | list_elsewhere | forget_elsewhere
+type Turn = replace | stroke | forget | keep_elsewhere | forget_elsewhere
 
 // Returns the text of the drawing that the line made.
 fn try_line(tab: BrowserTab, number: Int) -> Text {
@@ -449,19 +451,20 @@ fn try_line(tab: BrowserTab, number: Int) -> Text {
   text
 }
 
-// There are only eleven drawings, so the two tabs often list the same one, and can fill the list.
-test "whenever the storage is full, a tab's later saves add just what it couldn't list" {
+// There are only eleven drawings, so the two tabs often keep the same one, and can reach the limit
+// of eight.
+test "whenever the storage is full, a tab's later saves add just what it couldn't keep" {
   set_time_limit(8m)
   var dice = random.new(each(1, 2, 3))
   tab = open_still_page()
-  drawings = List.filled_by(11, number => try_line(tab, number))
-  var model = List.filled_by(6, i => copy drawings[i]), unlisted = List<Text>()
+  lines = List.filled_by(11, number => try_line(tab, number))
+  var model = List.filled_by(6, i => copy lines[i]), unsaved = List<Text>()
   tab.store(:local, "earlier", model.join("\n"))
   for _ in 0..30 {
-    number = dice.below(drawings.size)
-    turn = [Turn.replace, :stroke, :list_elsewhere, Turn.all[dice.below(5)]][dice.below(4)]
+    number = dice.below(lines.size)
+    turn = [Turn.replace, :stroke, :keep_elsewhere, Turn.all[dice.below(5)]][dice.below(4)]
     is_full = turn is :replace | :forget and dice.below(3) > 0
-    if turn == :forget and count_listed(tab) == 0 { continue }
+    if turn == :forget and count_earlier(tab) == 0 { continue }
     tab.set_storage_full(is_full)
     match turn {
       :replace => {
@@ -473,27 +476,27 @@ test "whenever the storage is full, a tab's later saves add just what it couldn'
         choose(tab, "Forget earlier drawings")
         tab.click("Forget")
       }
-      :list_elsewhere | :forget_elsewhere => {}
+      :keep_elsewhere | :forget_elsewhere => {}
     }
 
     tab.set_storage_full(false)
     if turn is :replace | :stroke and not is_full {
-      model = unlisted.filter(text => not model.has(text)) + model
+      model = unsaved.filter(text => not model.has(text)) + model
       model.truncate(8)
-      unlisted = []
+      unsaved = []
     }
 
-    if turn == :forget { unlisted = [] }
+    if turn == :forget { unsaved = [] }
     match turn {
-      :replace if is_full => unlisted = with_on_top(unlisted, drawings[number], "")
-      :replace | :list_elsewhere => model = with_on_top(model, drawings[number], "")
+      :replace if is_full => unsaved = with_on_top(unsaved, lines[number], "")
+      :replace | :keep_elsewhere => model = with_on_top(model, lines[number], "")
       :forget | :forget_elsewhere => model = []
       :stroke => {}
     }
 
-    // There's nothing left to list once they're all there.
-    if turn == :replace and unlisted.all(text => model.has(text)) { unlisted = [] }
-    if turn is :list_elsewhere | :forget_elsewhere {
+    // There's nothing left to keep once they're all there.
+    if turn == :replace and unsaved.all(text => model.has(text)) { unsaved = [] }
+    if turn is :keep_elsewhere | :forget_elsewhere {
       tab.store(:local, "earlier", model.join("\n"))
     }
 

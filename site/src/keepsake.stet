@@ -1,37 +1,21 @@
-// Keeps the drawing and the earlier ones in the browser, and lets it leave as a link or a picture.
+// Keeps the drawing in the browser, and lets it leave as a link or a picture.
 import browser
 import router
 import storage
 import widgets/toasts
-import ./drawing { Drawing }
+import ./earlier
 import ./scenes { Scene }
-import ./shelf { Shelf }
 import ./show
 import ./snapshot { Snapshot }
 import ./studio
 
 const link_prefix = "tank="
-const shelf_key = "earlier"
 
 // The saved text begins with this if it's a link's drawing just as it came. It reads as the sign of
 // the count of rest, so a tab that still runs an older build can open it too.
 const borrowed_mark = "+"
 
 live saved = storage.slot("drawing", "", on.outside_change: follow_other_tab())
-
-// This is kept as plain lines. As JSON, damage to one entry would make them all unreadable.
-live saved_shelf = storage.slot(shelf_key, "", from_text: read_plain, to_text: write_plain)
-
-pub live shelf = Shelf.decode(@saved_shelf.value, show.tank.mesh.size())
-
-// The drawings that this tab has had no room to list, and the listed one that it chose meanwhile.
-data Backlog { unlisted: Shelf = Shelf(), chosen: Drawing? = none }
-
-var backlog = Backlog {}
-
-fn read_plain(text: Str) -> Text? { text }
-
-fn write_plain(text: Text) -> Text { text }
 
 fn decode(text: Str) -> Snapshot? { Snapshot.decode(text, show.tank.cells.size) }
 
@@ -88,41 +72,12 @@ pub fn catch_up() { @saved.read_again() }
 pub fn save() {
   if studio.is_showing_link { return }
 
-  // While the shelf can't be saved, the saved drawing may be the only lasting copy of its top
-  // entry.
-  if @saved_shelf.has_failed { save_shelf(newest_shelf()) }
+  // While the earlier drawings can't be saved, this may be the only lasting copy of the newest.
   mark = if studio.is_borrowed { borrowed_mark } else { "" }
-  if not @saved_shelf.has_failed { @saved.set("{mark}{encode()}") }
+  if earlier.save_backlog() { @saved.set("{mark}{encode()}") }
 
   // Otherwise a reload would bring back the link's drawing in place of this one.
   if router.fragment().starts_with(link_prefix) { router.replace("/") }
-}
-
-pub fn shelve(replaced: Snapshot, chosen: Drawing?) {
-  var newest = newest_shelf()
-  newest.keep(replaced, chosen: chosen)
-  @backlog.unlisted.keep(replaced, chosen: chosen)
-  if chosen is not none { @backlog.chosen = chosen }
-  save_shelf(newest)
-}
-
-// After a save has failed, the slot stops following other tabs. So this reads the storage itself.
-fn newest_shelf() -> Shelf {
-  var newest = Shelf.decode(Storage.get(:local, shelf_key) else "", show.tank.mesh.size())
-  newest.add_missing(@backlog.unlisted, @backlog.chosen)
-  newest
-}
-
-fn save_shelf(newest: Shelf) {
-  @saved_shelf.set(newest.encode())
-  if not @saved_shelf.has_failed { @backlog = Backlog {} }
-}
-
-// Removing the list needs no room, so it's never left for a later save to do.
-pub fn forget_earlier() {
-  _ = Storage.set(:local, shelf_key, none)
-  @backlog = Backlog {}
-  save_shelf(Shelf())
 }
 
 pub action copy_link() {

@@ -2,7 +2,7 @@
 import icons { Icon }
 import widgets/dialog
 import widgets/menus
-import ./keepsake
+import ./earlier
 import ./scenes { Scene }
 import ./studio
 import ./thumbnail { Thumbnail }
@@ -15,15 +15,15 @@ pub view ScenesMenu() {
     for scene in Scene.all {
       <menus.MenuItem on.click={studio.open_scene(scene)}>{scene.label}</menus.MenuItem>
     }
-    if not keepsake.shelf.entries.is_empty() { <EarlierDrawings/> }
+    if not earlier.drawings.entries.is_empty() { <EarlierItems/> }
   </menus.Menu>
 }
 
-view EarlierDrawings() {
+view EarlierItems() {
   <hr/>
-  for i, earlier in keepsake.shelf.entries key i {
-    <menus.MenuItem on.click={studio.open_earlier(earlier)}>
-      <Thumbnail drawing={earlier.drawing}/>
+  for i, entry in earlier.drawings.entries key i {
+    <menus.MenuItem on.click={studio.open_earlier(entry)}>
+      <Thumbnail drawing={entry.drawing}/>
       "Earlier drawing {i + 1}"
     </menus.MenuItem>
   }
@@ -40,5 +40,5 @@ action ask_to_forget() {
     accept: "Forget",
     is_destructive: true,
   )
-  if is_sure { keepsake.forget_earlier() }
+  if is_sure { earlier.forget() }
 }

@@ -3,7 +3,7 @@ import ./visitor { is_within, open_still_page, saved_text }
 
 with test_tabs
 
-// The color of a listed drawing's picture, at a share of its width and of its height.
+// The color of an earlier drawing's picture, at a share of its width and of its height.
 fn color_in_picture(tab: BrowserTab, number: Int, x: F64, y: F64) -> TestColor {
   picture = css("[role=menuitem]:nth-of-type({5 + number}) .thumbnail")
   box = tab.bounding_box(picture)
@@ -18,7 +18,7 @@ const water = TestColor {}
 const lagoon_above = "8-8132a8132w"
 const coral_below = "8-8132w8132d"
 
-test "each earlier drawing has its own picture, which follows the list and stands as the tank does" {
+test "each earlier drawing has its own picture, which follows it down the menu and stands as the tank does" {
   set_time_limit(2m)
   tab = open_still_page()
   tab.store(:local, "earlier", lagoon_above)

@@ -6,6 +6,7 @@ import ./drawing { Drawing }
 import ./symmetry { Symmetry }
 import ./tank { Rest }
 import ./brush { Brush }
+import ./earlier
 import ./keepsake
 import ./point { Point }
 import ./remarks
@@ -168,7 +169,7 @@ fn end_change() {
 // Records a change to part of the drawing, if there has been one.
 fn record_edit(before: Version) {
   if before.snapshot.drawing == show.tank.drawing() { return }
-  if @is_showing_link { shelve_own() }
+  if @is_showing_link { keep_own_as_earlier() }
   @is_borrowed = false
   record_change(before)
 }
@@ -246,10 +247,10 @@ pub fn open_scene(scene: Scene) {
   @remark = scene.remark
 }
 
-pub fn open_earlier(earlier: Snapshot) {
+pub fn open_earlier(chosen: Snapshot) {
   end_change()
-  shelve_own(chosen: copy earlier.drawing)
-  replace_with(Version { snapshot: earlier, era: @era + 1 })
+  keep_own_as_earlier(chosen: copy chosen.drawing)
+  replace_with(Version { snapshot: chosen, era: @era + 1 })
   show.start_from_top()
   @remark = remarks.earlier
 }
@@ -257,7 +258,7 @@ pub fn open_earlier(earlier: Snapshot) {
 fn replace_drawing(drawing: Drawing) {
   end_change()
   if drawing == show.tank.drawing() { return show.hush() }
-  shelve_own()
+  keep_own_as_earlier()
   replace_with(Version { snapshot: Snapshot { rest: show.tank.rest, drawing }, era: @era })
 }
 
@@ -269,10 +270,10 @@ fn replace_with(version: Version) {
 }
 
 // Call this before another drawing is saved over the visitor's own.
-fn shelve_own(chosen: Drawing? = none) {
+fn keep_own_as_earlier(chosen: Drawing? = none) {
   keepsake.catch_up()
   own = own_version()
-  if is_worth_keeping(own) { keepsake.shelve(own.snapshot, chosen) }
+  if is_worth_keeping(own) { earlier.keep(own.snapshot, chosen) }
 }
 
 fn is_worth_keeping(version: Version) -> Bool {
