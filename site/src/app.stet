@@ -2,6 +2,7 @@ import widgets/dialog
 import widgets/floating
 import widgets/toasts
 import widgets/tooltips
+import ./arrival
 import ./caption { Caption }
 import ./commands
 import ./earlier
@@ -29,8 +30,8 @@ claim never uses Tank.start_from_top except [show.start_from_top]
 claim never uses show.start_from_top except [
   Playback,
   commands.press_key,
-  keepsake.open_saved,
-  studio.open_shared,
+  arrival.open_saved,
+  studio.open_link,
   studio.open_scene,
   studio.open_earlier,
 ]

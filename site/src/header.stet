@@ -2,8 +2,8 @@
 import icons { Icon }
 import widgets/menus
 import ./commands
-import ./keepsake
 import ./scenes_menu { ScenesMenu }
+import ./sharing
 import ./speaker
 
 pub view Header() {
@@ -23,8 +23,8 @@ pub view Header() {
       view label() {
         <Icon name={icons.share_2}/><span class="word">"Share"</span>
       }
-      <menus.MenuItem on.click={keepsake.copy_link()}>"Copy a link"</menus.MenuItem>
-      <menus.MenuItem on.click={keepsake.download_picture()}>"Save a picture"</menus.MenuItem>
+      <menus.MenuItem on.click={sharing.copy_link()}>"Copy a link"</menus.MenuItem>
+      <menus.MenuItem on.click={sharing.download_picture()}>"Save a picture"</menus.MenuItem>
     </menus.Menu>
     <button class="ghost" aria-label="How it works" on.click={commands.show_help(true)}>
       <Icon name={icons.info}/><span class="word">"How it works"</span>

@@ -1,3 +1,4 @@
+// The saved drawing, links, other tabs and Share, as a visitor meets them.
 import test_tabs { BrowserTab, css, wait }
 import ./visitor {
   choose_rest, draw_square, expect_flashes, figures, open_empty_page, open_page, open_still_page,

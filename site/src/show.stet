@@ -6,6 +6,7 @@ import ./lead_in
 import ./mesh { Mesh }
 import ./music
 import ./point { Point }
+import ./snapshot { Snapshot }
 import ./speaker
 import ./species { Species }
 import ./tank { Rest, Tank }
@@ -41,6 +42,8 @@ pub var shows_lengths = false
 pub var light_edition = 0
 
 fn first_tank() -> Tank { Tank(Frozen.of(Mesh.full_size()), 8) }
+
+pub fn snapshot() -> Snapshot { Snapshot { rest: @tank.rest, drawing: @tank.drawing() } }
 
 pub fn toggle_playing() { @is_playing = not @is_playing }
 

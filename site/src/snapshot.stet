@@ -5,10 +5,16 @@
 //
 // Any beacons come before the runs, each as "cell.beat.delay" and a hyphen. If they came last, a
 // link that had been cut short could pass for a drawing with fewer of them.
+//
+// The saved drawing's text begins with `borrowed_mark` if it's a link's drawing just as it came.
+// That reads as the sign of the count of rest, so a tab that still runs an older build can open it
+// too.
 import ./beacon { Beacons, Beat, Timing }
 import ./drawing { Drawing, Microbes, can_hold }
 import ./species { Species }
 import ./tank { Rest }
+
+pub const borrowed_mark = "+"
 
 pub data Snapshot { rest: Rest, drawing: Drawing }
 

@@ -1,5 +1,6 @@
 // The tools, and all that a person can do to the drawing.
 import extra/undo
+import ./address
 import ./beacon { Beacons, Timing }
 import ./colony
 import ./drawing { Drawing }
@@ -56,12 +57,8 @@ pub live picked = @tapped_beacons.filter(cell => show.tank.beacons.has(cell))
 
 live scene_drawings = Scene.all.map(scene => scene.drawing(show.tank.mesh.value))
 
-pub fn snapshot() -> Snapshot {
-  Snapshot { rest: show.tank.rest, drawing: show.tank.drawing() }
-}
-
 fn version_in_tank() -> Version {
-  Version { snapshot: snapshot(), era: @era, is_borrowed: @is_borrowed }
+  Version { snapshot: show.snapshot(), era: @era, is_borrowed: @is_borrowed }
 }
 
 fn own_version() -> Version { @set_aside else version_in_tank() }
@@ -89,7 +86,7 @@ fn put_in_tank(version: Version) {
 }
 
 // Shows a drawing from a link.
-pub fn open_shared(shared: Snapshot) {
+pub fn open_link(shared: Snapshot) {
   end_change()
   @set_aside = own_version()
   put_in_tank(Version { snapshot: shared, era: @era + 1, is_borrowed: true })
@@ -98,7 +95,7 @@ pub fn open_shared(shared: Snapshot) {
 }
 
 // Brings back the visitor's own drawing, if it was set aside.
-pub fn close_shared() {
+pub fn close_link() {
   if @is_showing_link { end_change() }
   own = @set_aside.take() else return
   put_in_tank(own)
@@ -291,7 +288,7 @@ fn record_change(before: Version) {
 
 pub fn undo_change() {
   end_change()
-  if @is_showing_link { return keepsake.leave_link() }
+  if @is_showing_link { return address.leave_link() }
   var version = version_in_tank()
   if @history.undo(edit version) { restore(version) }
 }
