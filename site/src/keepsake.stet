@@ -5,7 +5,7 @@ import ./earlier
 import ./scenes { Scene }
 import ./show
 import ./snapshot { Snapshot, borrowed_mark }
-import ./studio
+import ./versions
 
 live saved = storage.slot("drawing", "", on.outside_change: follow_other_tab())
 
@@ -22,7 +22,7 @@ pub fn catch_up() { @saved.read_again() }
 fn saved_snapshot() -> Snapshot? { Snapshot.decode(@saved.value, show.tank.cells.size) }
 
 fn take_saved(snapshot: Snapshot) {
-  studio.take_saved(snapshot, @saved.value.starts_with(borrowed_mark))
+  versions.take_saved(snapshot, @saved.value.starts_with(borrowed_mark))
 }
 
 fn first_scene() -> Snapshot {
@@ -31,8 +31,8 @@ fn first_scene() -> Snapshot {
 
 // A link's drawing isn't saved over the visitor's own until they change it.
 pub fn save() {
-  if studio.is_showing_link { return }
-  mark = if studio.is_borrowed { borrowed_mark } else { "" }
+  if versions.is_showing_link { return }
+  mark = if versions.origin.is_borrowed { borrowed_mark } else { "" }
 
   // While the earlier drawings can't be saved, what's saved here may be the only lasting copy of
   // the newest.

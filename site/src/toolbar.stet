@@ -6,6 +6,7 @@ import ./brush { Brush }
 import ./playback { Playback }
 import ./species { Species }
 import ./studio
+import ./versions
 
 pub view Toolbar() {
   <footer class="toolbar">
@@ -48,7 +49,7 @@ pub view Toolbar() {
         class="ghost icon"
         aria-label="Undo"
         data-tip="Undo"
-        disabled={not studio.can_undo}
+        disabled={not versions.can_undo}
         on.click={studio.undo_change()}
       >
         <Icon name={icons.undo_2}/>
@@ -57,7 +58,7 @@ pub view Toolbar() {
         class="ghost icon"
         aria-label="Redo"
         data-tip="Redo"
-        disabled={not studio.can_redo}
+        disabled={not versions.can_redo}
         on.click={studio.redo_change()}
       >
         <Icon name={icons.redo_2}/>
