@@ -1,8 +1,8 @@
 // The panel that sets or removes the beacons that have been picked.
 import icons { Icon }
 import ./beacon { Beat, Timing, longest_beat, shortest_beat }
+import ./beacon_tool
 import ./show
-import ./studio
 
 // It shows the timing of the beacon in `cell`, and stands at the other end of the tank.
 pub view BeaconPanel(cell: Int) {
@@ -11,20 +11,20 @@ pub view BeaconPanel(cell: Int) {
   live shortest_steady_beat = show.tank.rest + 2
 
   fn set_beat(beat: Beat) {
-    if @timing is some(timing) { studio.retime_picked(timing.with_beat(beat)) }
+    if @timing is some(timing) { beacon_tool.retime_picked(timing.with_beat(beat)) }
   }
 
   fn set_delay(delay: Int) {
-    if @timing is some(timing) { studio.retime_picked(Timing { ..timing, delay }) }
+    if @timing is some(timing) { beacon_tool.retime_picked(Timing { ..timing, delay }) }
   }
 
   fn close() {
-    studio.put_down_beacons()
+    beacon_tool.put_down()
     Window.focus("tank")
   }
 
   fn remove() {
-    studio.remove_picked()
+    beacon_tool.remove_picked()
     Window.focus("tank")
   }
 
@@ -39,7 +39,7 @@ pub view BeaconPanel(cell: Int) {
   >
     <header>
       <h2>
-        if studio.picked.size == 1 { "This beacon" } else { "These {studio.picked.size}" }
+        if beacon_tool.picked.size == 1 { "This beacon" } else { "These {beacon_tool.picked.size}" }
       </h2>
       <button class="ghost small" on.click={remove()}>"Remove"</button>
       <button class="ghost small icon" aria-label="Close" on.click={close()}>
@@ -77,7 +77,7 @@ view Slider(id: HtmlName, label: Str, least: Int, most: Int, steps: Int, on.slid
 
   fn let_go() {
     @is_key_down = false
-    studio.end_retiming()
+    beacon_tool.finish_retiming()
   }
 
   <label>

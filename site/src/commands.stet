@@ -4,6 +4,7 @@ import ./brush { Brush }
 import ./show
 import ./speaker
 import ./studio
+import ./tools
 
 pub type Shortcut = choose(Brush) | play | step | hush | from_top | sound | undo | redo | help
 
@@ -32,7 +33,7 @@ pub fn show_help(is_shown: Bool) { @shows_help = is_shown }
 pub fn press_key(event: KeyEvent) {
   shortcut = @listener.press(event, commands) else return
   match shortcut {
-    :choose(brush) => studio.choose_brush(brush)
+    :choose(brush) => tools.choose_brush(brush)
     :play => show.toggle_playing()
     :step => show.step_once()
     :hush => show.hush()

@@ -1,9 +1,11 @@
 // Turns a mouse, a pen, a finger or the keys into strokes and taps.
 import browser
 import extra/gestures
+import ./beacon_tool
 import ./point { Point }
 import ./screen { Screen }
 import ./show
+import ./strokes
 import ./studio
 
 // A tap finds a microbe that's within this many pixels, and so a stroke's end finds its start.
@@ -64,7 +66,7 @@ pub fn move(event: PointerEvent) {
   held = @grip else return
   if held.id != event.id or @pointers.move(event) is none { return }
   point = point_of(event)
-  studio.draw(held.point, point)
+  strokes.draw(held.point, point)
   @grip = Grip { ..held, point, farthest: max(held.farthest, held.start.distance(point)) }
 }
 
@@ -76,8 +78,8 @@ pub fn lift(event: PointerEvent) {
   if @pointers.lift(event) { return tap_with_ripple(point_of(event), reach) }
   near_start = 2.0 * reach
   has_come_back = held.point.distance(held.start) < reach and held.farthest > near_start
-  if has_come_back { studio.close_gap(held.point, held.start, near_start) }
-  studio.end_stroke()
+  if has_come_back { strokes.close_gap(held.point, held.start, near_start) }
+  strokes.finish()
 }
 
 fn tap_with_ripple(point: Point, reach: F64) {
@@ -90,7 +92,7 @@ pub fn cancel(event: PointerEvent) {
   if @grip?.id != event.id { return }
   @grip = none
   @pointers.cancel(event)
-  studio.end_stroke()
+  strokes.finish()
 }
 
 pub fn leave() { @hover = none }
@@ -100,16 +102,16 @@ pub fn press_key(event: KeyEvent) {
   if event.ctrl or event.meta or event.alt { return }
   from = @hover else show.tank.mesh.center()
   if event.key == "Enter" {
-    studio.end_stroke()
+    strokes.finish()
     tap_with_ripple(from, key_stride)
-    if not studio.picked.is_empty() { Window.focus("beat") }
+    if not beacon_tool.picked.is_empty() { Window.focus("beat") }
     return
   }
 
   arrow = arrow_of(event.key) else return
   event.prevent_default()
   to = kept_inside(from + screen_of_canvas().to_tank_direction(arrow) * key_stride)
-  if event.shift { studio.draw(from, to) } else { studio.end_stroke() }
+  if event.shift { strokes.draw(from, to) } else { strokes.finish() }
   @hover = to
 }
 
@@ -119,7 +121,7 @@ pub fn release_key(event: KeyEvent) {
 
 // Ends a stroke that the keys were drawing.
 pub fn let_go() {
-  if @grip is none { studio.end_stroke() }
+  if @grip is none { strokes.finish() }
 }
 
 pub fn screen_of_canvas() -> Screen {

@@ -11,7 +11,7 @@ pub const empty_tank = "The tank is empty. Try a circle, and then some branches 
 pub const tapped =
   "A rested microbe flashes at a tap. Its light splits at forks, and cancels where it meets more."
 
-pub const shared = "This drawing came in a link. If you change it, your own is kept under Scenes."
+pub const linked = "This drawing came in a link. If you change it, your own is kept under Scenes."
 pub const earlier = "This is one of your earlier drawings, with the count of rest that it had."
 pub const missed = "Nothing lives there yet. Drag to paint some microbes."
 

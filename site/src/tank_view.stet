@@ -1,11 +1,12 @@
 // The canvas, and the loop that draws its frames.
 import browser
 import ./beacon_panel { BeaconPanel }
+import ./beacon_tool
 import ./hand
 import ./mesh { full_height, full_width }
 import ./picture { Picture }
 import ./show
-import ./studio
+import ./tools
 
 // All that the light depends on. While this stays the same, there's no need to draw a frame.
 live light = (show.tank.now, show.moment, show.light_edition, show.tank.recovery())
@@ -42,7 +43,7 @@ pub view TankView() {
         on.pointercancel={hand.cancel(event)}
         on.pointerleave={hand.leave()}
         on.keydown={hand.press_key(event)}
-        on.keydown.escape={studio.put_down_beacons()}
+        on.keydown.escape={beacon_tool.put_down()}
         on.keyup={hand.release_key(event)}
         on.blur={hand.let_go()}
       ></canvas>
@@ -53,13 +54,13 @@ pub view TankView() {
           <circle class="ripple" key={ripple.number} cx={ripple.point.x} cy={ripple.point.y} r="6"/>
         }
         if hand.hover is some(point) {
-          for i, place in studio.symmetry.copies(point, show.tank.mesh.center()) key i {
-            <circle class="outline" cx={place.x} cy={place.y} r={max(studio.brush.radius, 0.8)}/>
+          for i, place in tools.copies_of(point) key i {
+            <circle class="outline" cx={place.x} cy={place.y} r={max(tools.brush.radius, 0.8)}/>
           }
         }
       </svg>
     </div>
-    if studio.picked.first() is some(cell) { <BeaconPanel cell={cell}/> }
+    if beacon_tool.picked.first() is some(cell) { <BeaconPanel cell={cell}/> }
   </div>
 }
 
@@ -70,7 +71,7 @@ view BeaconMarks() {
   for (cell, place) in @marks key cell {
     <g
       class="beacon"
-      class.picked={studio.picked.has(cell)}
+      class.picked={beacon_tool.picked.has(cell)}
       transform="translate({place.x} {place.y}) rotate(45)"
     >
       <rect class="edge" x="-1.4" y="-1.4" width="2.8" height="2.8"/>

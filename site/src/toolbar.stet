@@ -1,11 +1,12 @@
 // The controls under the tank.
 import icons { Icon }
 import widgets/menus
-import ./symmetry { Symmetry }
 import ./brush { Brush }
 import ./playback { Playback }
 import ./species { Species }
 import ./studio
+import ./symmetry { Symmetry }
+import ./tools
 import ./versions
 
 pub view Toolbar() {
@@ -15,9 +16,9 @@ pub view Toolbar() {
         <button
           class="ghost"
           aria-label={brush.label}
-          aria-pressed={brush == studio.brush}
+          aria-pressed={brush == tools.brush}
           data-tip={purpose_of(brush)}
-          on.click={studio.choose_brush(brush)}
+          on.click={tools.choose_brush(brush)}
         >
           if brush == :eraser {
             <Icon name={icons.eraser}/>
@@ -37,9 +38,9 @@ pub view Toolbar() {
           class="plain swatch"
           style.color={species.swatch}
           aria-label={species.label}
-          aria-pressed={species == studio.species}
+          aria-pressed={species == tools.species}
           data-tip={species.label}
-          on.click={studio.choose_species(species)}
+          on.click={tools.choose_species(species)}
         ></button>
       }
     </div>
@@ -73,15 +74,15 @@ pub view Toolbar() {
 view SymmetryMenu() {
   <menus.Menu
     class="ghost icon"
-    class.on={studio.symmetry != :single}
+    class.on={tools.symmetry != :single}
     aria-label="Symmetry"
     data-tip="Symmetry"
   >
     view label() { <Icon name={icons.snowflake}/> }
     for symmetry in Symmetry.all {
       <menus.RadioItem
-        checked={symmetry == studio.symmetry}
-        on.click={studio.choose_symmetry(symmetry)}
+        checked={symmetry == tools.symmetry}
+        on.click={tools.choose_symmetry(symmetry)}
       >
         {symmetry.label}
       </menus.RadioItem>
