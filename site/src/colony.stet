@@ -2,6 +2,7 @@
 // light never crosses one.
 import ./point { Point }
 import ./tank { Tank }
+import ./tank_spec { took_one_step }
 
 // Whether there's a gap all round these cells, so that no microbe among them touches one outside.
 pub spec fn is_cut_off(tank: Tank, region: Set<Int>) -> Bool {
@@ -29,7 +30,7 @@ pub spec fn is_dark(tank: Tank, region: Set<Int>) -> Bool {
 
 // What's dark and cut off is still so after a step, and so for ever, whatever shines round it.
 pub proof fn stays_dark(before: Tank, after: Tank, region: Set<Int>) {
-  require is_cut_off(before, region) and is_dark(before, region) and after.is_one_step_after(before)
+  require is_cut_off(before, region) and is_dark(before, region) and took_one_step(before, after)
   claim is_cut_off(after, region) and is_dark(after, region)
 }
 

@@ -14,7 +14,7 @@ pub fn Forecast.emptied(self) -> Forecast {
   Forecast { ..self, steps_left: List.filled(@steps_left.size, 0) }
 }
 
-pub fn Forecast.is_ready(self, cell: Int) -> Bool { @steps_left[cell] == 0 }
+pub fn Forecast.can_flash(self, cell: Int) -> Bool { @steps_left[cell] == 0 }
 
 // This counts as `ring.pulses_on` does.
 fn Forecast.pulses_on(self, ring: [Int]) -> Int {
@@ -41,12 +41,12 @@ pub fn Forecast.has_room(self, tank: Tank, seed: Seed) -> Bool {
 }
 
 fn Forecast.is_calm(self, tank: Tank, cell: Int) -> Bool {
-  @is_ready(cell) and tank.mesh.neighbors[cell].all(other => @is_ready(other))
+  @can_flash(cell) and tank.mesh.neighbors[cell].all(other => @can_flash(other))
 }
 
 // Returns false, and does nothing, unless the seed would start a pulse and end none that's spared.
 pub fn Forecast.plant(edit self, seed: Seed) -> Bool {
-  if not @is_ready(seed.ring[0]) or @pulses_on(seed.ring) > 0 { return false }
+  if not @can_flash(seed.ring[0]) or @pulses_on(seed.ring) > 0 { return false }
   var trial = Forecast { recovery: @recovery, steps_left: copy @steps_left, spared: [] }
   for depth, layer in seed.wake {
     for cell in layer {
@@ -55,7 +55,7 @@ pub fn Forecast.plant(edit self, seed: Seed) -> Bool {
   }
 
   for cell in seed.front {
-    if trial.is_ready(cell) { trial.steps_left[cell] = @recovery }
+    if trial.can_flash(cell) { trial.steps_left[cell] = @recovery }
   }
 
   if trial.pulses_on(seed.ring) <= 0 or not trial.keeps_pulses_of(self) { return false }

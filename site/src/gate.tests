@@ -99,7 +99,7 @@ test "a long loop's pulse can't vouch for a front on a short loop, even one that
   if each(false, true) { line(edit tank, :thread, at(8.0, 8.0), at(20.0, 14.0)) }
   expect not tank.plant(Seed { ring: seed.ring, front: [short[0]], wake: [] })
   expect not tank.plant(Seed { ring: seed.ring, front: [seed.ring[0], short[0]], wake: [] })
-  expect tank.is_ready(short[0])
+  expect tank.can_flash(short[0])
 }
 
 test "a good seed is refused once its front or its wake reaches across a gap" {

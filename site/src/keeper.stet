@@ -1,8 +1,9 @@
 // The keeper tends the tank, by planting a pulse in each loop and patch that hasn't got one.
 import ./ring
 import ./survey { Site, Survey }
-import ./tank {
-  Seed, Tank, keeps_drawing, holds_no_longer_than_a_flash, lets_cells_recover, lets_cells_rest,
+import ./tank { Seed, Tank }
+import ./tank_spec {
+  holds_no_longer_than_a_flash, keeps_drawing, serves_all_rests, serves_flash_rests,
 }
 
 // A pulse is planted between the waves that come from elsewhere. If they leave no room for this
@@ -38,8 +39,8 @@ pub fn Keeper.start_from_top(edit self) { self = Keeper { survey: @survey } }
 // Call this after each step.
 pub fn Keeper.tend(edit self, edit tank: Tank) {
   // It's lent the page's tank, so it has to keep the rules as the tank's own methods do.
-  claim lets_cells_rest(old tank, tank) and keeps_drawing(old tank, tank)
-  claim lets_cells_recover(old tank, tank) and holds_no_longer_than_a_flash(old tank, tank)
+  claim serves_all_rests(old tank, tank) and keeps_drawing(old tank, tank)
+  claim serves_flash_rests(old tank, tank) and holds_no_longer_than_a_flash(old tank, tank)
   claim tank.now == old tank.now and tank.top == old tank.top and tank.rest == old tank.rest
   claim identical(tank.mesh, old tank.mesh) and identical(tank.beacons, old tank.beacons)
 

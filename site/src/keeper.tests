@@ -209,7 +209,7 @@ test "an island stays dark inside a short loop that sits on top of a long one" {
   survey_and_play(edit stage, 200)
   expect stage.keeper.survey.loops.size == 1 and stage.is_all_circling()
   expect island.all(
-    cell => stage.tank.cells[cell].flashed_at < 0 and stage.tank.cells[cell].ready_at == 0
+    cell => stage.tank.cells[cell].flashed_at < 0 and stage.tank.cells[cell].all_rests_end_at == 0
   )
 }
 

@@ -1,9 +1,10 @@
 // A new show may cut no rest short, and yet has to play as it would in a rested tank. So it waits
 // in the dark for any microbe that it would come to too soon. This file says how soon that is,
 // and proves that the beacons' show is then the same.
-import ./tank { Tank, keeps_drawing, longest_rest }
+import ./tank { Tank, longest_rest }
+import ./tank_spec { flashed_due_beacons, keeps_drawing, took_one_step }
 
-// Every microbe is ready within this many steps, so there's no need to look further.
+// Every microbe is rested within this many steps, so there's no need to look further.
 const horizon = longest_rest + 1
 
 // The first count at which the show can need each cell to be rested. `seeded` has the cells that
@@ -66,12 +67,12 @@ spec fn is_needed_by(tank: Tank, needs: [Size], cell: Int, count: Int) -> Bool {
   needs[cell] <= count and every other in tank.mesh.neighbors[cell] { needs[other] <= count }
 }
 
-// Whether a tank is dark, and each microbe will be ready when it's needed, as `start_from_top`
+// Whether a tank is dark, and each microbe will be rested when it's needed, as `start_from_top`
 // leaves it.
 pub spec fn is_poised(tank: Tank, needs: [Size]) -> Bool {
   needs.size == tank.cells.size and are_early_enough(tank, needs) and every i in 0..needs.size {
     if tank.is_painted(i) {
-      not tank.is_lit(i) and tank.cells[i].ready_at <= tank.top + needs[i]
+      not tank.is_lit(i) and tank.cells[i].all_rests_end_at <= tank.top + needs[i]
     }
   }
 }
@@ -79,7 +80,7 @@ pub spec fn is_poised(tank: Tank, needs: [Size]) -> Bool {
 // Nothing flashes before count 0, so the tank is still poised when that comes.
 pub proof fn waits_in_the_dark(before: Tank, after: Tank, needs: [Size]) {
   require is_poised(before, needs) and before.now < before.top
-  require after.is_one_step_after(before) or after.has_flashed_beacons_since(before)
+  require took_one_step(before, after) or flashed_due_beacons(before, after)
   claim is_poised(after, needs)
 }
 
@@ -98,10 +99,11 @@ pub spec fn are_in_step(one: Tank, other: Tank, needs: [Size]) -> Bool {
     and needs.size == one.cells.size
     and are_early_enough(one, needs)
     and every i in 0..needs.size {
-      (ready, other_ready) = (one.cells[i].ready_at - one.top, other.cells[i].ready_at - other.top)
+      (end, other_end) =
+        (one.cells[i].all_rests_end_at - one.top, other.cells[i].all_rests_end_at - other.top)
       if one.is_painted(i) {
         one.is_lit(i) == other.is_lit(i)
-          and (ready == other_ready or max(ready, other_ready) <= needs[i])
+          and (end == other_end or max(end, other_end) <= needs[i])
           and if one.is_lit(i) { is_needed_by(one, needs, i, one.now - one.top) }
       }
     }
@@ -110,14 +112,14 @@ pub spec fn are_in_step(one: Tank, other: Tank, needs: [Size]) -> Bool {
 // At count 0, a poised tank is in step with one in which nothing has ever happened.
 pub proof fn starts_in_step(tank: Tank, rested: Tank, needs: [Size]) {
   require is_poised(tank, needs) and tank.now == tank.top and are_set_alike(tank, rested)
-  require every cell in rested.cells { cell.ready_at <= rested.now }
+  require every cell in rested.cells { cell.all_rests_end_at <= rested.now }
   claim are_in_step(tank, rested, needs)
 }
 
 // They stay so through every step and every beat, and so they play the same show.
 pub proof fn stays_in_step(before: (Tank, Tank), after: (Tank, Tank), needs: [Size]) {
   require are_in_step(before.0, before.1, needs)
-  require (after.0.is_one_step_after(before.0) and after.1.is_one_step_after(before.1))
-    or (after.0.has_flashed_beacons_since(before.0) and after.1.has_flashed_beacons_since(before.1))
+  require (took_one_step(before.0, after.0) and took_one_step(before.1, after.1))
+    or (flashed_due_beacons(before.0, after.0) and flashed_due_beacons(before.1, after.1))
   claim are_in_step(after.0, after.1, needs)
 }

@@ -85,7 +85,7 @@ fn Opening.fit(edit self, tank: Tank, site: Site, is_open_water: [Bool], wanted:
     var seed = @plots.trim(whole)
     if site.kind == :patch { lead_through(edit seed, Set.of(site.hole), @seeds) }
     is_cut = seed.front != whole.front
-    overlap = seed.cells().count(cell => wanted.has(cell) or not @forecast.is_ready(cell))
+    overlap = seed.cells().count(cell => wanted.has(cell) or not @forecast.can_flash(cell))
     if is_cut or overlap > 0 { awkward.push((is_cut, overlap, seed)) } else if @add(seed) { return }
   }
 

@@ -1,6 +1,7 @@
 // A ring is a list of cells that leads round a loop, so that the last touches the first. This file
 // counts the pulses that are trapped on a ring, and proves that they can never get out.
 import ./tank { Tank }
+import ./tank_spec { flashed_due_beacons, keeps_beat, took_one_step }
 
 fn next_on(ring: [Int], index: Int) -> Int {
   ring[if index + 1 < ring.size { index + 1 } else { 0 }]
@@ -68,7 +69,7 @@ pub fn is_vacant(tank: Tank, ring: [Int]) -> Bool {
 }
 
 fn pulses_between(tank: Tank, behind: Int, ahead: Int) -> Int {
-  if tank.is_lit(behind) and tank.is_ready(ahead) { return 1 }
+  if tank.is_lit(behind) and tank.can_flash(ahead) { return 1 }
   if tank.steps_left(ahead) - tank.steps_left(behind) >= 2 { -1 } else { 0 }
 }
 
@@ -98,7 +99,7 @@ pub fn has_trapped_pulse(tank: Tank, ring: [Int]) -> Bool {
 // A trapped pulse is still trapped after a step, whatever other waves run into it. So there's light
 // on its ring at every step, for ever.
 pub proof fn circles_forever(before: Tank, after: Tank, ring: [Int]) {
-  require traps_a_pulse(before, ring) and after.is_one_step_after(before)
+  require traps_a_pulse(before, ring) and took_one_step(before, after)
   claim traps_a_pulse(after, ring)
   claim any cell in ring { after.is_lit(cell) }
 
@@ -112,7 +113,7 @@ pub proof fn circles_forever(before: Tank, after: Tank, ring: [Int]) {
 // a pulse only at its ends, and the whole ring, whose ends are the same cell, can't lose one at
 // all.
 proof fn fronts_only_move(before: Tank, after: Tank, ring: [Int], links: Int) {
-  require traps_a_pulse(before, ring) and after.is_one_step_after(before)
+  require traps_a_pulse(before, ring) and took_one_step(before, after)
   require 1 <= links <= ring.size
   claim pulses_on_first(after, ring, links) + flashes(after, next_on(ring, links - 1))
     >= pulses_on_first(before, ring, links) + flashes(after, ring[0])
@@ -136,7 +137,7 @@ proof fn pulse_has_light(tank: Tank, ring: [Int], links: Int) {
 // A tap just behind a wave can tear it, and leave a pulse circling. A beacon never can, and nor can
 // it end one.
 pub proof fn beacons_change_no_pulse(before: Tank, after: Tank, ring: [Int]) {
-  require are_linked(before, ring) and after.has_flashed_beacons_since(before)
+  require are_linked(before, ring) and flashed_due_beacons(before, after)
   claim traps_a_pulse(after, ring) == traps_a_pulse(before, ring)
 
   if ring.size > 0 { beacon_fronts_cancel(before, after, ring, ring.size) }
@@ -144,7 +145,7 @@ pub proof fn beacons_change_no_pulse(before: Tank, after: Tank, ring: [Int]) {
 
 // A beacon's flash sends one front each way, so they cancel in any stretch that has both.
 proof fn beacon_fronts_cancel(before: Tank, after: Tank, ring: [Int], links: Int) {
-  require are_linked(before, ring) and after.has_flashed_beacons_since(before)
+  require are_linked(before, ring) and flashed_due_beacons(before, after)
   require 1 <= links <= ring.size
   claim pulses_on_first(after, ring, links) + beats(before, next_on(ring, links - 1))
     == pulses_on_first(before, ring, links) + beats(before, ring[0])
@@ -155,5 +156,5 @@ proof fn beacon_fronts_cancel(before: Tank, after: Tank, ring: [Int], links: Int
 spec fn beats(tank: Tank, cell: Int) -> Int {
   require 0 <= cell < tank.cells.size
 
-  if tank.keeps_beat(cell) { 1 } else { 0 }
+  if keeps_beat(tank, cell) { 1 } else { 0 }
 }

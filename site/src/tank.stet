@@ -1,4 +1,11 @@
-// The microbes, and the rules by which they flash.
+// The microbes, and the rules by which they flash. A cell can owe two kinds of rest:
+//
+// - A flash's rest follows the cell's own flash, and nothing ever shortens it.
+// - An added rest comes from a hush, a seed's wake, or being painted beside resting microbes. Only
+//   a start from the top drops one.
+//
+// The methods are in five parts: looking at the tank, light, the drawing, rests, and seeds. The
+// spec functions that their claims use are in tank_spec.stet.
 import ./beacon { Beacons, most_beacons }
 import ./colony
 import ./drawing { Drawing, Microbes }
@@ -6,6 +13,11 @@ import ./lead_in
 import ./mesh { Mesh }
 import ./ring
 import ./species { Species }
+import ./tank_spec {
+  catches_light, changed_only, falls_in_with_neighbors, flashed_due_beacons, flashed_only,
+  holds_no_longer_than_a_flash, keeps_beat, keeps_drawing, serves_all_rests, serves_flash_rests,
+  took_one_step,
+}
 
 pub const shortest_rest = 4
 pub const longest_rest = 40
@@ -18,8 +30,10 @@ pub type Rest = Int where shortest_rest <= it <= longest_rest
 pub data Cell {
   species: Species? = none,
   flashed_at: Int = -1000,
-  recovered_at: Int = 0,  // The first step at which the rest that followed that flash is over.
-  ready_at: Int = 0,      // The same for any rest, such as one that a hush or a seed has added.
+  // The first step at which that flash's rest is over.
+  flash_rest_ends_at: Int = 0,
+  // The first step at which any added rest is over as well, so that a microbe here can flash.
+  all_rests_end_at: Int = 0,
   // The light belongs to the microbe, so a newcomer doesn't shine with an earlier one's flash.
   has_flashed: Bool = false,
 }
@@ -39,15 +53,16 @@ pub type Tank {
     and every cell, _ in @beacons { 0 <= cell < @cells.size and @cells[cell].species is not none }
   // Every flash is followed by a whole count of resting steps.
   claim every cell in @cells {
-    cell.flashed_at <= @now and cell.ready_at >= cell.recovered_at > cell.flashed_at + @rest
+    cell.flashed_at <= @now
+      and cell.all_rests_end_at >= cell.flash_rest_ends_at > cell.flashed_at + @rest
   }
-  claim every pub method { lets_cells_recover(old self, self) }
-  // A new show drops the rests that no flash has earned, and nothing else shortens even those.
-  claim every pub method except [start_from_top] { lets_cells_rest(old self, self) }
+  claim every pub method { serves_flash_rests(old self, self) }
+  // A new show drops the added rests, and nothing else shortens even those.
+  claim every pub method except [start_from_top] { serves_all_rests(old self, self) }
   // Rests don't pile up. However a cell is hushed and painted, it never has longer to wait than if
   // it had just flashed at the longest count.
   claim every cell in @cells {
-    0 <= cell.recovered_at and cell.ready_at <= @now + longest_rest + 1
+    0 <= cell.flash_rest_ends_at and cell.all_rests_end_at <= @now + longest_rest + 1
   }
   // Only a newcomer can be given more than the present count, by a neighbor that began its rest
   // before the count was lowered.
@@ -64,60 +79,14 @@ pub type Tank {
     flashed_only(old self, self, [])
   }
 
-// The rest that follows a flash is never shortened, and no cell flashes again until it's over.
-pub spec fn lets_cells_recover(before: Tank, after: Tank) -> Bool {
-  after.cells.size == before.cells.size and every i in 0..before.cells.size {
-    (was, is_now) = (before.cells[i], after.cells[i])
-    is_now.recovered_at >= was.recovered_at
-      and if is_now.flashed_at != was.flashed_at {
-        is_now.flashed_at >= was.recovered_at and is_now.flashed_at - was.flashed_at > after.rest
-      }
-  }
-}
-
-// No rest of any kind is shortened, and no cell flashes until its rest is over.
-pub spec fn lets_cells_rest(before: Tank, after: Tank) -> Bool {
-  after.cells.size == before.cells.size and every i in 0..before.cells.size {
-    (was, is_now) = (before.cells[i], after.cells[i])
-    is_now.ready_at >= was.ready_at
-      and if is_now.flashed_at != was.flashed_at {
-        is_now.flashed_at >= was.ready_at and is_now.flashed_at - was.flashed_at > after.rest
-      }
-  }
-}
-
-pub spec fn holds_no_longer_than_a_flash(before: Tank, after: Tank) -> Bool {
-  after.cells.size == before.cells.size and every i in 0..before.cells.size {
-    after.cells[i].ready_at <= max(before.cells[i].ready_at, after.now + after.rest + 1)
-  }
-}
-
-// Whether the only cells to have flashed or become lit since `before` are among `sources`.
-spec fn flashed_only(before: Tank, after: Tank, sources: [Int]) -> Bool {
-  after.now == before.now and every i in 0..before.cells.size {
-    is_no_brighter = after.cells[i].flashed_at == before.cells[i].flashed_at
-      and if after.is_lit(i) { before.is_lit(i) }
-    is_no_brighter or (sources.has(i) and before.is_painted(i))
-  }
-}
-
-pub spec fn keeps_drawing(before: Tank, after: Tank) -> Bool {
-  after.cells.size == before.cells.size
-    and every i in 0..before.cells.size { after.cells[i].species == before.cells[i].species }
-}
-
-// Whether every cell but these is just as it was.
-spec fn changed_only(before: Tank, after: Tank, cells: [Int]) -> Bool {
-  after.cells.size == before.cells.size
-    and every i in 0..before.cells.size { cells.has(i) or after.cells[i] == before.cells[i] }
-}
-
 pub fn Tank.new(mesh: Frozen<Mesh>, rest: Rest) -> Tank {
   claim result.rest == rest
-  claim every cell in result.cells { cell.species is none and cell.ready_at <= result.now }
+  claim every cell in result.cells { cell.species is none and cell.all_rests_end_at <= result.now }
 
   Tank { mesh, cells: List.filled(mesh.size(), Cell {}), rest }
 }
+
+// ---- Looking at the tank ----
 
 pub fn Tank.is_painted(self, cell: Int) -> Bool { @cells[cell].species is not none }
 
@@ -125,17 +94,24 @@ pub fn Tank.is_lit(self, cell: Int) -> Bool {
   @is_painted(cell) and @cells[cell].has_flashed and @cells[cell].flashed_at == @now
 }
 
+// Whether there's a microbe here with no rest of either kind left.
+pub fn Tank.can_flash(self, cell: Int) -> Bool {
+  @is_painted(cell) and @cells[cell].all_rests_end_at <= @now
+}
+
+// Whether a microbe can flash, and so can every one that it touches.
+pub fn Tank.is_calm(self, cell: Int) -> Bool {
+  @can_flash(cell)
+    and @mesh.neighbors[cell].all(other => @can_flash(other) or not @is_painted(other))
+}
+
+// How many steps are left until all of a cell's rests are over.
+pub fn Tank.steps_left(self, cell: Int) -> Int { max(@cells[cell].all_rests_end_at - @now, 0) }
+
 // How many steps ago a microbe flashed, if it ever has.
 pub fn Tank.steps_since_flash(self, cell: Int) -> Int? {
   if @cells[cell].has_flashed { @now - @cells[cell].flashed_at } else { none }
 }
-
-pub fn Tank.is_ready(self, cell: Int) -> Bool {
-  @is_painted(cell) and @cells[cell].ready_at <= @now
-}
-
-// How many steps are left until a cell is ready.
-pub fn Tank.steps_left(self, cell: Int) -> Int { max(@cells[cell].ready_at - @now, 0) }
 
 // A microbe takes its flash and then its rest to recover.
 pub fn Tank.recovery(self) -> Int { @rest + 1 }
@@ -147,135 +123,53 @@ pub fn Tank.microbes(self) -> Microbes { @cells.map(cell => cell.species) }
 
 pub fn Tank.drawing(self) -> Drawing { Drawing { microbes: @microbes(), beacons: @beacons } }
 
-// Light goes to each rested microbe that touches a lit one, and nowhere else.
-pub spec fn Tank.catches_light(self, cell: Int) -> Bool {
-  require 0 <= cell < @cells.size
+// The microbes that are in a colony with a beacon.
+pub fn Tank.led_cells(self) -> Set<Int> { colony.around(self, @beacons.keys()) }
 
-  @cells[cell].species is not none
-    and @cells[cell].ready_at <= @now
-    and any other in @mesh.neighbors[cell] {
-      @cells[other].species is not none
-        and @cells[other].has_flashed
-        and @cells[other].flashed_at == @now
-    }
-}
+// ---- Light ----
 
 pub fn Tank.step(edit self) {
-  claim every cell in 0..@cells.size { @is_lit(cell) == (old self).catches_light(cell) }
-  claim @is_one_step_after(old self)
+  claim every cell in 0..@cells.size { @is_lit(cell) == catches_light(old self, cell) }
+  claim took_one_step(old self, self)
 
-  will_flash = List.filled_by(@cells.size, cell => @is_ready(cell) and @touches_light(cell))
+  will_flash = List.filled_by(@cells.size, cell => @can_flash(cell) and @touches_light(cell))
   @now += 1
   for number, edit cell in @cells {
     if will_flash[number] { cell.flash(@now, @rest) }
   }
 }
 
-pub spec fn Tank.is_one_step_after(self, before: Tank) -> Bool {
-  @now == before.now + 1
-    and @top == before.top
-    and @rest == before.rest
-    and @beacons == before.beacons
-    and @mesh.neighbors == before.mesh.neighbors
-    and every i in 0..@cells.size {
-      @cells[i]
-        == if before.catches_light(i) {
-          Cell {
-            ..before.cells[i],
-            flashed_at: @now,
-            recovered_at: @now + @rest + 1,
-            ready_at: @now + @rest + 1,
-            has_flashed: true,
-          }
-        } else {
-          before.cells[i]
-        }
-    }
-}
-
 fn Tank.touches_light(self, cell: Int) -> Bool {
   @mesh.neighbors[cell].any(other => @is_lit(other))
 }
 
-fn Cell.flash(edit self, now: Int, rest: Rest) {
-  @flashed_at = now
-  @recovered_at = now + rest + 1
-  @ready_at = @recovered_at
-  @has_flashed = true
-}
-
-fn Cell.hold_until(edit self, step: Int) { @ready_at = max(@ready_at, step) }
-
 // Makes a microbe flash, unless it's resting.
 pub fn Tank.spark(edit self, cell: Int) {
   claim flashed_only(old self, self, [cell]) and changed_only(old self, self, [cell])
-  claim if (old self).is_ready(cell) { @is_lit(cell) } else { identical(self, old self) }
+  claim if (old self).can_flash(cell) { @is_lit(cell) } else { identical(self, old self) }
 
-  if @is_ready(cell) { @cells[cell].flash(@now, @rest) }
-}
-
-// A beacon flashes on its beat, if it and every microbe that it touches are rested.
-pub spec fn Tank.keeps_beat(self, cell: Int) -> Bool {
-  require 0 <= cell < @cells.size
-
-  @beacons.get(cell) is some(timing)
-    and @now >= @top
-    and (@now - @top) % timing.beat == timing.delay
-    and @is_rested(cell)
-    and every other in @mesh.neighbors[cell] { @cells[other].species is none or @is_rested(other) }
-}
-
-spec fn Tank.is_rested(self, cell: Int) -> Bool {
-  require 0 <= cell < @cells.size
-
-  @cells[cell].ready_at <= @now and @now - @cells[cell].flashed_at > @rest
+  if @can_flash(cell) { @cells[cell].flash(@now, @rest) }
 }
 
 // Call this after each step. It returns the beacons that flashed, which are all judged beforehand.
 pub fn Tank.flash_beacons(edit self) -> List<Int> {
-  claim every cell in 0..@cells.size { result.has(cell) == (old self).keeps_beat(cell) }
+  claim every cell in 0..@cells.size { result.has(cell) == keeps_beat(old self, cell) }
   claim every cell in result { @is_lit(cell) }
-  claim changed_only(old self, self, result) and @has_flashed_beacons_since(old self)
+  claim changed_only(old self, self, result) and flashed_due_beacons(old self, self)
 
   cells = @beacons.keys().filter(cell => @beacons[cell].is_due(@count()) and @is_calm(cell))
   for cell in cells { @cells[cell].flash(@now, @rest) }
   cells
 }
 
-pub spec fn Tank.has_flashed_beacons_since(self, before: Tank) -> Bool {
-  @now == before.now
-    and @top == before.top
-    and @rest == before.rest
-    and @beacons == before.beacons
-    and @mesh.neighbors == before.mesh.neighbors
-    and every i in 0..@cells.size {
-      @cells[i]
-        == if before.keeps_beat(i) {
-          Cell {
-            ..before.cells[i],
-            flashed_at: @now,
-            recovered_at: @now + @rest + 1,
-            ready_at: @now + @rest + 1,
-            has_flashed: true,
-          }
-        } else {
-          before.cells[i]
-        }
-    }
+fn Cell.flash(edit self, now: Int, rest: Rest) {
+  @flashed_at = now
+  @flash_rest_ends_at = now + rest + 1
+  @all_rests_end_at = @flash_rest_ends_at
+  @has_flashed = true
 }
 
-// Whether a microbe is ready, and so is every one that it touches.
-pub fn Tank.is_calm(self, cell: Int) -> Bool {
-  @is_ready(cell) and @mesh.neighbors[cell].all(other => @is_ready(other) or not @is_painted(other))
-}
-
-pub fn Tank.set_beacons(edit self, take beacons: Beacons) {
-  require beacons.size <= most_beacons
-  require beacons.all((cell, _) => 0 <= cell < @cells.size and @is_painted(cell))
-  claim @beacons == beacons and @cells == old @cells
-
-  @beacons = beacons
-}
+// ---- The drawing ----
 
 // Puts a microbe in a cell, or with none takes it out.
 pub fn Tank.paint(edit self, cell: Int, species: Species?) {
@@ -288,17 +182,17 @@ pub fn Tank.paint(edit self, cell: Int, species: Species?) {
   }
 
   claim if species is not none and not (old self).is_painted(cell) {
-    falls_in_with_neighbors(old self, cell, @cells[cell].ready_at)
+    falls_in_with_neighbors(old self, cell, @cells[cell].all_rests_end_at)
       and @steps_since_flash(cell) is none
   } else {
-    @cells[cell].ready_at == (old self).cells[cell].ready_at
+    @cells[cell].all_rests_end_at == (old self).cells[cell].all_rests_end_at
   }
 
   // A newcomer falls in with the rest of those round it. Otherwise, painting over the wake of a
-  // wave would open a lane for the wave to turn back through. It's ready two steps sooner than
+  // wave would open a lane for the wave to turn back through. It's rested two steps sooner than
   // they are, since with less than that its rest spreads ahead of the wave and tears it.
   if species is not none and not @is_painted(cell) {
-    @cells[cell].hold_until(@latest_ready_beside(cell) - 2)
+    @cells[cell].hold_until(@latest_rest_end_beside(cell) - 2)
     @cells[cell].has_flashed = false
   }
 
@@ -306,37 +200,41 @@ pub fn Tank.paint(edit self, cell: Int, species: Species?) {
   @cells[cell].species = species
 }
 
-// A newcomer is ready two steps before the last of the dark microbes that it touches, or when its
-// place's own rest is over, whichever is later.
-spec fn falls_in_with_neighbors(before: Tank, cell: Int, ready_at: Int) -> Bool {
-  require 0 <= cell < before.cells.size
-
-  (own, neighbors) = (before.cells[cell].ready_at, before.mesh.neighbors[cell])
-  is_late_enough = ready_at >= own and every other in neighbors {
-    if before.is_dark_microbe(other) { ready_at >= before.cells[other].ready_at - 2 }
-  }
-
-  is_no_later = ready_at == own or any other in neighbors {
-    before.is_dark_microbe(other) and ready_at == before.cells[other].ready_at - 2
-  }
-
-  is_late_enough and is_no_later
-}
-
-spec fn Tank.is_dark_microbe(self, cell: Int) -> Bool {
-  require 0 <= cell < @cells.size
-
-  @cells[cell].species is not none
-    and (not @cells[cell].has_flashed or @cells[cell].flashed_at < @now)
-}
-
-fn Tank.latest_ready_beside(self, cell: Int) -> Int {
+fn Tank.latest_rest_end_beside(self, cell: Int) -> Int {
   var latest = 0
   for other in @mesh.neighbors[cell] {
-    if @is_painted(other) and not @is_lit(other) { latest = max(latest, @cells[other].ready_at) }
+    if @is_painted(other) and not @is_lit(other) {
+      latest = max(latest, @cells[other].all_rests_end_at)
+    }
   }
 
   latest
+}
+
+pub fn Tank.set_beacons(edit self, take beacons: Beacons) {
+  require beacons.size <= most_beacons
+  require beacons.all((cell, _) => 0 <= cell < @cells.size and @is_painted(cell))
+  claim @beacons == beacons and @cells == old @cells
+
+  @beacons = beacons
+}
+
+// ---- Rests ----
+
+// A microbe that's resting goes on for the old count or the new one, whichever is longer.
+pub fn Tank.set_rest(edit self, rest: Rest) {
+  claim @rest == rest
+  claim every i, was in old @cells {
+    @cells[i].all_rests_end_at == max(was.all_rests_end_at, was.flashed_at + rest + 1)
+      and @cells[i].flash_rest_ends_at == max(was.flash_rest_ends_at, was.flashed_at + rest + 1)
+  }
+
+  for edit cell in @cells {
+    cell.flash_rest_ends_at = max(cell.flash_rest_ends_at, cell.flashed_at + rest + 1)
+    cell.hold_until(cell.flash_rest_ends_at)
+  }
+
+  @rest = rest
 }
 
 // Puts out the light among these cells, by having them all rest at once.
@@ -346,43 +244,15 @@ pub fn Tank.hush(edit self, cells: [Int]) {
   // They rest as if they had just flashed, unless they already had longer to go.
   claim every i in 0..@cells.size {
     if cells.has(i) {
-      @cells[i].ready_at == max((old self).cells[i].ready_at, @now + @rest + 1)
+      @cells[i].all_rests_end_at == max((old self).cells[i].all_rests_end_at, @now + @rest + 1)
     }
   }
 
   claim every i in 0..@cells.size {
-    if cells.has(i) { not @catches_light(i) }
+    if cells.has(i) { not catches_light(self, i) }
   }
 
   for cell in cells { @cells[cell].hold_until(@now + @rest + 1) }
-}
-
-// Puts out the light, and starts the count again. `needs` has the count by which each microbe must
-// be ready, and the top is put off for as few steps as that allows. Call `flash_beacons` next.
-pub fn Tank.start_from_top(edit self, needs: [Size]) {
-  require needs.size == @cells.size
-  claim every i, was in old @cells {
-    @cells[i] == Cell { ..was, ready_at: was.recovered_at, has_flashed: false }
-  }
-
-  claim if lead_in.are_early_enough(old self, needs) { lead_in.is_poised(self, needs) }
-  claim @now <= @top <= @now + 41
-  claim every i in 0..@cells.size {
-    if @is_painted(i) { @cells[i].ready_at <= @top + needs[i] }
-  }
-
-  claim @top == @now
-    or any i in 0..@cells.size { @is_painted(i) and @cells[i].recovered_at == @top + needs[i] }
-
-  @top = @now
-  for i, cell in @cells {
-    if cell.species is not none { @top = max(@top, cell.recovered_at - needs[i]) }
-  }
-
-  for edit cell in @cells {
-    cell.ready_at = cell.recovered_at
-    cell.has_flashed = false
-  }
 }
 
 // Hushes the whole of each colony that has one of these microbes, and nothing else.
@@ -390,7 +260,7 @@ pub fn Tank.hush_colonies(edit self, cells: [Int]) {
   require cells.all(cell => 0 <= cell < @cells.size and @is_painted(cell))
   claim every i in 0..@cells.size {
     if any cell in cells { colony.are_joined(old self, cell, i) } {
-      @cells[i].ready_at == max((old self).cells[i].ready_at, @now + @rest + 1)
+      @cells[i].all_rests_end_at == max((old self).cells[i].all_rests_end_at, @now + @rest + 1)
     } else {
       @cells[i] == (old self).cells[i]
     }
@@ -399,24 +269,38 @@ pub fn Tank.hush_colonies(edit self, cells: [Int]) {
   @hush(colony.around(self, cells).into_list())
 }
 
-// The microbes that are in a colony with a beacon.
-pub fn Tank.led_cells(self) -> Set<Int> { colony.around(self, @beacons.keys()) }
-
-// A microbe that's resting goes on for the old count or the new one, whichever is longer.
-pub fn Tank.set_rest(edit self, rest: Rest) {
-  claim @rest == rest
+// Puts out the light, and starts the count again. `needs` has the count by which each microbe must
+// be rested, and the top is put off for as few steps as that allows. Call `flash_beacons` next.
+pub fn Tank.start_from_top(edit self, needs: [Size]) {
+  require needs.size == @cells.size
   claim every i, was in old @cells {
-    @cells[i].ready_at == max(was.ready_at, was.flashed_at + rest + 1)
-      and @cells[i].recovered_at == max(was.recovered_at, was.flashed_at + rest + 1)
+    @cells[i] == Cell { ..was, all_rests_end_at: was.flash_rest_ends_at, has_flashed: false }
+  }
+
+  claim if lead_in.are_early_enough(old self, needs) { lead_in.is_poised(self, needs) }
+  claim @now <= @top <= @now + 41
+  claim every i in 0..@cells.size {
+    if @is_painted(i) { @cells[i].all_rests_end_at <= @top + needs[i] }
+  }
+
+  claim @top == @now or any i in 0..@cells.size {
+    @is_painted(i) and @cells[i].flash_rest_ends_at == @top + needs[i]
+  }
+
+  @top = @now
+  for i, cell in @cells {
+    if cell.species is not none { @top = max(@top, cell.flash_rest_ends_at - needs[i]) }
   }
 
   for edit cell in @cells {
-    cell.recovered_at = max(cell.recovered_at, cell.flashed_at + rest + 1)
-    cell.hold_until(cell.recovered_at)
+    cell.all_rests_end_at = cell.flash_rest_ends_at
+    cell.has_flashed = false
   }
-
-  @rest = rest
 }
+
+fn Cell.hold_until(edit self, step: Int) { @all_rests_end_at = max(@all_rests_end_at, step) }
+
+// ---- Seeds ----
 
 // A ready-made pulse for a ring. Its `front` flashes, and its `wake` rests as if the front had just
 // gone by, so that the light has only one way to go. The wake is in layers, the nearest first.
@@ -438,7 +322,7 @@ pub fn Tank.plant(edit self, seed: Seed) -> Bool {
   // The pulse is the seed's own doing, and starts on the ring.
   claim if result {
     not ring.traps_a_pulse(old self, seed.ring)
-      and (old self).is_ready(seed.ring[0])
+      and (old self).can_flash(seed.ring[0])
       and @is_lit(seed.ring[0])
   }
 
@@ -462,7 +346,7 @@ pub fn Tank.plant(edit self, seed: Seed) -> Bool {
   if seed.ring.size <= @recovery() or not ring.is_simple(seed.ring) { return false }
   if ring.has_trapped_pulse(self, seed.ring) { return false }
   start = seed.ring[0]
-  if not @is_ready(start) or @led_cells().has(start) { return false }
+  if not @can_flash(start) or @led_cells().has(start) { return false }
   if not colony.joins_all(self, start, seed.front) { return false }
   if not colony.joins_all(self, start, seed.wake.flat_map(layer => layer)) { return false }
   var trial = copy self
@@ -481,7 +365,7 @@ pub fn Tank.plant(edit self, seed: Seed) -> Bool {
 }
 
 fn Tank.lay_wake(edit self, wake: [List<Int>]) {
-  claim lets_cells_rest(old self, self) and holds_no_longer_than_a_flash(old self, self)
+  claim serves_all_rests(old self, self) and holds_no_longer_than_a_flash(old self, self)
   claim every i in 0..@cells.size {
     @cells[i] == (old self).cells[i] or any layer in wake { layer.has(i) }
   }
