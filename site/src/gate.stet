@@ -1,8 +1,9 @@
 // A pulse is started at a gate, which is a cut across a loop. The cut runs straight up from a point
-// inside the loop, as far as the open water beyond it. A pulse goes through it from left to right,
+// inside the loop, as far as an outlet beyond it. A pulse goes through it from left to right,
 // and so circles clockwise. A gate can also be turned or mirrored, to start the pulse elsewhere.
 import ./colony
 import ./mesh { longest_link }
+import ./outlets { Outlets }
 import ./point { Point }
 import ./tank { Seed, Tank }
 
@@ -21,13 +22,13 @@ pub type Gate { bearing: Bearing, origin: Point, crossings: List<Crossing>, eye:
 pub fn Gate.new(
   tank: Tank,
   origin: Point,
-  is_open_water: [Bool],
+  outlets: Outlets,
   eye: Set<Int> = Set(),
   bearing: Bearing = Bearing {},
 ) -> Gate {
   var gate = Gate { bearing, origin: bearing.view(origin), crossings: [], eye }
   for crossing in gate.links_above(tank) {
-    if is_open_water[crossing.left] or is_open_water[crossing.right] { break }
+    if outlets.has(crossing.left) or outlets.has(crossing.right) { break }
     if gate.is_track(tank, crossing.left) and gate.is_track(tank, crossing.right) {
       gate.crossings.push(crossing)
     }
@@ -37,9 +38,8 @@ pub fn Gate.new(
 }
 
 // The gate from the nearest cell of a ring's hole, which passes between the ring's last cell and
-// its first. It's none if the cut comes to open water sooner. The hole itself mustn't count as
-// open.
-pub fn Gate.before(tank: Tank, ring: [Int], hole: [Int], is_open_water: [Bool]) -> Gate? {
+// its first. It's none if the cut comes sooner to one of the outlets `beyond` the ring.
+pub fn Gate.before(tank: Tank, ring: [Int], hole: [Int], beyond: Outlets) -> Gate? {
   (left, right) = (ring[ring.size - 1], ring[0])
   (from, to) = (tank.mesh.point(left), tank.mesh.point(right))
   middle = from.toward(to, 0.5)
@@ -48,7 +48,7 @@ pub fn Gate.before(tank: Tank, ring: [Int], hole: [Int], is_open_water: [Bool]) 
   across = Point { x: -up.y, y: up.x }
   bearing = Bearing { right: if across.dot(to - from) > 0.0 { across } else { across * -1.0 }, up }
   eye = Set.of(hole.filter(cell => tank.is_painted(cell)))
-  gate = Gate(tank, origin, is_open_water, eye: eye, bearing: bearing)
+  gate = Gate(tank, origin, beyond, eye: eye, bearing: bearing)
   if gate.crossings.any(it => it.left == left and it.right == right) { gate } else { none }
 }
 

@@ -2,9 +2,13 @@ import ./brush { Brush }
 import ./sketch { at, circle, empty_tank, is_dark, line, period_of, run }
 import ./survey { Survey }
 
-fn gate_in(tank: Tank) -> Gate {
-  Gate(tank, at(30.0, 20.0), List.filled(tank.cells.size, false))
+// With no outlets, the gate runs up to the side of the tank.
+fn gate_at(tank: Tank, origin: Point) -> Gate {
+  is_outlet = List.filled(tank.cells.size, false)
+  Gate(tank, origin, Outlets { is_outlet })
 }
+
+fn gate_in(tank: Tank) -> Gate { gate_at(tank, at(30.0, 20.0)) }
 
 test "a seed goes one way, and comes round in as many steps as its ring has cells" {
   brush = each(Brush.thread, Brush.ribbon)
@@ -28,13 +32,13 @@ test "a gate can be put before nearly any cell of a ring, and send the pulse eit
   var dark = empty_tank()
   circle(edit dark, brush, at(30.0, 20.0), 7.0)
   [site] = Survey.of(dark).loops else panic("a circle is one loop")
-  is_outside =
-    List.filled_by(dark.cells.size, it => not dark.is_painted(it) and not site.hole.has(it))
+  is_outlet = dark.cells.map(cell => cell.species is none)
+  beyond = Outlets { is_outlet }.beyond(site.hole)
   for cells in [site.seed.ring, site.seed.ring.reversed()] {
     var gates = 0
     for start in 0..cells.size {
       ring = cells[start..] + cells[..start]
-      gate = Gate.before(dark, ring, site.hole, is_outside) else continue
+      gate = Gate.before(dark, ring, site.hole, beyond) else continue
       gates += 1
       var tank = copy dark
       expect tank.plant(gate.seed(tank, ring))
@@ -88,7 +92,7 @@ fn long_and_short() -> (Tank, Seed, List<Int>) {
   circle(edit tank, :thread, at(6.0, 6.0), 3.5)
   gate = gate_in(tank)
   seed = gate.seed(tank, gate.shortest_ring(tank) else [])
-  short_gate = Gate(tank, at(6.0, 6.0), List.filled(tank.cells.size, false))
+  short_gate = gate_at(tank, at(6.0, 6.0))
   short = short_gate.shortest_ring(tank) else panic("a circle is a loop")
   (tank, seed, short)
 }

@@ -3,18 +3,19 @@
 // colony gets an opening. That's a list of seeds that have been moved and trimmed to fit together.
 import ./forecast { Forecast }
 import ./gate { Gate }
+import ./outlets { Outlets }
 import ./survey { Site, Survey }
 import ./tank { Seed, Tank }
 
 // The openings of all the colonies that need one, in the order for planting.
-pub fn plan(tank: Tank, survey: Survey, is_open_water: [Bool]) -> List<Seed> {
+pub fn plan(tank: Tank, survey: Survey, outlets: Outlets) -> List<Seed> {
   var seeds = List<Seed>()
   everywhere = survey.patches.reversed() + survey.loops.reversed()
   for colony in tank.mesh.groups(tank.cells.map(cell => cell.species is not none)) {
     members = Set.of(colony)
     sites = everywhere.filter(site => members.has(site.seed.ring[0]))
     if sites.size > 1 and sites.any(site => site.kind == :lone_loop) {
-      seeds.append(plan_colony(tank, colony, sites, is_open_water))
+      seeds.append(plan_colony(tank, colony, sites, outlets))
     }
   }
 
@@ -22,7 +23,7 @@ pub fn plan(tank: Tank, survey: Survey, is_open_water: [Bool]) -> List<Seed> {
 }
 
 // The sites are in the order in which the keeper sows them.
-fn plan_colony(tank: Tank, colony: [Int], sites: [Site], is_open_water: [Bool]) -> List<Seed> {
+fn plan_colony(tank: Tank, colony: [Int], sites: [Site], outlets: Outlets) -> List<Seed> {
   loops = outward(sites.filter(site => site.kind == :lone_loop), colony)
   patches = sites.filter(site => site.kind == :patch)
   var usual = Forecast(tank, loops.map(site => site.seed.ring)), shared = List<Seed>()
@@ -37,9 +38,9 @@ fn plan_colony(tank: Tank, colony: [Int], sites: [Site], is_open_water: [Bool]) 
 
   // The lone loops come first, but they leave what room they can for the others.
   others = patches.map(site => site.seed) + shared
-  wanted = Set.of(others.flat_map(seed => opening.plots.trim(seed).cells()))
-  for site in loops { opening.fit(tank, site, is_open_water, wanted) }
-  for site in patches { opening.fit(tank, site, is_open_water, Set()) }
+  needed_later = Set.of(others.flat_map(seed => opening.plots.trim(seed).cells()))
+  for site in loops { opening.fit(tank, site, outlets, needed_later) }
+  for site in patches { opening.fit(tank, site, outlets, Set()) }
   for seed in shared { _ = opening.add(opening.plots.trim(seed)) }
   opening.seeds
 }
@@ -75,54 +76,71 @@ fn Opening.add_first(edit self, seed: Seed) -> Bool {
   true
 }
 
-// Adds the seed for this site that's least in the way, if any will start a pulse. A front that has
-// been trimmed comes last, since its loose end would curl into a spiral.
-fn Opening.fit(edit self, tank: Tank, site: Site, is_open_water: [Bool], wanted: Set<Int>) {
-  var is_beyond = is_open_water.map(it => it), awkward = List<(Bool, Int, Seed)>()
-  for cell in site.hole { is_beyond[cell] = false }
+// A place where a site's seed might go. Its `overlap` is the number of its cells that an earlier
+// seed has taken, or that a later one needs.
+data Candidate { seed: Seed, is_front_cut: Bool, overlap: Int }
+
+// Adds the seed for this site that's least in the way, if any will start a pulse. `needed_later`
+// has the cells that the seeds of the sites still to come would lie on.
+fn Opening.fit(edit self, tank: Tank, site: Site, outlets: Outlets, needed_later: Set<Int>) {
+  beyond = outlets.beyond(site.hole)
+  var awkward = List<Candidate>()
   for turn in 0..=2 * site.steps() {
-    whole = turned_seed(tank, site, turn, is_beyond) else continue
+    whole = turned_seed(tank, site, turn, beyond) else continue
     var seed = @plots.trim(whole)
     if site.kind == :patch { lead_through(edit seed, Set.of(site.hole), @seeds) }
-    is_cut = seed.front != whole.front
-    overlap = seed.cells().count(cell => wanted.has(cell) or not @forecast.can_flash(cell))
-    if is_cut or overlap > 0 { awkward.push((is_cut, overlap, seed)) } else if @add(seed) { return }
+    is_front_cut = seed.front != whole.front
+    overlap = seed.cells().count(cell => needed_later.has(cell) or not @forecast.can_flash(cell))
+    if is_front_cut or overlap > 0 {
+      awkward.push(Candidate { seed, is_front_cut, overlap })
+    } else if @add(seed) {
+      return
+    }
   }
 
-  awkward.sort_by(((is_cut, overlap, _)) => (is_cut, overlap))
-  for (_, _, seed) in awkward {
-    if @add(seed) { return }
+  // A front that has been cut comes last, since its loose end would curl into a spiral.
+  awkward.sort_by(candidate => (candidate.is_front_cut, candidate.overlap))
+  for candidate in awkward {
+    if @add(candidate.seed) { return }
   }
 
-  for (_, _, seed) in awkward {
-    if @add_first(seed) { return }
+  for candidate in awkward {
+    if @add_first(candidate.seed) { return }
   }
 }
 
 // Turn 0 is the site's own seed. The others start at each cell of its ring, going one way and then
 // the other.
-fn turned_seed(tank: Tank, site: Site, turn: Int, is_beyond: [Bool]) -> Seed? {
+fn turned_seed(tank: Tank, site: Site, turn: Int, beyond: Outlets) -> Seed? {
   if turn == 0 { return site.seed }
   cells = if turn <= site.steps() { site.seed.ring } else { site.seed.ring.reversed() }
   start = turn % site.steps()
   ring = cells[start..] + cells[..start]
-  gate = try Gate.before(tank, ring, site.hole, is_beyond)
+  gate = try Gate.before(tank, ring, site.hole, beyond)
   gate.seed(tank, ring)
 }
 
+// A wake's layers are numbered from 0, and its front is one step ahead of the first.
+const front_depth = -1
+
 // A loop may run through a spiral's eye, where the spiral's wake would be a wall across its way.
-// So the wake is carried back into the eye, along the ring of each earlier seed.
+// So the wake is carried back into the eye, along the ring of each earlier seed. There each cell
+// goes one layer deeper than the next one on that ring.
 fn lead_through(edit seed: Seed, eye: Set<Int>, earlier: [Seed]) {
-  var depths = Map.of(seed.front, cell => (cell, -1))
+  past_the_wake = seed.wake.size
+  var depths = Map.of(seed.front, cell => (cell, front_depth))
   for depth, layer in seed.wake {
     for cell in layer { depths[cell] = depth }
   }
 
   for other in earlier {
-    var depth = seed.wake.size
+    var depth = past_the_wake
+
+    // A ring's list may end inside the eye. The cells there take their depths from the list's
+    // start, which a backward walk comes to last, so it goes round twice.
     for cell in reverse other.ring + other.ring {
-      depth = if eye.has(cell) { depth + 1 } else { depths.get(cell) else seed.wake.size }
-      if eye.has(cell) and depth < seed.wake.size { seed.wake[depth].push(cell) }
+      depth = if eye.has(cell) { depth + 1 } else { depths.get(cell) else past_the_wake }
+      if eye.has(cell) and depth < past_the_wake { seed.wake[depth].push(cell) }
     }
   }
 }

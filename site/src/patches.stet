@@ -2,6 +2,7 @@
 // as a loop's pulse is, on a ring round those.
 import ./gate { Gate }
 import ./mesh { Mesh }
+import ./outlets { Outlets }
 import ./tank { Seed, Tank }
 
 // A cell's depth is the number of steps from it to the nearest water, or side of the tank. A patch
@@ -48,11 +49,11 @@ fn depths_of(mesh: Mesh, is_solid: [Bool]) -> List<Int> {
 
 // Widens the eye until the way round it is long enough, and returns the eye with its seed. It's
 // none if the patch is too small for that.
-pub fn spiral_seed(tank: Tank, patch: Patch, is_open_water: [Bool]) -> (List<Int>, Seed)? {
+pub fn spiral_seed(tank: Tank, patch: Patch, outlets: Outlets) -> (List<Int>, Seed)? {
   center = tank.mesh.point(patch.heart)
   for width in 1..2 * patch.depth {
     eye = tank.mesh.within(center, F64(width) / 2.0)
-    gate = Gate(tank, center, is_open_water, eye: Set.of(eye))
+    gate = Gate(tank, center, outlets, eye: Set.of(eye))
     ring = try gate.shortest_ring(tank)
     if ring.size > tank.recovery() { return (eye, gate.seed(tank, ring)) }
   }

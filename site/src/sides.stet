@@ -1,5 +1,6 @@
 // Tells the loops that share a side from those that at most touch, as a figure of eight's do.
-import ./survey { Site }
+import ./outlets { Outlets }
+import ./survey { Loop }
 import ./tank { Tank }
 
 // Rings that are no more links apart than this, as in one ribbon, are in the same wall.
@@ -11,24 +12,25 @@ const short_touch = 5
 const long_touch = 10
 
 // Says of each loop whether it's lone, which is to say that it shares no side with another.
-pub fn which_are_lone(tank: Tank, loops: [Site], is_open_water: [Bool]) -> List<Bool> {
+pub fn which_are_lone(tank: Tank, loops: [Loop], outlets: Outlets) -> List<Bool> {
   var rings_at = List.filled(tank.cells.size, 0)
-  for cell in loops.flat_map(site => site.seed.ring) { rings_at[cell] += 1 }
-  loops.map(site => is_lone(tank, site, rings_at, is_open_water))
+  for cell in loops.flat_map(found => found.seed.ring) { rings_at[cell] += 1 }
+  loops.map(found => is_lone(tank, found, rings_at, outlets))
 }
 
-fn is_lone(tank: Tank, site: Site, rings_at: [Int], is_open_water: [Bool]) -> Bool {
-  (own, hole) = (Set.of(site.seed.ring), Set.of(site.hole))
-  longest = (site.steps() * 2 / 5).clamp(short_touch, long_touch)
+fn is_lone(tank: Tank, found: Loop, rings_at: [Int], outlets: Outlets) -> Bool {
+  ring = found.seed.ring
+  (own, beyond) = (Set.of(ring), outlets.beyond(found.hole))
+  longest = (ring.size * 2 / 5).clamp(short_touch, long_touch)
   var stretch = 0
 
   // A side may run past the ring's end, and on from its start.
-  for start in site.seed.ring + site.seed.ring[..longest] {
+  for start in ring + ring[..longest] {
     is_shared = comes_first(
       tank,
       start,
       goal: cell => rings_at[cell] > (if own.has(cell) { 1 } else { 0 }),
-      rival: cell => is_open_water[cell] and not hole.has(cell),
+      rival: cell => beyond.has(cell),
     )
     stretch = if is_shared { stretch + 1 } else { 0 }
     if stretch > longest { return false }

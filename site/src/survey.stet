@@ -1,6 +1,7 @@
 // Finds the places in a drawing where a pulse could circle: its loops, and its broad patches.
 import ./gate { Gate }
 import ./opening
+import ./outlets { Outlets }
 import ./patches
 import ./point { Point }
 import ./ring
@@ -17,6 +18,9 @@ pub type Kind = lone_loop | shared_loop | patch
 // `hole`, which is a loop's pool or a spiral's eye.
 pub data Site { kind: Kind, center: Point, hole: List<Int>, seed: Seed }
 
+// A loop that's long enough, before it's known whether it shares a side.
+pub data Loop { center: Point, hole: List<Int>, seed: Seed }
+
 // A loop that light would get round before the first cell had recovered.
 pub data ShortLoop { center: Point, steps: Int }
 
@@ -32,53 +36,60 @@ pub data Survey {
 // Each pool of unpainted water is either enclosed by a loop, or reaches a side of the tank. They're
 // taken from the top down, because a pool's gate ends in one that's higher up.
 pub fn Survey.of(tank: Tank) -> Survey {
-  var survey = Survey {}, is_open_water = List.filled(tank.cells.size, false)
+  var survey = Survey {}, loops = List<Loop>(), is_outlet = List.filled(tank.cells.size, false)
   var is_solid = tank.cells.map(cell => cell.species is not none)
   led = tank.led_cells()
   for pool in tank.mesh.groups(is_solid.map(it => not it)) {
     if pool.size <= largest_speck {
       for cell in pool { is_solid[cell] = true }
-    } else if survey.add_pool(tank, pool, is_open_water, led) {
-      for cell in pool { is_open_water[cell] = true }
+      continue
+    }
+
+    gate = gate_above(tank, pool, Outlets { is_outlet })
+    way_round = gate.shortest_ring(tank)
+    is_short = way_round is some(cells) and cells.size <= tank.recovery()
+    for cell in pool { is_outlet[cell] = not is_short }
+    cells = way_round else continue
+    if led.has(cells[0]) { continue }
+    center = tank.mesh.point(tank.mesh.middle_of(pool))
+    if is_short {
+      survey.short_loops.push(ShortLoop { center, steps: cells.size })
+    } else {
+      loops.push(Loop { center, hole: pool, seed: gate.seed(tank, cells) })
     }
   }
 
+  outlets = Outlets { is_outlet }
+  survey.loops = loop_sites(tank, loops, outlets)
   for patch in patches.find(tank.mesh.value, is_solid) {
-    (hole, seed) = patches.spiral_seed(tank, patch, is_open_water) else continue
+    (hole, seed) = patches.spiral_seed(tank, patch, outlets) else continue
     if led.has(seed.ring[0]) { continue }
     survey.patches.push(Site { kind: :patch, center: tank.mesh.point(patch.heart), hole, seed })
   }
 
-  for i, is_lone in sides.which_are_lone(tank, survey.loops, is_open_water) {
-    if is_lone { survey.loops[i].kind = :lone_loop }
-  }
-
-  survey.opening = opening.plan(tank, survey, is_open_water)
+  survey.opening = opening.plan(tank, survey, outlets)
   survey
 }
 
-// Returns whether a gate may end in this pool. It may not end in a short loop, since the pulse
-// would get round that and into its own wake.
-fn Survey.add_pool(
-  edit self,
-  tank: Tank,
-  pool: [Int],
-  is_open_water: [Bool],
-  led: Set<Int>,
-) -> Bool {
+fn gate_above(tank: Tank, pool: [Int], outlets: Outlets) -> Gate {
   top = pool.min_by(cell => tank.mesh.point(cell).y) else panic("a pool has cells")
-  gate = Gate(tank, tank.mesh.point(top), is_open_water)
-  cells = gate.shortest_ring(tank) else return true
-  if led.has(cells[0]) { return cells.size > tank.recovery() }
-  center = tank.mesh.point(tank.mesh.middle_of(pool))
-  if cells.size <= tank.recovery() {
-    @short_loops.push(ShortLoop { center, steps: cells.size })
-    return false
+  Gate(tank, tank.mesh.point(top), outlets)
+}
+
+fn loop_sites(tank: Tank, take loops: List<Loop>, outlets: Outlets) -> List<Site> {
+  are_lone = sides.which_are_lone(tank, loops, outlets)
+  var sites = List<Site>()
+  for i, found in take loops {
+    Loop { center, hole, seed } = take found
+    sites.push(Site {
+      kind: if are_lone[i] { :lone_loop } else { :shared_loop },
+      center,
+      hole,
+      seed,
+    })
   }
 
-  // Which loops are lone is settled once they've all been found.
-  @loops.push(Site { kind: :shared_loop, center, hole: pool, seed: gate.seed(tank, cells) })
-  true
+  sites
 }
 
 pub fn Survey.rings_with_pulses(self, tank: Tank) -> List<List<Int>> {
