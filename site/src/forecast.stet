@@ -1,69 +1,60 @@
 // Foresees what some seeds would do if they were planted together in a rested tank. It only helps
 // to choose them, since the tank still checks each one as it's planted.
-import ./tank { Seed, Tank }
+import ./medium { Medium }
+import ./mesh { Mesh }
+import ./ring
+import ./seed { Seed, wake_steps }
+import ./tank { Rest, Tank }
 
-// A lit cell has the whole `recovery` left. No seed is taken that would end a pulse on a ring
-// that's `spared`.
-pub type Forecast { recovery: Int, steps_left: List<Int>, spared: List<List<Int>> }
+// `waits` has the steps of rest that each cell has left. No seed is taken that would end a pulse on
+// a ring that's `spared`.
+pub type Forecast { mesh: Frozen<Mesh>, rest: Rest, waits: List<Int>, spared: List<List<Int>> }
+
+// Seeds lie only on microbes, so there's no need to know which cells are water.
+pub Forecast is Medium {
+  fn is_lit(self, cell: Int) -> Bool { @waits[cell] == @rest + 1 }
+  fn can_flash(self, cell: Int) -> Bool { @waits[cell] == 0 }
+  fn steps_left(self, cell: Int) -> Int { @waits[cell] }
+
+  fn is_calm(self, cell: Int) -> Bool {
+    @can_flash(cell) and @mesh.neighbors[cell].all(other => @can_flash(other))
+  }
+}
 
 pub fn Forecast.new(tank: Tank, take spared: List<List<Int>>) -> Forecast {
-  Forecast { recovery: tank.recovery(), steps_left: List.filled(tank.cells.size, 0), spared }
+  Forecast { mesh: tank.mesh, rest: tank.rest, waits: List.filled(tank.cells.size, 0), spared }
 }
 
 pub fn Forecast.emptied(self) -> Forecast {
-  Forecast { ..self, steps_left: List.filled(@steps_left.size, 0) }
+  Forecast { ..self, waits: List.filled(@waits.size, 0) }
 }
 
-pub fn Forecast.can_flash(self, cell: Int) -> Bool { @steps_left[cell] == 0 }
-
-// This counts as `ring.pulses_on` does.
-fn Forecast.pulses_on(self, ring: [Int]) -> Int {
-  var pulses = 0, behind = @steps_left[ring[ring.size - 1]]
-  for cell in ring {
-    ahead = @steps_left[cell]
-    if behind == @recovery and ahead == 0 { pulses += 1 }
-    if ahead - behind >= 2 { pulses -= 1 }
-    behind = ahead
-  }
-
-  pulses
-}
-
-pub fn Forecast.has_pulse(self, ring: [Int]) -> Bool {
-  @pulses_on(ring) > 0 or @pulses_on(ring.reversed()) > 0
-}
-
-// Whether the keeper would find room for this seed between the others.
-pub fn Forecast.has_room(self, tank: Tank, seed: Seed) -> Bool {
-  @pulses_on(seed.ring) == 0
-    and @pulses_on(seed.ring.reversed()) == 0
-    and seed.cells().all(cell => @is_calm(tank, cell))
-}
-
-fn Forecast.is_calm(self, tank: Tank, cell: Int) -> Bool {
-  @can_flash(cell) and tank.mesh.neighbors[cell].all(other => @can_flash(other))
-}
+pub fn Forecast.has_pulse(self, cells: [Int]) -> Bool { ring.has_pulse_either_way(self, cells) }
 
 // Returns false, and does nothing, unless the seed would start a pulse and end none that's spared.
+//
+// This lays a seed as `Tank.plant` does, and opening.tests checks that they agree. There are two
+// because an opening may try a seed at every cell of a ring. For each, the tank would copy all that
+// it knows of every cell, and search the colony for the sake of its proofs.
 pub fn Forecast.plant(edit self, seed: Seed) -> Bool {
-  if not @can_flash(seed.ring[0]) or @pulses_on(seed.ring) > 0 { return false }
-  var trial = Forecast { recovery: @recovery, steps_left: copy @steps_left, spared: [] }
+  if not @can_flash(seed.ring[0]) or ring.count_pulses(self, seed.ring) > 0 { return false }
+  var trial = Forecast { mesh: @mesh, rest: @rest, waits: copy @waits, spared: [] }
   for depth, layer in seed.wake {
     for cell in layer {
-      trial.steps_left[cell] = max(trial.steps_left[cell], @recovery - 1 - depth)
+      trial.waits[cell] = max(trial.waits[cell], wake_steps(@rest, depth))
     }
   }
 
   for cell in seed.front {
-    if trial.can_flash(cell) { trial.steps_left[cell] = @recovery }
+    if trial.can_flash(cell) { trial.waits[cell] = @rest + 1 }
   }
 
-  if trial.pulses_on(seed.ring) <= 0 or not trial.keeps_pulses_of(self) { return false }
-  @steps_left = trial.steps_left
+  if ring.count_pulses(trial, seed.ring) <= 0 or not trial.keeps_pulses_of(self) { return false }
+  @waits = trial.waits
   true
 }
 
 // Whether each ring that's spared there, and has a pulse, has one here.
 pub fn Forecast.keeps_pulses_of(self, earlier: Forecast) -> Bool {
-  earlier.spared.all(ring => @has_pulse(ring) or not earlier.has_pulse(ring))
+  earlier.spared.all(cells => not earlier.has_pulse(cells) or @has_pulse(cells))
 }

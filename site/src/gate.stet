@@ -5,7 +5,8 @@ import ./colony
 import ./mesh { longest_link }
 import ./outlets { Outlets }
 import ./point { Point }
-import ./tank { Seed, Tank }
+import ./seed { Seed }
+import ./tank { Tank }
 
 // A link between two cells that the cut passes through, at the height `y`.
 data Crossing { left: Int, right: Int, y: F64 }

@@ -1,7 +1,8 @@
 // The keeper tends the tank, by planting a pulse in each loop and patch that hasn't got one.
 import ./ring
+import ./seed { Seed }
 import ./survey { Site, Survey }
-import ./tank { Seed, Tank }
+import ./tank { Tank }
 import ./tank_spec {
   holds_no_longer_than_a_flash, keeps_drawing, serves_all_rests, serves_flash_rests,
 }
@@ -51,12 +52,8 @@ pub fn Keeper.tend(edit self, edit tank: Tank) {
   @notice_losses(tank)
 
   // An opening's seeds may lie over one another, so they're all judged before any is planted.
-  for seed in @survey.opening.filter(seed => has_room(tank, seed)) { @plant(seed, edit tank) }
-
-  // A gate between two loops gives a pulse to both, so the lower one, whose gate it is, goes first.
-  // `opening.plan` foresees what this order does in a rested tank, so the two have to agree.
-  for site in reverse @survey.patches { @sow(site, edit tank) }
-  for site in reverse @survey.loops { @sow(site, edit tank) }
+  for seed in @survey.opening.filter(seed => seed.has_room_in(tank)) { @plant(seed, edit tank) }
+  @survey.in_sowing_order(site => @sow(site, edit tank))
   @waited += 1
   if @waited == patience { @make_room(edit tank) }
   @circling = @survey.rings_with_pulses(tank)
@@ -73,7 +70,7 @@ fn Keeper.notice_losses(edit self, tank: Tank) {
 }
 
 fn Keeper.sow(self, site: Site, edit tank: Tank) {
-  if has_room(tank, site.seed) { @plant(site.seed, edit tank) }
+  if site.seed.has_room_in(tank) { @plant(site.seed, edit tank) }
 }
 
 // A seed that lies across a lone loop is tried on a copy, and left out if it ends that loop's
@@ -92,16 +89,6 @@ fn Keeper.plant(self, seed: Seed, edit tank: Tank) {
 
   _ = tank.plant(seed)
 }
-
-// A ring gets no second pulse. And a seed that landed on another wave would tear it, so everything
-// near it has to be rested.
-fn has_room(tank: Tank, seed: Seed) -> Bool {
-  ring.is_vacant(tank, seed.ring)
-    and is_calm(tank, seed.front)
-    and seed.wake.all(layer => is_calm(tank, layer))
-}
-
-fn is_calm(tank: Tank, cells: [Int]) -> Bool { cells.all(cell => tank.is_calm(cell)) }
 
 fn Keeper.make_room(edit self, edit tank: Tank) {
   var crowded = Set<Int>()

@@ -4,16 +4,17 @@
 import ./forecast { Forecast }
 import ./gate { Gate }
 import ./outlets { Outlets }
+import ./seed { Seed }
 import ./survey { Site, Survey }
-import ./tank { Seed, Tank }
+import ./tank { Tank }
 
 // The openings of all the colonies that need one, in the order for planting.
 pub fn plan(tank: Tank, survey: Survey, outlets: Outlets) -> List<Seed> {
   var seeds = List<Seed>()
-  everywhere = survey.patches.reversed() + survey.loops.reversed()
   for colony in tank.mesh.groups(tank.cells.map(cell => cell.species is not none)) {
     members = Set.of(colony)
-    sites = everywhere.filter(site => members.has(site.seed.ring[0]))
+    var sites = List<Site>()
+    survey.in_sowing_order(site => if members.has(site.seed.ring[0]) { sites.push(site) })
     if sites.size > 1 and sites.any(site => site.kind == :lone_loop) {
       seeds.append(plan_colony(tank, colony, sites, outlets))
     }
@@ -22,13 +23,13 @@ pub fn plan(tank: Tank, survey: Survey, outlets: Outlets) -> List<Seed> {
   seeds
 }
 
-// The sites are in the order in which the keeper sows them.
+// The sites are in their sowing order.
 fn plan_colony(tank: Tank, colony: [Int], sites: [Site], outlets: Outlets) -> List<Seed> {
   loops = outward(sites.filter(site => site.kind == :lone_loop), colony)
   patches = sites.filter(site => site.kind == :patch)
   var usual = Forecast(tank, loops.map(site => site.seed.ring)), shared = List<Seed>()
   for site in sites {
-    is_sown = usual.has_room(tank, site.seed) and usual.plant(site.seed)
+    is_sown = site.seed.has_room_in(usual) and usual.plant(site.seed)
     if is_sown and site.kind == :shared_loop { shared.push(site.seed) }
   }
 

@@ -1,8 +1,9 @@
 import ./brush { Brush }
+import ./medium { Medium }
 import ./mesh { longest_link }
 import ./point { Point }
 import ./ring
-import ./sketch { Bubble, at, bubble_bath, circle, empty_tank, line }
+import ./sketch { Bubble, at, bubble_bath, cells_where, circle, empty_tank, line }
 import ./stage { Stage }
 import ./tank { Rest }
 
@@ -70,9 +71,12 @@ test "a rested tank does just what's forecast, and each seed of an opening light
   }
 
   for site in sites {
+    expect site.seed.has_room_in(forecast) == site.seed.has_room_in(tank)
     expect forecast.plant(site.seed) == tank.plant(site.seed)
     expect sites.all(it => forecast.has_pulse(it.seed.ring) == it.has_pulse(tank))
   }
+
+  expect cells_where(tank, cell => Medium.steps_left(forecast, cell) != tank.steps_left(cell)) == []
 }
 
 test "a drawing that has an opening plays the same show from the top" {

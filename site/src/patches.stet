@@ -3,7 +3,8 @@
 import ./gate { Gate }
 import ./mesh { Mesh }
 import ./outlets { Outlets }
-import ./tank { Seed, Tank }
+import ./seed { Seed }
+import ./tank { Tank }
 
 // A cell's depth is the number of steps from it to the nearest water, or side of the tank. A patch
 // has to be `broad` somewhere, and it ends where it's `narrow`.

@@ -1,5 +1,6 @@
 // A ring is a list of cells that leads round a loop, so that the last touches the first. This file
 // counts the pulses that are trapped on a ring, and proves that they can never get out.
+import ./medium { Medium }
 import ./tank { Tank }
 import ./tank_spec { flashed_due_beacons, keeps_beat, took_one_step }
 
@@ -49,28 +50,33 @@ pub spec fn has_no_repeats(ring: [Int]) -> Bool {
 
 // Counts the wave fronts that are going the ring's own way, less the things that will stop one:
 // fronts that are coming the other way, and cells that are much less rested than the one before.
-pub fn pulses_on(tank: Tank, ring: [Int]) -> Int {
-  claim if are_linked(tank, ring) { result == pulses_on_first(tank, ring, ring.size) }
-
+pub fn count_pulses(medium: any Medium, ring: [Int]) -> Int {
   var pulses = 0
-  for index, cell in ring { pulses += pulses_between(tank, cell, next_on(ring, index)) }
+  for index, cell in ring { pulses += pulses_between(medium, cell, next_on(ring, index)) }
 
   pulses
 }
 
-pub fn has_pulse_either_way(tank: Tank, ring: [Int]) -> Bool {
-  pulses_on(tank, ring) > 0 or pulses_on(tank, ring.reversed()) > 0
+// The count in a real tank, which the proofs below are about.
+pub fn pulses_on(tank: Tank, ring: [Int]) -> Int {
+  claim if are_linked(tank, ring) { result == pulses_on_first(tank, ring, ring.size) }
+
+  count_pulses(tank, ring)
+}
+
+pub fn has_pulse_either_way(medium: any Medium, ring: [Int]) -> Bool {
+  count_pulses(medium, ring) > 0 or count_pulses(medium, ring.reversed()) > 0
 }
 
 // Whether it's certain that no pulse is circling. For a few steps after a stroke has disturbed a
 // wave, the count may fall short, and then neither this nor `has_pulse_either_way` is true.
-pub fn is_vacant(tank: Tank, ring: [Int]) -> Bool {
-  pulses_on(tank, ring) == 0 and pulses_on(tank, ring.reversed()) == 0
+pub fn is_vacant(medium: any Medium, ring: [Int]) -> Bool {
+  count_pulses(medium, ring) == 0 and count_pulses(medium, ring.reversed()) == 0
 }
 
-fn pulses_between(tank: Tank, behind: Int, ahead: Int) -> Int {
-  if tank.is_lit(behind) and tank.can_flash(ahead) { return 1 }
-  if tank.steps_left(ahead) - tank.steps_left(behind) >= 2 { -1 } else { 0 }
+fn pulses_between(medium: any Medium, behind: Int, ahead: Int) -> Int {
+  if medium.is_lit(behind) and medium.can_flash(ahead) { return 1 }
+  if medium.steps_left(ahead) - medium.steps_left(behind) >= 2 { -1 } else { 0 }
 }
 
 pub spec fn pulses_on_first(tank: Tank, ring: [Int], links: Int) -> Int {

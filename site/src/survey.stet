@@ -5,8 +5,9 @@ import ./outlets { Outlets }
 import ./patches
 import ./point { Point }
 import ./ring
+import ./seed { Seed }
 import ./sides
-import ./tank { Seed, Tank }
+import ./tank { Tank }
 
 // A hole of no more cells than this is only a speck that the brush missed.
 const largest_speck = 3
@@ -90,6 +91,13 @@ fn loop_sites(tank: Tank, take loops: List<Loop>, outlets: Outlets) -> List<Site
   }
 
   sites
+}
+
+// The keeper sows the sites in this order, and an opening is planned by what that would do. A gate
+// between two loops gives a pulse to both, so the lower one, whose gate it is, goes first.
+pub fn Survey.in_sowing_order(self, visit: fn(Site)) {
+  for site in reverse @patches { visit(site) }
+  for site in reverse @loops { visit(site) }
 }
 
 pub fn Survey.rings_with_pulses(self, tank: Tank) -> List<List<Int>> {

@@ -12,6 +12,7 @@ import ./drawing { Drawing, Microbes }
 import ./lead_in
 import ./mesh { Mesh }
 import ./ring
+import ./seed { Seed, wake_steps }
 import ./species { Species }
 import ./tank_spec {
   catches_light, changed_only, falls_in_with_neighbors, flashed_due_beacons, flashed_only,
@@ -302,13 +303,6 @@ fn Cell.hold_until(edit self, step: Int) { @all_rests_end_at = max(@all_rests_en
 
 // ---- Seeds ----
 
-// A ready-made pulse for a ring. Its `front` flashes, and its `wake` rests as if the front had just
-// gone by, so that the light has only one way to go. The wake is in layers, the nearest first.
-pub data Seed { ring: List<Int>, front: List<Int>, wake: List<List<Int>> }
-
-// The cells that it lights or holds back.
-pub fn Seed.cells(self) -> List<Int> { @front + @wake.flat_map(layer => layer) }
-
 // Returns false, and does nothing, unless the ring is long enough, the seed belongs to it, its
 // colony has no beacon, and its pulse would be trapped.
 pub fn Tank.plant(edit self, seed: Seed) -> Bool {
@@ -371,6 +365,6 @@ fn Tank.lay_wake(edit self, wake: [List<Int>]) {
   }
 
   for depth, layer in wake {
-    for cell in layer { @cells[cell].hold_until(@now + @rest - depth) }
+    for cell in layer { @cells[cell].hold_until(@now + wake_steps(@rest, depth)) }
   }
 }
