@@ -1,3 +1,4 @@
+// The page, and the claims that cover all of its code.
 import widgets/dialog
 import widgets/floating
 import widgets/toasts

@@ -1,5 +1,5 @@
-import test_tabs
-import ./visitor { Sight, open_page, sight_at, watch }
+import test_tabs { wait }
+import ./visitor { Sight, canvas, figures, open_page, remark, sight_at, watch }
 
 with test_tabs
 
@@ -10,6 +10,24 @@ test "the page opens on a scene that lights up by itself" {
 
   // This is the top of the large bubble.
   expect watch(tab, 30.0, 11.0, 5) == Set.of([Sight.microbe, :light])
+}
+
+test "the first show in README.md goes as it says" {
+  set_time_limit(2m)
+  tab = open_page()
+  tab.click("Clear")
+  expect remark(tab).starts_with("The tank is empty.")
+  while not tab.is_focused(canvas()) { tab.press("shift+tab") }
+  tab.key_down("shift")
+  for arrow in ["right", "down", "left", "up"] {
+    for _ in 0..5 { tab.press(arrow) }
+  }
+
+  tab.key_up("shift")
+  expect remark(tab)
+    == "That loop takes 49 steps and a microbe recovers in 9, so it can keep a pulse."
+  wait(1s)
+  expect figures(tab) == ["1 loop circling"]
 }
 
 test "the sound is off until it's asked for, and the show goes on while it plays" {
