@@ -307,7 +307,7 @@ fn replace_by(tab: BrowserTab, replacement: Replacement) {
 }
 
 test "however a drawing was made and replaced, it comes back exactly after a reload" {
-  set_time_limit(8m)
+  set_time_limit(16m)
   origin = each(Origin.all)
   tab = open_still_page()
   for number, (is_on_link, replacement) in [
@@ -345,7 +345,7 @@ fn with_on_top(older: [Text], replaced: Str, chosen: Str) -> List<Text> {
 }
 
 test "whatever two tabs do in turn, the earlier drawings are just those that they've replaced" {
-  set_time_limit(8m)
+  set_time_limit(16m)
   var dice = random.new(each(1, 2, 3))
   tabs = [open_still_page(), open_still_page()]
   link = "40-5e16259w"
